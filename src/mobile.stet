@@ -1,0 +1,125 @@
+// The physics of a hanging mobile: how its poles tip under a load, and how high that leaves each
+// perch. It's all in whole numbers, so that it can be proved, and a seed repeats on any machine.
+//
+// Distances across are in pixels. Heights are above the floor, in billionths of a pixel, and a
+// slope is in billionths too, so a distance times a slope is a height.
+
+part proofs/mobile
+
+pub const perch_count = 9
+pub const per_pixel = 1_000_000_000
+
+pub type Perch = Int where 0 <= it < perch_count
+
+// A weight, in hundreds of grams.
+pub type Weight = Int where 0 <= it <= 50
+
+// The weight on each perch.
+pub type Loads = [Weight; perch_count]
+
+// A distance from a pole's pivot, which is positive to the right.
+pub type Lever = Int where -40 <= it <= 40
+
+// Weight times distance, for a load of 50 at a distance of 40 on every perch at most.
+pub type Torque = Int where -18_000 <= it <= 18_000
+
+// A slope, which is positive when the right end is down.
+pub type Tilt = Int where -per_pixel <= it <= per_pixel
+pub type Steepest = Int where per_pixel / 10 <= it <= per_pixel
+pub type Stiffness = Int where 50 <= it <= 1000
+
+// A pole hangs level when the mobile is empty.
+pub data Pole {
+  // Where each perch's load bears on this pole, directly or through the poles that hang from it.
+  // It's 0 for a perch that this pole doesn't carry.
+  levers: [Lever; perch_count],
+  steepest: Steepest,    // No load tips the pole as far as this.
+  stiffness: Stiffness,  // This much torque tips it half as far.
+}
+
+pub type Mobile {
+  pub readonly poles: List<Pole>,
+  pub readonly tilts: List<Tilt>,
+  pub readonly levels: [Int; perch_count],  // The height of each perch when the mobile is empty.
+}
+  claim @tilts.size == @poles.size
+
+pub fn Mobile.new(take poles: List<Pole>, levels: [Int; perch_count]) -> Mobile {
+  Mobile { tilts: List.filled(poles.size, 0), poles, levels }
+}
+
+pub fn Pole.torque(self, loads: Loads) -> Torque {
+  claim result == range_list(0, perch_count).sum(perch => loads[perch] * @levers[perch])
+
+  var torque = 0
+  for perch in 0..perch_count { torque += loads[perch] * @levers[perch] }
+  torque
+}
+
+// The tilt at which this torque leaves the pole. The pivot is above the pole's middle, so each
+// extra degree takes more torque than the last.
+fn Pole.tilt_under(self, torque: Torque) -> Tilt {
+  @steepest * torque / (torque.abs() + @stiffness)
+}
+
+// The tilt at which the pole comes to rest.
+pub fn Pole.balance(self, loads: Loads) -> Tilt {
+  // The side with more weight times distance goes down, and equal sides hang level.
+  claim result.sign() == @torque(loads).sign()
+
+  @tilt_under(@torque(loads))
+}
+
+// How far this pole lowers a perch once it's at rest.
+fn Pole.resting_drop(self, loads: Loads, perch: Perch) -> Int { @levers[perch] * @balance(loads) }
+
+// Covers a third of the way, rounded up so that it does arrive.
+fn ease(from: Tilt, to: Tilt) -> Tilt {
+  if from < to { from + (to - from + 2) / 3 } else { from - (from - to + 2) / 3 }
+}
+
+pub spec fn moves_toward(before: Int, after: Int, goal: Int) -> Bool {
+  if before == goal { after == goal } else { before < after <= goal or goal <= after < before }
+}
+
+// Moves the poles on by one frame.
+pub fn Mobile.swing(edit self, loads: Loads) {
+  claim @poles == old @poles and @levels == old @levels
+  claim every at, pole in @poles {
+    moves_toward((old @tilts)[at], @tilts[at], pole.balance(loads))
+  }
+
+  @tilts = List.filled_by(@poles.size, at => ease(@tilts[at], @poles[at].balance(loads)))
+}
+
+// How far the first `pole_count` poles have lowered whatever hangs on the way to this perch.
+pub fn Mobile.drop(self, perch: Perch, pole_count: Size) -> Int {
+  require pole_count <= @poles.size
+
+  var drop = 0
+  for at in 0..pole_count { drop += @poles[at].levers[perch] * @tilts[at] }
+  drop
+}
+
+pub fn Mobile.height(self, perch: Perch) -> Int { @levels[perch] - @drop(perch, @poles.size) }
+
+// The height at which a perch comes to rest.
+pub fn Mobile.resting_height(self, loads: Loads, perch: Perch) -> Int {
+  @levels[perch] - @poles.sum(pole => pole.resting_drop(loads, perch))
+}
+
+pub fn with_load(loads: Loads, perch: Perch, weight: Weight) -> Loads {
+  var changed = loads
+  changed[perch] = weight
+  changed
+}
+
+// More weight on a perch always brings it to rest lower, whatever is on the other perches.
+pub proof fn weight_sinks_a_perch(mobile: Mobile, loads: Loads, perch: Perch, weight: Weight) {
+  require weight > loads[perch]
+  require any pole in mobile.poles { pole.levers[perch] != 0 }
+  claim mobile.resting_height(with_load(loads, perch, weight), perch)
+    < mobile.resting_height(loads, perch)
+
+  poles_give_way(mobile.poles, loads, perch, weight)
+}
