@@ -73,9 +73,9 @@ pub fn Pole.balance(self, loads: Loads) -> Tilt {
 // How far this pole lowers a perch once it's at rest.
 fn Pole.resting_drop(self, loads: Loads, perch: Perch) -> Int { @levers[perch] * @balance(loads) }
 
-// Covers a third of the way, rounded up so that it does arrive.
+// Covers a third of the way, or all of it once that's too little to see.
 fn ease(from: Tilt, to: Tilt) -> Tilt {
-  if from < to { from + (to - from + 2) / 3 } else { from - (from - to + 2) / 3 }
+  if (to - from).abs() < per_pixel / 200 { to } else { from + (to - from) / 3 }
 }
 
 pub spec fn moves_toward(before: Int, after: Int, goal: Int) -> Bool {

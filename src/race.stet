@@ -1,0 +1,203 @@
+// The rules of the race: how hens fly, land, shove and get flung. What a hen wants is decided
+// elsewhere, and comes in as a wish.
+import arrays
+import random { Rng }
+import ./flock { Flock, HenId, hen_count }
+import ./mobile { Loads, Perch, per_pixel, perch_count }
+import ./roost { Roost }
+
+pub const frames_per_second = 15
+
+// The straw and the rafters have room for everyone. They hold a distance from the left wall.
+pub type Place = straw(Int) | perch(Perch) | rafters(Int)
+
+// Where a hen's feet are, in the mobile's units.
+pub data Point { x: Int, height: Int }
+
+pub type Motion = flapping | tumbling | flung
+
+// A hen whose time is up hovers over her goal until she can land.
+pub data Flight { from: Point, to: Place, motion: Motion, frames: Int, elapsed: Int = 0 }
+
+pub type Stance = standing(Place) | flying(Flight)
+pub type Stances = [Stance; hen_count]
+
+// Where each hen would like to go, if anywhere.
+pub type Wishes = [Place?; hen_count]
+
+pub type Event =
+  | took_off(hen: HenId, from: Place, to: Place)
+  | landed(hen: HenId, place: Place, motion: Motion)
+  | shoved(hen: HenId, loser: HenId)    // She knocked the loser off the perch that she wants.
+  | bounced(hen: HenId, holder: HenId)  // She tried to, and fell.
+  | flung(hen: HenId)
+
+pub type Race {
+  pub readonly flock: Flock,
+  pub readonly roost: Roost,
+  pub readonly stances: Stances,
+  pub readonly frame: Int = 0,
+}
+
+// The hens start in a row on the straw.
+pub fn Race.new(take flock: Flock, take roost: Roost) -> Race {
+  Race { flock, roost, stances: arrays.filled_by(id => Stance.standing(:straw(10 + 12 * id))) }
+}
+
+// Who is standing on this perch.
+pub fn Race.holder(self, perch: Perch) -> HenId? {
+  for id in 0..hen_count {
+    if @stances[id] == :standing(:perch(perch)) { return id }
+  }
+
+  none
+}
+
+pub fn Race.loads(self) -> Loads {
+  arrays.filled_by(perch => if @holder(perch) is some(id) { @flock[id].weight } else { 0 })
+}
+
+pub fn Race.point_of(self, place: Place) -> Point {
+  match place {
+    :straw(x) => Point { x, height: 0 }
+    :perch(perch) => Point { x: @roost.perch_xs[perch], height: @roost.mobile.height(perch) }
+    :rafters(x) => Point { x, height: roost.rafter_pixels * per_pixel }
+  }
+}
+
+pub fn Race.position(self, id: HenId) -> Point {
+  match @stances[id] {
+    :standing(place) => @point_of(place)
+    :flying(flight) => flight.position(@point_of(flight.to))
+  }
+}
+
+// The goal is passed in, since a perch may move while she's on her way to it.
+fn Flight.position(self, goal: Point) -> Point {
+  done = @elapsed
+  left = @frames - done
+  climb = goal.height - @from.height
+  risen = match @motion {
+    :flapping => (climb * done * @frames + 16 * per_pixel * done * left)
+    :tumbling => (climb * done * done + 8 * per_pixel * done * left)
+    :flung => climb * (@frames * @frames - left * left)
+  }
+
+  Point {
+    x: @from.x + (goal.x - @from.x) * done / @frames,
+    height: @from.height + risen / (@frames * @frames),
+  }
+}
+
+// Moves the race on by one frame. Only one thing happens in a frame, so that a viewer can see
+// what tipped the poles, and the hens take turns to have the first chance.
+pub fn Race.step(edit self, wishes: Wishes, edit luck: Rng) -> Event? {
+  @frame += 1
+  for edit stance in @stances {
+    if edit stance is :flying(flight) and flight.elapsed < flight.frames { flight.elapsed += 1 }
+  }
+
+  var event = @fling_somebody()
+  for turn in 0..hen_count {
+    id = (@frame + turn) % hen_count
+    if event is none { event = @act(id, wishes[id], edit luck) }
+  }
+
+  @roost.mobile.swing(@loads())
+  event
+}
+
+fn Race.act(edit self, id: HenId, wish: Place?, edit luck: Rng) -> Event? {
+  match copy @stances[id] {
+    :standing(place) => {
+      goal = try wish
+      if goal == place { return none }
+      @launch(id, goal, :flapping)
+      :took_off(id, place, goal)
+    }
+    :flying(flight) => if flight.elapsed < flight.frames {
+      none
+    } else {
+      @arrive(id, flight, edit luck)
+    }
+  }
+}
+
+fn Race.arrive(edit self, id: HenId, flight: Flight, edit luck: Rng) -> Event? {
+  if flight.to is :perch(perch) {
+    if @holder(perch) is some(holder) { return @scuffle(id, holder, edit luck) }
+    if not @would_sink(perch, id) { return none }
+  }
+
+  @stances[id] = :standing(flight.to)
+  :landed(id, flight.to, flight.motion)
+}
+
+// A hen won't land on a perch that's swinging up too fast for her weight to turn it. She hovers for
+// a frame or two, until it has slowed.
+fn Race.would_sink(self, perch: Perch, id: HenId) -> Bool {
+  var trial = copy @roost.mobile
+  trial.swing(mobile.with_load(@loads(), perch, @flock[id].weight))
+  trial.height(perch) < @roost.mobile.height(perch)
+}
+
+// The odds go by weight, and the loser falls to the straw.
+fn Race.scuffle(edit self, id: HenId, holder: HenId, edit luck: Rng) -> Event {
+  has_won = luck.below(@clout(id) + @clout(holder)) < @clout(id)
+  loser = if has_won { holder } else { id }
+  @launch(loser, @straw_near(loser, @position(loser).x + luck.between(-8, 8)), :tumbling)
+  if has_won { :shoved(id, holder) } else { :bounced(id, holder) }
+}
+
+fn Race.clout(self, id: HenId) -> Int {
+  @flock[id].weight * if @flock[id].temperament is :bully { 2 } else { 1 }
+}
+
+// How far a perch has to be about to rise to throw a hen, for each 100 g of her weight.
+const fling_lurch = per_pixel * 3 / 10
+
+fn Race.fling_somebody(edit self) -> Event? {
+  for id in 0..hen_count {
+    :standing(:perch(perch)) = @stances[id] else continue
+    lurch = @roost.mobile.resting_height(@loads(), perch) - @roost.mobile.height(perch)
+    if lurch >= fling_lurch * @flock[id].weight {
+      @launch(id, :rafters(@roost.perch_xs[perch]), :flung)
+      return :flung(id)
+    }
+  }
+
+  none
+}
+
+fn Race.launch(edit self, id: HenId, to: Place, motion: Motion) {
+  from = @position(id)
+  goal = @point_of(to)
+  distance = (goal.x - from.x).abs() + (goal.height - from.height).abs() / per_pixel
+  frames = match motion {
+    :flapping => 6 + distance / 4 + @flock[id].weight / 12
+    :tumbling => 6 + distance / 4
+    :flung => 6
+  }
+
+  @stances[id] = :flying(Flight { from, to, motion, frames })
+}
+
+// The patch of straw that's nearest to `x`, and that no other hen is on or bound for.
+pub fn Race.straw_near(self, id: HenId, x: Int) -> Place {
+  var taken = List<Int>()
+  for other, stance in @stances {
+    if other != id and stance.place() is :straw(at) { taken.push(at) }
+  }
+
+  patches = List.filled_by(roost.width - 10, at => at + 5)
+  free = patches.filter(patch => taken.all(at => (at - patch).abs() >= 7))
+  :straw(free.min_by(patch => (patch - x).abs()) else panic("five hens cover 65 of 70 patches"))
+}
+
+// Where she is, or where she's going.
+pub fn Stance.place(self) -> Place {
+  match self {
+    :standing(place) => place
+    :flying(flight) => flight.to
+  }
+}
