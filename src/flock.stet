@@ -7,6 +7,8 @@ pub const hen_count = 6
 
 pub type HenId = Int where 0 <= it < hen_count
 
+pub const ids: [HenId; hen_count] = [0, 1, 2, 3, 4, 5]
+
 // The weights are in hundreds of grams.
 pub table Build | lightest: Weight | heaviest: Weight {
   bantam        | 7                | 10

@@ -82,14 +82,19 @@ pub spec fn moves_toward(before: Int, after: Int, goal: Int) -> Bool {
   if before == goal { after == goal } else { before < after <= goal or goal <= after < before }
 }
 
-// Moves the poles on by one frame.
-pub fn Mobile.swing(edit self, loads: Loads) {
-  claim @poles == old @poles and @levels == old @levels
+// The mobile one frame later.
+pub fn Mobile.swung(self, loads: Loads) -> Mobile {
+  claim result.poles == @poles and result.levels == @levels
   claim every at, pole in @poles {
-    moves_toward((old @tilts)[at], @tilts[at], pole.balance(loads))
+    moves_toward(@tilts[at], result.tilts[at], pole.balance(loads))
   }
 
-  @tilts = List.filled_by(@poles.size, at => ease(@tilts[at], @poles[at].balance(loads)))
+  tilts = List.filled_by(@poles.size, at => ease(@tilts[at], @poles[at].balance(loads)))
+  Mobile { ..copy self, tilts }
+}
+
+pub fn Mobile.is_at_rest(self, loads: Loads) -> Bool {
+  @tilts == @poles.map(pole => pole.balance(loads))
 }
 
 // How far the first `pole_count` poles have lowered whatever hangs on the way to this perch.

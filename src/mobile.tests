@@ -24,6 +24,6 @@ test "one end rises as far as the other sinks" {
 
 test "the poles swing all the way to their balance" (loads: Loads, perch: Perch) {
   var mobile = seesaw()
-  for _ in 0..60 { mobile.swing(loads) }
+  for _ in 0..60 { mobile = mobile.swung(loads) }
   expect mobile.height(perch) == mobile.resting_height(loads, perch)
 }

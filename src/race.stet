@@ -7,6 +7,7 @@ import ./mobile { Loads, Perch, per_pixel, perch_count }
 import ./roost { Roost }
 
 pub const frames_per_second = 15
+pub const sundown = 60 * frames_per_second
 
 // The straw and the rafters have room for everyone. They hold a distance from the left wall.
 pub type Place = straw(Int) | perch(Perch) | rafters(Int)
@@ -22,7 +23,7 @@ pub data Flight { from: Point, to: Place, motion: Motion, frames: Int, elapsed: 
 pub type Stance = standing(Place) | flying(Flight)
 pub type Stances = [Stance; hen_count]
 
-// Where each hen would like to go, if anywhere.
+// Where each hen would like to go, if anywhere. No hen can fly as high as the rafters.
 pub type Wishes = [Place?; hen_count]
 
 pub type Event =
@@ -37,7 +38,19 @@ pub type Race {
   pub readonly roost: Roost,
   pub readonly stances: Stances,
   pub readonly frame: Int = 0,
+  pub readonly is_over: Bool = false,
 }
+  // No two hens have the same perch.
+  claim every a in 0..hen_count {
+    every b in 0..a {
+      not (@stances[a] is :standing(:perch(_)) and @stances[a] == @stances[b])
+    }
+  }
+
+  // Last light catches nobody in the air.
+  claim if @is_over {
+    @frame >= sundown and @stances.all(stance => stance is :standing(_))
+  }
 
 // The hens start in a row on the straw.
 pub fn Race.new(take flock: Flock, take roost: Roost) -> Race {
@@ -54,6 +67,13 @@ pub fn Race.holder(self, perch: Perch) -> HenId? {
 }
 
 pub fn Race.loads(self) -> Loads {
+  // A perch bears the weight of the hen who stands on it, and nothing else.
+  claim every perch in 0..perch_count {
+    (result[perch] == 0 and not @stances.has(:standing(:perch(perch)))) or any id in 0..hen_count {
+      @stances[id] == :standing(:perch(perch)) and result[perch] == @flock[id].weight
+    }
+  }
+
   arrays.filled_by(perch => if @holder(perch) is some(id) { @flock[id].weight } else { 0 })
 }
 
@@ -90,28 +110,81 @@ fn Flight.position(self, goal: Point) -> Point {
 }
 
 // Moves the race on by one frame. Only one thing happens in a frame, so that a viewer can see
-// what tipped the poles, and the hens take turns to have the first chance.
+// what tipped the poles.
 pub fn Race.step(edit self, wishes: Wishes, edit luck: Rng) -> Event? {
+  // Whatever happens in a frame, each pole then moves toward the balance of the hens who are on it.
+  claim if not old @is_over {
+    every at, pole in @roost.mobile.poles {
+      mobile.moves_toward(
+        (old @roost.mobile.tilts)[at],
+        @roost.mobile.tilts[at],
+        pole.balance(@loads()),
+      )
+    }
+  }
+
+  // A perch sinks in the very frame that a hen lands on it.
+  claim if result is some(:landed(_, :perch(perch), _)) {
+    @roost.mobile.height(perch) < (old @roost.mobile).height(perch)
+  }
+
+  // After last light nobody moves, so the result can't change.
+  claim if old @is_over { identical(self, old self) }
+
+  if @is_over { return none }
   @frame += 1
   for edit stance in @stances {
     if edit stance is :flying(flight) and flight.elapsed < flight.frames { flight.elapsed += 1 }
   }
 
-  var event = @fling_somebody()
-  for turn in 0..hen_count {
-    id = (@frame + turn) % hen_count
-    if event is none { event = @act(id, wishes[id], edit luck) }
-  }
-
-  @roost.mobile.swing(@loads())
+  event = @fling_somebody() else @take_turns(wishes, edit luck)
+  @roost.mobile = @roost.mobile.swung(@loads())
+  @is_over = @frame >= sundown and @is_still()
   event
 }
 
+// Nobody takes off after sundown, and the light lasts until the hens and the poles have settled.
+fn Race.is_still(self) -> Bool {
+  @stances.all(stance => stance is :standing(_)) and @roost.mobile.is_at_rest(@loads())
+}
+
+// The highest of the hens who are standing. At last light these are the winners.
+pub fn Race.leaders(self) -> List<HenId> {
+  claim every id in 0..hen_count {
+    result.has(id)
+      == (@stances[id] is :standing(_) and every other in 0..hen_count {
+        @stances[other] is :flying(_) or @position(other).height <= @position(id).height
+      })
+  }
+
+  flock.ids.filter(
+    id => @stances[id] is :standing(_) and not flock.ids.any(other => {
+      @stances[other] is :standing(_) and @position(other).height > @position(id).height
+    })
+  )
+}
+
+// Lets one hen act. They take turns to have the first chance.
+fn Race.take_turns(edit self, wishes: Wishes, edit luck: Rng) -> Event? {
+  proved require not @is_over
+  claim @roost == old @roost and not @is_over
+  claim if result is some(:landed(_, :perch(perch), _)) { @is_sinking(perch) }
+
+  for turn in 0..hen_count {
+    id = (@frame + turn) % hen_count
+    if @act(id, wishes[id], edit luck) is some(event) { return event }
+  }
+
+  none
+}
+
 fn Race.act(edit self, id: HenId, wish: Place?, edit luck: Rng) -> Event? {
+  proved require not @is_over
+
   match copy @stances[id] {
     :standing(place) => {
       goal = try wish
-      if goal == place { return none }
+      if goal == place or goal is :rafters(_) or @frame >= sundown { return none }
       @launch(id, goal, :flapping)
       :took_off(id, place, goal)
     }
@@ -124,25 +197,32 @@ fn Race.act(edit self, id: HenId, wish: Place?, edit luck: Rng) -> Event? {
 }
 
 fn Race.arrive(edit self, id: HenId, flight: Flight, edit luck: Rng) -> Event? {
-  if flight.to is :perch(perch) {
-    if @holder(perch) is some(holder) { return @scuffle(id, holder, edit luck) }
-    if not @would_sink(perch, id) { return none }
+  proved require not @is_over
+
+  if flight.to is :perch(perch) and @holder(perch) is some(holder) {
+    return @scuffle(id, holder, edit luck)
   }
 
   @stances[id] = :standing(flight.to)
+
+  // She won't settle on a perch that's swinging up too fast for her weight to turn it. She hovers
+  // for a frame or two, until it has slowed.
+  if flight.to is :perch(perch) and not @is_sinking(perch) {
+    @stances[id] = :flying(flight)
+    return none
+  }
+
   :landed(id, flight.to, flight.motion)
 }
 
-// A hen won't land on a perch that's swinging up too fast for her weight to turn it. She hovers for
-// a frame or two, until it has slowed.
-fn Race.would_sink(self, perch: Perch, id: HenId) -> Bool {
-  var trial = copy @roost.mobile
-  trial.swing(mobile.with_load(@loads(), perch, @flock[id].weight))
-  trial.height(perch) < @roost.mobile.height(perch)
+fn Race.is_sinking(self, perch: Perch) -> Bool {
+  @roost.mobile.swung(@loads()).height(perch) < @roost.mobile.height(perch)
 }
 
 // The odds go by weight, and the loser falls to the straw.
 fn Race.scuffle(edit self, id: HenId, holder: HenId, edit luck: Rng) -> Event {
+  proved require not @is_over
+
   has_won = luck.below(@clout(id) + @clout(holder)) < @clout(id)
   loser = if has_won { holder } else { id }
   @launch(loser, @straw_near(loser, @position(loser).x + luck.between(-8, 8)), :tumbling)
@@ -157,6 +237,8 @@ fn Race.clout(self, id: HenId) -> Int {
 const fling_lurch = per_pixel * 3 / 10
 
 fn Race.fling_somebody(edit self) -> Event? {
+  proved require not @is_over
+
   for id in 0..hen_count {
     :standing(:perch(perch)) = @stances[id] else continue
     lurch = @roost.mobile.resting_height(@loads(), perch) - @roost.mobile.height(perch)
@@ -170,6 +252,8 @@ fn Race.fling_somebody(edit self) -> Event? {
 }
 
 fn Race.launch(edit self, id: HenId, to: Place, motion: Motion) {
+  proved require not @is_over
+
   from = @position(id)
   goal = @point_of(to)
   distance = (goal.x - from.x).abs() + (goal.height - from.height).abs() / per_pixel

@@ -92,16 +92,40 @@ test "a scuffle leaves one hen on the perch and one in the straw, and weight usu
   expect 75 <= big_wins < 100
 }
 
+fn random_wishes(edit luck: Rng) -> Wishes {
+  arrays.filled_by(_ => if luck.chance(0.1) { Place.perch(luck.below(perch_count)) } else { none })
+}
+
 test "with every hen scrambling at once, each landing sinks its perch" (seed: u16) {
   var race = race_on(seed), luck = random.new(seed)
   for _ in 0..300 {
-    wishes: Wishes = arrays.filled_by(_ => {
-      if luck.chance(0.1) { Place.perch(luck.below(perch_count)) } else { none }
-    })
-
     before = race.roost.mobile
-    if race.step(wishes, edit luck) is some(:landed(_, :perch(perch), _)) {
+    if race.step(random_wishes(edit luck), edit luck) is some(:landed(_, :perch(perch), _)) {
       expect race.roost.mobile.height(perch) < before.height(perch)
     }
   }
+}
+
+test "however hard they scramble, it's over soon after sundown" (seed: u16) {
+  var race = Race { ..race_on(seed), frame: sundown - 100 }, luck = random.new(seed)
+  for _ in 0..100 + 8 * frames_per_second { _ = race.step(random_wishes(edit luck), edit luck) }
+  expect race.is_over
+  expect race.roost.mobile.is_at_rest(race.loads())
+  expect not race.leaders().is_empty()
+}
+
+test "a hen in the rafters beats one on a perch, and equal heights share the lead" {
+  var race = race_on(1)
+  expect race.leaders().size == hen_count
+  _ = race.send(middling, :perch(3))
+  expect race.leaders() == [middling]
+  race.stances[2] = :standing(:rafters(20))
+  expect race.leaders() == [2]
+  race.stances[5] = :standing(:rafters(60))
+  expect race.leaders() == [2, 5]
+}
+
+test "nobody can just fly to the rafters" {
+  var race = race_on(1)
+  expect race.send(bantam, :rafters(40)).is_empty()
 }

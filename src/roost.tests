@@ -7,7 +7,7 @@ fn roost_for(seed: u32) -> Roost {
 
 fn settled(seed: u32, loads: Loads) -> Roost {
   var roost = roost_for(seed)
-  for _ in 0..60 { roost.mobile.swing(loads) }
+  for _ in 0..60 { roost.mobile = roost.mobile.swung(loads) }
   roost
 }
 
