@@ -16,13 +16,14 @@ pub table Build | lightest: Weight | heaviest: Weight {
   big           | 40               | 48
 }
 
-pub table Temperament | description: Str {
-  chaser              | "chases whatever is highest"
-  schemer             | "waits for a heavy rival to land opposite"
-  bully               | "goes straight for the leader"
-  diva                | "won't be seen on the lowest perch"
-  fidget              | "can't sit still"
-  tagalong            | "likes to sit by somebody large"
+// `patience` is the least time that she stays on a perch before she looks around.
+pub table Temperament | patience: Duration | description: Str {
+  chaser              | 2s                 | "chases whatever is highest"
+  schemer             | 8s                 | "waits for a heavy rival to land opposite"
+  bully               | 3s                 | "goes straight for the leader"
+  diva                | 3s                 | "won't be seen on the lowest perch"
+  fidget              | 1.5s               | "can't sit still"
+  tagalong            | 1.5s               | "likes to sit by somebody large"
 }
 
 pub type Pigment = madder | ochre | viridian | cerulean | ultramarine | violet
@@ -47,25 +48,27 @@ const names: List<Text> = [
 pub fn hatch(edit rng: Rng) -> Flock {
   chosen_names = rng.sample(names, hen_count)
   pigments = rng.sample(Pigment.all, hen_count)
-  var builds: List<Build> = [:big, :middling, :middling, :middling, :bantam, :bantam]
-  rng.shuffle(edit builds)
-  temperaments = deal_temperaments(edit rng)
-  arrays.filled_by(id => Hen {
-    name: chosen_names[id],
-    build: builds[id],
-    weight: rng.between(builds[id].lightest, builds[id].heaviest),
-    temperament: temperaments[id],
-    pigment: pigments[id],
+  roles = deal_roles(edit rng)
+  arrays.filled_by(id => {
+    (build, temperament) = roles[id]
+    weight = rng.between(build.lightest, build.heaviest)
+    Hen { name: chosen_names[id], build, weight, temperament, pigment: pigments[id] }
   })
 }
 
-// Every race needs a chaser, a schemer and a bully. The other three are luck.
-fn deal_temperaments(edit rng: Rng) -> List<Temperament> {
-  var dealt: List<Temperament> = [:chaser, :schemer, :bully]
-  extras: List<Temperament> = [:chaser, :schemer, :diva, :fidget, :tagalong]
-  dealt.append(rng.sample(extras, hen_count - dealt.size))
-  rng.shuffle(edit dealt)
-  dealt
+// Every race needs a chaser, a schemer and a bully, and a bantam who sits too close to the big one.
+// The other two temperaments are luck, and so is who gets which.
+fn deal_roles(edit rng: Rng) -> List<(Build, Temperament)> {
+  builds: List<Build> = [:big, :middling, :middling, :middling, :bantam]
+  extras: List<Temperament> = [:chaser, :schemer, :diva, :fidget]
+  var temperaments: List<Temperament> = [:chaser, :schemer, :bully]
+  temperaments.append(rng.sample(extras, 2))
+  rng.shuffle(edit temperaments)
+
+  var roles: List<(Build, Temperament)> = [(:bantam, :tagalong)]
+  for at, build in builds { roles.push((build, temperaments[at])) }
+  rng.shuffle(edit roles)
+  roles
 }
 
 pub fn Hen.initial(self) -> Char { Char(@name[0]) }

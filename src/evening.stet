@@ -1,0 +1,28 @@
+// One evening in the henhouse, a frame at a time. Everything in it comes from its seed.
+import random { Rng }
+import ./flock
+import ./race { Event, Race }
+import ./roost { Roost }
+import ./tactics { Minds }
+
+pub type Evening {
+  pub readonly seed: u64,
+  pub readonly race: Race,
+  pub readonly minds: Minds,
+  rng: Rng,
+}
+
+pub fn Evening.new(seed: u64) -> Evening {
+  var rng = random.new(seed)
+  race = Race.new(flock.hatch(edit rng), Roost.new(edit rng))
+  minds = Minds.new(edit rng)
+  Evening { seed, race, minds, rng }
+}
+
+// Moves on by one frame, and returns what happened in it.
+pub fn Evening.step(edit self) -> Event? {
+  wishes = @minds.wishes(@race, edit @rng)
+  event = @race.step(wishes, edit @rng)
+  if event is some(happened) { @minds.notice(@race, happened, edit @rng) }
+  event
+}

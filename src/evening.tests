@@ -1,0 +1,111 @@
+import ./flock { Build, Temperament, hen_count }
+import ./mobile { perch_count }
+import ./race { frames_per_second, sundown }
+
+// Runs to last light, and returns all that happened.
+fn Evening.finish(edit self) -> List<Event> {
+  var events = List<Event>()
+  while not @race.is_over {
+    expect @race.frame < sundown + 8 * frames_per_second
+    if @step() is some(event) { events.push(event) }
+  }
+
+  events
+}
+
+test "a seed repeats its evening" (seed: u64) {
+  var first = Evening.new(seed), second = Evening.new(seed)
+  expect first.finish() == second.finish()
+}
+
+// This works the result out again from the hens' weights, in floats, without the mobile's code.
+test "the winners are the hens whom the laws of levers leave highest" (seed: u64) {
+  var evening = Evening.new(seed)
+  _ = evening.finish()
+  heights = flock.ids.map(id => model_height(evening.race, id))
+  top = heights.max_by(height => height) else panic("there are six hens")
+  expect evening.race.leaders() == flock.ids.filter(id => heights[id] > top - 0.000001)
+}
+
+fn model_height(race: Race, id: Int) -> F64 {
+  place = race.stances[id].place()
+  :perch(perch) = place else return if place is :rafters(_) { 36.0 } else { 0.0 }
+  var height = F64(race.roost.mobile.levels[perch])
+  for pole in race.roost.mobile.poles {
+    var torque = 0.0
+    for other, stance in race.stances {
+      if stance is :standing(:perch(at)) {
+        torque += F64(race.flock[other].weight * pole.levers[at])
+      }
+    }
+
+    slope = F64(pole.steepest) * torque / (torque.abs() + F64(pole.stiffness))
+    height -= F64(pole.levers[perch]) * slope
+  }
+
+  height / 1e9
+}
+
+test "any hen can win, whatever her build, her temperament or her place in the row" {
+  var builds = Set<Build>(), temperaments = Set<Temperament>(), wins = [0; hen_count]
+  for seed in u64(0)..300 {
+    var evening = Evening.new(seed)
+    _ = evening.finish()
+    for id in evening.race.leaders() {
+      builds.add(evening.race.flock[id].build)
+      temperaments.add(evening.race.flock[id].temperament)
+      wins[id] += 1
+    }
+  }
+
+  expect builds.size == Build.all.size and temperaments.size == Temperament.all.size
+  expect wins.all(count => 30 <= count <= 75)
+}
+
+test "on most evenings the big one hops off and flings a bantam" {
+  var evenings_with_a_fling = 0
+  for seed in u64(0)..100 {
+    var evening = Evening.new(seed)
+    events = evening.finish()
+    hens = evening.race.flock
+    for at in 1..events.size {
+      if events[at - 1] is :took_off(jumper, _, _)
+          and events[at] is :flung(flier)
+          and hens[jumper].build is :big
+          and hens[flier].build is :bantam {
+        evenings_with_a_fling += 1
+        break
+      }
+    }
+  }
+
+  expect evenings_with_a_fling >= 65
+}
+
+test "chasers go for the highest perch, and schemers go opposite a heavy rival" {
+  var chases = 0, schemes = 0
+  for seed in u64(0)..20 {
+    var evening = Evening.new(seed)
+    while not evening.race.is_over {
+      before = evening
+      _ = evening.step()
+      for id in flock.ids {
+        plan = evening.minds.of[id].plan else continue
+        :perch(goal) = plan.goal else continue
+        if before.minds.of[id].plan == plan { continue }
+        if plan.reason is :scheme(rival) {
+          :standing(:perch(theirs)) = evening.race.stances[rival] else panic("she hasn't landed")
+          levers = evening.race.roost.mobile.poles[0].levers
+          expect evening.race.flock[rival].weight >= 20 and levers[theirs] * levers[goal] < 0
+          schemes += 1
+        } else if evening.race.flock[id].temperament is :chaser {
+          mobile = before.race.roost.mobile
+          for perch in 0..perch_count { expect mobile.height(perch) <= mobile.height(goal) }
+          chases += 1
+        }
+      }
+    }
+  }
+
+  expect chases > 100 and schemes > 100
+}

@@ -1,0 +1,148 @@
+// What each hen wants to do next. She knows only what a viewer can see.
+import arrays
+import random { Rng }
+import ./flock { HenId, hen_count }
+import ./mobile { Perch, perch_count }
+import ./race { Event, Place, Race, Wishes, frames_per_second }
+
+// The hens wait while they're introduced.
+pub const starting_frame = 5 * frames_per_second
+
+// A schemer counts a hen of this weight as a heavy rival.
+const heavy = 20
+
+pub type Reason = ambition | scheme(rival: HenId) | huff
+
+pub data Plan { goal: Place, reason: Reason }
+
+pub type Mind {
+  pub readonly plan: Plan? = none,  // It's kept until she next lands, to say why she's flying.
+  pub readonly is_sulking: Bool = false,
+  restless_at: Int,  // The frame at which she'll look for a better place.
+}
+
+pub type Minds { pub readonly of: [Mind; hen_count] }
+
+pub fn Minds.new(edit rng: Rng) -> Minds {
+  Minds {
+    of: arrays.filled_by(_ => Mind { restless_at: starting_frame + frames(edit rng, 0s, 3s) }),
+  }
+}
+
+fn frames(edit rng: Rng, least: Duration, most: Duration) -> Int {
+  rng.between(least.ms(), most.ms()) * frames_per_second / 1000
+}
+
+pub fn Minds.wishes(edit self, race: Race, edit rng: Rng) -> Wishes {
+  for id in flock.ids {
+    edit mind = @of[id]
+    if race.stances[id] is :standing(place)
+        and mind.plan is none
+        and race.frame >= mind.restless_at {
+      mind.is_sulking = false
+      mind.plan = choose(race, id, place, edit rng)
+      if mind.plan is none { mind.restless_at = race.frame + frames(edit rng, 500ms, 2s) }
+    }
+  }
+
+  arrays.map(@of, mind => mind.plan?.goal)
+}
+
+// Lets the hens react to what has just happened.
+pub fn Minds.notice(edit self, race: Race, event: Event, edit rng: Rng) {
+  :landed(id, place, motion) = event else return
+  is_sulking = motion is :tumbling or @of[id].plan?.reason == :huff
+  temperament = race.flock[id].temperament
+  pause = if is_sulking {
+    frames(edit rng, 2s, 4s) * if temperament is :diva { 2 } else { 1 }
+  } else if place is :perch(_) {
+    frames(edit rng, temperament.patience, temperament.patience * 2)
+  } else {
+    frames(edit rng, 2s, 3s)
+  }
+
+  @of[id] = Mind { is_sulking, restless_at: race.frame + pause }
+  if place is :perch(perch) and race.flock[id].weight >= heavy { @cue_schemers(race, id, perch) }
+}
+
+// A heavy rival has landed. Each schemer works out where the perches opposite would come to rest
+// with her own weight on them, and goes if the best of them beats where she is.
+fn Minds.cue_schemers(edit self, race: Race, rival: HenId, rival_perch: Perch) {
+  for id in flock.ids {
+    if id == rival or race.flock[id].temperament is not :schemer or @of[id].is_sulking { continue }
+    :standing(place) = race.stances[id] else continue
+    if place is :rafters(_) { continue }
+    top_pole = race.roost.mobile.poles[0]
+    opposite = free_perches(race)
+      .filter(perch => { top_pole.levers[perch] * top_pole.levers[rival_perch] < 0 })
+    if best_move(race, id, place, opposite) is some(perch) {
+      @of[id].plan = Plan { goal: :perch(perch), reason: :scheme(rival) }
+    }
+  }
+}
+
+fn choose(race: Race, id: HenId, place: Place, edit rng: Rng) -> Plan? {
+  free = free_perches(race)
+  favorite = match race.flock[id].temperament {
+    :chaser => highest(race, all_perches())
+    :schemer => best_move(race, id, place, free)
+    :bully => highest(race, all_perches().filter(perch => race.holder(perch) is not none))
+    :diva => {
+      if is_lowest(race, id, place) {
+        return Plan { goal: race.straw_near(id, race.position(id).x), reason: :huff }
+      }
+
+      if race.leaders() == [id] and place is :perch(_) { return none }
+      highest(race, free)
+    }
+    :fidget => rng.choice(all_perches())
+    :tagalong => beside_the_big_one(race)
+  }
+
+  // With no better idea, any perch beats the straw.
+  fallback = if place is :perch(_) { none } else { highest(race, free) }
+  perch = try (favorite else fallback)
+  if place == :perch(perch) { none } else { Plan { goal: :perch(perch), reason: :ambition } }
+}
+
+fn all_perches() -> List<Perch> { List.filled_by(perch_count, perch => perch) }
+
+// The perches that nobody is on or flying to.
+fn free_perches(race: Race) -> List<Perch> {
+  all_perches().filter(perch => not race.stances.any(stance => stance.place() == :perch(perch)))
+}
+
+fn highest(race: Race, perches: [Perch]) -> Perch? {
+  perches.max_by(perch => race.roost.mobile.height(perch))
+}
+
+// Which of these perches would leave her highest, if it's well above where she is.
+fn best_move(race: Race, id: HenId, place: Place, perches: [Perch]) -> Perch? {
+  best = try perches.max_by(perch => height_after_move(race, id, place, perch))
+  :perch(own) = place else return best
+  gain = height_after_move(race, id, place, best) - height_after_move(race, id, place, own)
+  if gain > mobile.per_pixel { best } else { none }
+}
+
+fn height_after_move(race: Race, id: HenId, from: Place, to: Perch) -> Int {
+  var loads = race.loads()
+  if from is :perch(own) { loads[own] = 0 }
+  loads[to] = race.flock[id].weight
+  race.roost.mobile.resting_height(loads, to)
+}
+
+// Whether she's on a perch, with at least two others on perches, and all of them above her.
+fn is_lowest(race: Race, id: HenId, place: Place) -> Bool {
+  others = flock.ids.filter(other => other != id and race.stances[other] is :standing(:perch(_)))
+  place is :perch(_)
+    and others.size >= 2
+    and others.all(other => race.position(other).height > race.position(id).height)
+}
+
+// The perch next to the big one's, on the same arm of her seesaw if that has two.
+fn beside_the_big_one(race: Race) -> Perch? {
+  big = try flock.ids.first_where(id => race.flock[id].build is :big)
+  :perch(hers) = race.stances[big].place() else return none
+  xs = race.roost.perch_xs
+  all_perches().filter(perch => perch != hers).min_by(perch => (xs[perch] - xs[hers]).abs())
+}
