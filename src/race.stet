@@ -164,6 +164,10 @@ pub fn Race.leaders(self) -> List<HenId> {
   )
 }
 
+pub fn Race.sole_leader(self) -> HenId? {
+  if @leaders() is [id] { id } else { none }
+}
+
 // Lets one hen act. They take turns to have the first chance.
 fn Race.take_turns(edit self, wishes: Wishes, edit luck: Rng) -> Event? {
   proved require not @is_over

@@ -1,0 +1,198 @@
+// The one-line race commentary. It has its own random numbers, so it can't affect the race.
+import random { Rng }
+import ./evening { Evening }
+import ./flock { HenId }
+import ./race { Event, Place, Race, frames_per_second, sundown }
+
+// A line stays up for this many frames before other news of the same weight can replace it.
+const reading_time = 2 * frames_per_second
+
+// A hen has to hold the lead for this many frames before it's worth a mention.
+const settled_lead = 8
+
+type Urgency = chatter | news | drama | bulletin
+
+type Remark { urgency: Urgency, wordings: List<Text> }
+
+pub type Commentator {
+  pub readonly line: Text = "Good evening! Six hens, one hanging roost, and a minute of daylight.",
+  urgency: Urgency = :bulletin,
+  age: Int = 0,
+  last_event: Event? = none,
+  leader: HenId? = none,
+  lead_frames: Int = 0,
+  is_lead_reported: Bool = false,
+  rng: Rng,
+}
+
+pub fn Commentator.new(seed: u64) -> Commentator { Commentator { rng: random.stream(seed, 1) } }
+
+// Call this after each frame of the race. News that can't be told at once is dropped, so that the
+// line never lags behind the picture.
+pub fn Commentator.watch(edit self, evening: Evening, event: Event?) {
+  race = evening.race
+  @age += 1
+  if time_check(race) is some(line) { @announce(line) }
+  if event is some(happened) {
+    if @describe(evening, happened) is some(remark) { _ = @offer(remark) }
+    if happened is not :flung(_) { @last_event = happened }
+  }
+
+  @follow_the_lead(race)
+}
+
+// Interrupts whatever is being said.
+pub fn Commentator.announce(edit self, take line: Text) {
+  @line = line
+  @urgency = :bulletin
+  @age = 0
+}
+
+fn Commentator.offer(edit self, remark: Remark) -> Bool {
+  is_more_urgent = Int(remark.urgency) > Int(@urgency)
+  wait = match remark.urgency {
+    :chatter => reading_time * 3 / 2
+    :news | :drama => if is_more_urgent { reading_time * 2 / 3 } else { reading_time }
+    :bulletin => 0
+  }
+
+  if @age < wait { return false }
+  @line = @rng.choice(remark.wordings) else panic("every remark has a wording")
+  @urgency = remark.urgency
+  @age = 0
+  true
+}
+
+fn Commentator.follow_the_lead(edit self, race: Race) {
+  leader = race.sole_leader()
+  if leader != @leader {
+    @leader = leader
+    @lead_frames = 0
+    @is_lead_reported = false
+  }
+
+  @lead_frames += 1
+  id = leader else return
+  if @is_lead_reported or @lead_frames < settled_lead or race.is_over { return }
+  :standing(:perch(perch)) = race.stances[id] else return
+  name = race.flock[id].name
+  @is_lead_reported = @offer(remark(:news, [
+    "{name} is top hen, on perch {perch + 1}. Nobody breathe.",
+    "It's {name} in the lead, and she's pretending that she planned it.",
+    "{name} is highest now, and looking down her beak at everyone.",
+    "The roost swings, and {name} comes out on top!",
+  ]))
+}
+
+fn time_check(race: Race) -> Text? {
+  if race.is_over { return verdict(race) }
+  big = try race.flock.max_by(hen => hen.weight)
+  if race.frame == 3 * frames_per_second {
+    return "The big one tonight is {big.name}, at {big.weight_text()}. Watch where she sits."
+  }
+
+  left = sundown - race.frame
+  if left == 30 * frames_per_second {
+    return "Half a minute left, and the shadows are lengthening."
+  }
+
+  if left == 10 * frames_per_second { return "Ten seconds of sun! It's now or never, ladies." }
+  if left == 0 {
+    "Sundown! It's too dark to take off. Let the poles settle..."
+  } else {
+    none
+  }
+}
+
+fn verdict(race: Race) -> Text {
+  winners = race.leaders()
+  [winner] = winners else return "Last light, and it's a dead heat: {names(race, winners)}!"
+  name = race.flock[winner].name
+  match race.stances[winner].place() {
+    :rafters(_) => "Last light! {name} is Top Hen, from the rafters, entirely by accident!"
+    :perch(perch) => "Last light! {name} is Top Hen, on perch {perch + 1}!"
+    :straw(_) => "Last light! {name} is Top Hen!"
+  }
+}
+
+pub fn names(race: Race, ids: [HenId]) -> Text { ids.map(id => race.flock[id].name).join(" & ") }
+
+fn remark(urgency: Urgency, take wordings: List<Text>) -> Remark { Remark { urgency, wordings } }
+
+fn Commentator.describe(self, evening: Evening, event: Event) -> Remark? {
+  hens = evening.race.flock
+  match event {
+    :took_off(id, from, to) => describe_takeoff(evening, id, from, to)
+    :landed(id, :perch(perch), _) => if hens[id].build is :big {
+      remark(:news, [
+        "{hens[id].name} lands on {perch + 1}, and the whole roost groans.",
+        "Down comes {hens[id].name} on {perch + 1}, and down goes {perch + 1}.",
+      ])
+    } else {
+      remark(:chatter, ["{hens[id].name} claims perch {perch + 1}. It starts sinking at once."])
+    }
+    :landed(id, :straw(_), :tumbling) => remark(:chatter, [
+      "{hens[id].name} sulks in the straw, with her back to everybody.",
+      "{hens[id].name} isn't speaking to anyone.",
+    ])
+    :landed(_, _, _) => none
+    :shoved(id, loser) => remark(:news, [
+      "{hens[id].name} shoves {hens[loser].name} clean off! The referee is a worm, and says nothing.",
+      "{hens[id].name} arrives bottom first, and {hens[loser].name} is suddenly elsewhere.",
+      "Feathers everywhere! {hens[id].name} barges {hens[loser].name} into the straw.",
+      "{hens[loser].name} was there first. {hens[id].name} doesn't see how that's relevant.",
+    ])
+    :bounced(id, holder) => remark(:news, [
+      "{hens[id].name} bounces off {hens[holder].name} like a sock off a sofa.",
+      "{hens[holder].name} will not be moved. {hens[id].name} will, downward.",
+      "One peck from {hens[holder].name}, and {hens[id].name} remembers an errand on the floor.",
+    ])
+    :flung(id) => @describe_fling(evening.race, hens[id].name)
+  }
+}
+
+fn Commentator.describe_fling(self, race: Race, flier: Str) -> Remark {
+  remark(:bulletin, match @last_event {
+    some(:took_off(id, :perch(_), _)) => [
+      "{race.flock[id].name} hops off, and {flier} is FLUNG INTO THE RAFTERS!",
+      "Off gets {race.flock[id].name}, TWANG goes the pole, and {flier} is in the rafters!",
+    ]
+    some(:landed(id, :perch(_), _)) => [
+      "{race.flock[id].name} lands with a thump, and {flier} is FLUNG INTO THE RAFTERS!",
+    ]
+    else => ["The pole whips up, and {flier} is FLUNG INTO THE RAFTERS!"]
+  })
+}
+
+fn describe_takeoff(evening: Evening, id: HenId, from: Place, to: Place) -> Remark? {
+  hen = evening.race.flock[id]
+  reason = try evening.minds.of[id].plan?.reason
+  :perch(perch) = to else {
+    if reason is not :huff { return none }
+    return remark(:news, ["{hen.name} finds that she's lowest, and flounces off to sulk."])
+  }
+
+  if reason is :scheme(rival) {
+    rival_name = evening.race.flock[rival].name
+    return remark(:drama, [
+      "{hen.name} was waiting for {rival_name} to land. She slips across to {perch + 1}.",
+      "With {rival_name} weighing down one side, clever {hen.name} takes the other.",
+      "{hen.name} looks at {rival_name}, does a little sum, and makes for {perch + 1}.",
+    ])
+  }
+
+  if from is :rafters(_) {
+    return remark(:chatter, ["{hen.name} loses her grip on the rafters, and aims for {perch + 1}."])
+  }
+
+  remark(:chatter, [
+    match hen.temperament {
+      :chaser => "{hen.name} sees that {perch + 1} is high, and has learned nothing."
+      :schemer => "{hen.name} tires of waiting, and settles for {perch + 1}."
+      :bully => "{hen.name} rolls up her sleeves and heads for {perch + 1}."
+      :diva => "{hen.name} feels that perch {perch + 1} would suit her coloring."
+      :fidget => "{hen.name} is off to {perch + 1}, for no reason that she could give you."
+      :tagalong => "Little {hen.name} scrambles for {perch + 1}. What could go wrong?"
+    },
+  ])
+}
