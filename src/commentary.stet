@@ -48,6 +48,12 @@ pub fn Commentator.announce(edit self, take line: Text) {
   @age = 0
 }
 
+pub fn Commentator.say_good_night(edit self, race: Race) {
+  @announce(
+    "Darkness. Every hen is asleep where she stood. Good night, {names(race, race.leaders())}."
+  )
+}
+
 fn Commentator.offer(edit self, remark: Remark) -> Bool {
   is_more_urgent = Int(remark.urgency) > Int(@urgency)
   wait = match remark.urgency {

@@ -1,0 +1,134 @@
+// Everything that a viewer sees: the evening, its washes, its commentary and the fall of night.
+import ./commentary { Commentator }
+import ./evening { Evening }
+import ./flock { HenId, hen_count }
+import ./mobile { per_pixel }
+import ./race { Race, frames_per_second }
+import ./roost
+import ./wash { Wash }
+
+// How long darkness takes to fall after last light.
+pub const nightfall = 6 * frames_per_second
+
+// The row of pixels that's the floor.
+pub const floor_y = wash.height - 1
+
+pub type Pose = upright | wings_up | wings_down | upside_down | sulking | asleep
+
+// How to draw a hen. Her feet are on top of the pixel at (x, y), and y runs down the picture.
+pub data Figure { x: Int, y: Int, pose: Pose, faces_left: Bool }
+
+pub type Show {
+  pub readonly evening: Evening,
+  pub readonly wash: Wash,
+  pub readonly night: Int = 0,  // Frames since last light.
+  commentator: Commentator,
+  faces_left: [Bool; hen_count] = [false; hen_count],
+}
+
+pub fn Show.new(seed: u64) -> Show {
+  Show { evening: Evening.new(seed), wash: Wash.new(), commentator: Commentator.new(seed) }
+}
+
+pub fn Show.race(self) -> read Race { @evening.race }
+
+pub fn Show.commentary(self) -> Str { @commentator.line }
+
+pub fn Show.is_finished(self) -> Bool { @night >= nightfall }
+
+pub fn Show.step(edit self) {
+  if @race().is_over {
+    @night += 1
+    if @night == nightfall * 2 / 3 { @commentator.say_good_night(@evening.race) }
+  } else {
+    event = @evening.step()
+    @commentator.watch(@evening, event)
+  }
+
+  @wash.dry()
+  for id in flock.ids {
+    @turn(id)
+    @stain(id)
+  }
+}
+
+// A hen faces the way that she's flying. On landing she turns to the room, or sulks at the wall.
+fn Show.turn(edit self, id: HenId) {
+  x = @race().position(id).x
+  match copy @race().stances[id] {
+    :flying(flight) => {
+      goal_x = @race().point_of(flight.to).x
+      if goal_x != x { @faces_left[id] = goal_x < x }
+    }
+    :standing(_) => @faces_left[id] = (x > roost.width / 2) != @evening.minds.of[id].is_sulking
+  }
+}
+
+// A flapping hen splashes pigment about, and one who's standing only seeps.
+fn Show.stain(edit self, id: HenId) {
+  figure = @figure(id)
+  hen = @evening.race.flock[id]
+  (radius, amount) = match figure.pose {
+    :wings_down | :upside_down => (3 + hen.weight / 16, 50_000)
+    :wings_up => (2 + hen.weight / 16, 40_000)
+    :upright | :sulking | :asleep => (3 + hen.weight / 16, 1_500)
+  }
+
+  @wash.dab(hen.pigment, figure.x, figure.y - 3, radius, amount)
+}
+
+pub fn Show.figure(self, id: HenId) -> Figure {
+  at = @race().position(id)
+  Figure { x: at.x, y: pixel_row(at.height), pose: @pose(id), faces_left: @faces_left[id] }
+}
+
+fn Show.pose(self, id: HenId) -> Pose {
+  // They drop off one after another.
+  if @night > nightfall / 4 + 5 * id { return :asleep }
+  is_upstroke = (@race().frame + @night + id) % 4 < 2
+  flapping: Pose = if is_upstroke { :wings_up } else { :wings_down }
+  match @race().stances[id] {
+    :flying(flight) => if flight.motion is :flapping or is_upstroke {
+      flapping
+    } else {
+      :upside_down
+    }
+    :standing(:rafters(_)) => :upside_down
+    :standing(_) if @race().is_over and @race().leaders().has(id) => flapping
+    :standing(_) => if @evening.minds.of[id].is_sulking { :sulking } else { :upright }
+  }
+}
+
+// The row of pixels that's nearest to a height.
+pub fn pixel_row(height: Int) -> Int { floor_y - (height + per_pixel / 2).floor_div(per_pixel) }
+
+// The seconds until sundown, as in "0:42".
+pub fn Show.clock(self) -> Text {
+  seconds = max(race.sundown - @race().frame, 0).ceil_div(frames_per_second)
+  "{seconds / 60}:{(seconds % 60).zero_pad(2)}"
+}
+
+// The final order, highest first. A pixel is 5 cm.
+pub fn Show.results(self) -> List<Text> {
+  final = @race()
+  winners = final.leaders()
+  var lines: List<Text> = ["Top Hen: {commentary.names(final, winners)} (seed {@evening.seed})"]
+  for id in flock.ids.sorted_by(id => -final.position(id).height) {
+    hen = final.flock[id]
+    height = final.position(id).height
+    rank = 1 + flock.ids.count(other => final.position(other).height > height)
+    centimeters = (F64(height) * 5.0 / F64(per_pixel)).to_fixed(1).pad_start(5)
+    place = match final.stances[id].place() {
+      :straw(_) => "straw"
+      :perch(perch) => "perch {perch + 1}"
+      :rafters(_) => "rafters"
+    }
+
+    lines.push(
+      "{rank}. {hen.name.pad_end(6)} {centimeters} cm  {place.pad_end(7)}  {hen.weight_text()}  "
+        + hen.temperament.description
+    )
+  }
+
+  lines
+}

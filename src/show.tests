@@ -1,0 +1,34 @@
+test "night finds every hen asleep where she stood at last light" {
+  var show = Show.new(u64(each(0..4)))
+  while not show.race().is_over { show.step() }
+  at_last_light = flock.ids.map(id => show.race().position(id))
+  expect flock.ids.all(id => show.figure(id).pose is not :asleep)
+
+  while not show.is_finished() { show.step() }
+  expect flock.ids.map(id => show.race().position(id)) == at_last_light
+  expect flock.ids.all(id => show.figure(id).pose is :asleep)
+  expect show.commentary().starts_with("Darkness.")
+
+  winners = commentary.names(show.race(), show.race().leaders())
+  expect show.results()[0].starts_with("Top Hen: {winners} (")
+  expect show.results()[1].starts_with("1. {show.race().flock[show.race().leaders()[0]].name} ")
+}
+
+test "a hen stains the air that she flaps through" {
+  var show = Show.new(1)
+  while show.race().stances[0] is :standing(_) { show.step() }
+  for _ in 0..5 { show.step() }
+  passed = show.figure(0)
+  for _ in 0..10 { show.step() }
+  expect show.figure(0).x != passed.x
+  expect show.wash.at(passed.x, passed.y - 3)[Int(show.race().flock[0].pigment)] > 20_000
+}
+
+test "the clock counts down to sundown and stops" {
+  var show = Show.new(1)
+  expect show.clock() == "1:00"
+  for _ in 0..frames_per_second { show.step() }
+  expect show.clock() == "0:59"
+  while not show.is_finished() { show.step() }
+  expect show.clock() == "0:00"
+}
