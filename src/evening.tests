@@ -29,7 +29,7 @@ test "the winners are the hens whom the laws of levers leave highest" (seed: u64
 
 fn model_height(race: Race, id: Int) -> F64 {
   place = race.stances[id].place()
-  :perch(perch) = place else return if place is :rafters(_) { 36.0 } else { 0.0 }
+  :perch(perch) = place else return if place is :rafters(_) { 35.0 } else { 0.0 }
   var height = F64(race.roost.mobile.levels[perch])
   for pole in race.roost.mobile.poles {
     var torque = 0.0

@@ -5,7 +5,7 @@ import ./mobile { Lever, Mobile, Perch, Pole, Stiffness, per_pixel, perch_count 
 
 // The size of the henhouse, in pixels. A pixel is a column wide and half a row high.
 pub const width = 80
-pub const rafter_pixels = 36  // How high the feet of a hen in the rafters are.
+pub const rafter_pixels = 35  // How high the feet of a hen in the rafters are.
 
 // The outermost perches leave room for half a hen beside each wall.
 const first_x = 5
@@ -122,7 +122,7 @@ fn Builder.hang(edit self, edit rng: Rng, seesaws: [Seesaw], tier: Tier, hook_le
   pivot_x = pivot_of(seesaws)
   first_perch = seesaws[0].first_perch
   if seesaws is [seesaw] {
-    level = rng.between(17, 20)
+    level = rng.between(16, 19)
     for at, offset in seesaw.offsets {
       @levels[first_perch + at] = level * per_pixel
       @perch_xs[first_perch + at] = pivot_x + offset

@@ -10,8 +10,12 @@ import ./wash { Wash }
 // How long darkness takes to fall after last light.
 pub const nightfall = 6 * frames_per_second
 
-// The row of pixels that's the floor.
-pub const floor_y = wash.height - 1
+// The size of the picture in text. Each row is two pixels high.
+pub const columns = wash.width
+pub const rows = wash.height / 2
+
+// The row of pixels where the floor starts.
+pub const floor_y = wash.height - 2
 
 pub type Pose = upright | wings_up | wings_down | upside_down | sulking | asleep
 
@@ -39,7 +43,7 @@ pub fn Show.is_finished(self) -> Bool { @night >= nightfall }
 pub fn Show.step(edit self) {
   if @race().is_over {
     @night += 1
-    if @night == nightfall * 2 / 3 { @commentator.say_good_night(@evening.race) }
+    if @night == nightfall { @commentator.say_good_night(@evening.race) }
   } else {
     event = @evening.step()
     @commentator.watch(@evening, event)
@@ -50,6 +54,12 @@ pub fn Show.step(edit self) {
     @turn(id)
     @stain(id)
   }
+}
+
+// Runs on until there's a new line of commentary, or the show ends.
+pub fn Show.step_to_next_remark(edit self) {
+  before = @commentator.line
+  while @commentator.line == before and not @is_finished() { @step() }
 }
 
 // A hen faces the way that she's flying. On landing she turns to the room, or sulks at the wall.
@@ -102,11 +112,30 @@ fn Show.pose(self, id: HenId) -> Pose {
 // The row of pixels that's nearest to a height.
 pub fn pixel_row(height: Int) -> Int { floor_y - (height + per_pixel / 2).floor_div(per_pixel) }
 
+// How far down the picture the middle of a rod is at `x`, in pixels.
+pub fn Show.rod_y(self, rod_index: Size, x: Int) -> F64 {
+  F64(floor_y) + 0.5 - F64(@race().roost.rod_height(rod_index, x)) / F64(per_pixel)
+}
+
+// The rows of text that a rod's cord hangs through, as (first, last).
+pub fn Show.cord_rows(self, rod_index: Size) -> (Int, Int) {
+  rod = @race().roost.rods[rod_index]
+  pivot_y = pixel_row(@race().roost.rod_height(rod_index, rod.pivot_x))
+  ((pivot_y - rod.cord) / 2 + 1, pivot_y / 2 - 1)
+}
+
+// Whether to mark her as a leader. Nobody leads from the straw.
+pub fn Show.is_starred(self, id: HenId) -> Bool {
+  @race().leaders().has(id) and @race().position(id).height > 0
+}
+
 // The seconds until sundown, as in "0:42".
 pub fn Show.clock(self) -> Text {
   seconds = max(race.sundown - @race().frame, 0).ceil_div(frames_per_second)
   "{seconds / 60}:{(seconds % 60).zero_pad(2)}"
 }
+
+pub fn Show.banner(self) -> Text { " TOP HEN AT SUNDOWN   seed {@evening.seed}   {@clock()} " }
 
 // The final order, highest first. A pixel is 5 cm.
 pub fn Show.results(self) -> List<Text> {

@@ -1,0 +1,108 @@
+// Draws the show in ASCII, for a pipe or a terminal that's too plain for watercolors.
+import ./flock { Build, Pigment }
+import ./show { Figure, Show, columns, pixel_row, rows }
+import ./wash
+
+type Mark { glyph: Char = ' ', pigment: Pigment? = none }
+type Sheet { marks: List<Mark> = List.filled(columns * rows, Mark {}) }
+
+table ansi_color(pigment: Pigment) -> Int {
+  :madder      => 31
+  :viridian    => 32
+  :ochre       => 33
+  :ultramarine => 34
+  :violet      => 35
+  :cerulean    => 36
+}
+
+// Colors the text with the nearest of a terminal's basic colors.
+pub fn tinted(text: Str, pigment: Pigment) -> Text {
+  "\u{1b}[{ansi_color(pigment)}m{text}\u{1b}[0m"
+}
+
+pub fn draw(show: Show, has_color: Bool) -> List<Text> {
+  var sheet = Sheet {}
+  sheet.draw_washes(show)
+  sheet.write(0, 0, "#".repeat(columns))
+  sheet.write(0, rows - 1, "\"".repeat(columns))
+  sheet.write(2, rows - 1, show.banner())
+  sheet.draw_roost(show)
+  for id in flock.ids { sheet.draw_hen(show, id) }
+
+  sheet.marks.chunks(columns).map(
+    row => row
+      .map(mark => {
+        if has_color and mark.pigment is some(pigment) {
+          tinted("{mark.glyph}", pigment)
+        } else {
+          "{mark.glyph}"
+        }
+      })
+      .join("")
+  )
+}
+
+// Whatever falls off the edge is left out.
+fn Sheet.write(edit self, column: Int, row: Int, text: Str, pigment: Pigment? = none) {
+  for at, glyph in text.char_list() {
+    if 0 <= column + at < columns and 0 <= row < rows {
+      @marks[row * columns + column + at] = Mark { glyph, pigment }
+    }
+  }
+}
+
+// Every other cell is left blank, so that a wash looks lighter than a pole.
+fn Sheet.draw_washes(edit self, show: Show) {
+  for row in 0..rows {
+    for column in row % 2..columns by 2 {
+      stain = show.wash.at(column, 2 * row)
+      pigment = Pigment.all.max_by(each => stain[Int(each)]) else continue
+      if stain[Int(pigment)] > wash.saturated / 2 { @write(column, row, ".", pigment) }
+    }
+  }
+}
+
+fn Sheet.draw_roost(edit self, show: Show) {
+  roost = show.race().roost
+  for at, rod in roost.rods {
+    (first, last) = show.cord_rows(at)
+    for row in first..=last { @write(rod.pivot_x, row, "|") }
+    for x in rod.pivot_x - rod.left..=rod.pivot_x + rod.right {
+      third = (show.rod_y(at, x) * 1.5).floor().to_int() else panic("a rod is in the henhouse")
+      @write(x, third.floor_div(3), ["~", "-", "_"][third.floor_mod(3)])
+    }
+  }
+
+  for perch, x in roost.perch_xs {
+    @write(x - 1, pixel_row(roost.mobile.height(perch)) / 2, "[{perch + 1}]")
+  }
+}
+
+fn Sheet.draw_hen(edit self, show: Show, id: flock.HenId) {
+  hen = show.race().flock[id]
+  figure = show.figure(id)
+  row = figure.y.floor_div(2) - 1
+  body = body_of(hen.build, hen.initial(), figure)
+  above = match figure.pose {
+    :wings_up => "\\ /"
+    :wings_down => "/ \\"
+    :upside_down => "Y Y"
+    :sulking => "hmf"
+    :asleep => "z Z"
+    :upright => if figure.faces_left { ",  " } else { "  ," }
+  }
+
+  @write(figure.x - 1, row - 1, above, hen.pigment)
+  if show.is_starred(id) { @write(figure.x, row - 1, "*", hen.pigment) }
+  @write(figure.x - body.size / 2, row, body, hen.pigment)
+}
+
+fn body_of(build: Build, initial: Char, figure: Figure) -> Text {
+  plump = match build {
+    :bantam => "{initial}"
+    :middling => "({initial})"
+    :big => "(({initial}))"
+  }
+
+  if figure.faces_left { "<{plump}/" } else { "\\{plump}>" }
+}
