@@ -1,24 +1,51 @@
 // Puts a whole frame together as lines of text: the picture, the flock and the commentary.
 import colors { ColorSupport }
-import ./flock
-import ./show { Show }
+import ./flock { HenId }
+import ./paint { Cell, Depth, Rgb, rgb }
+import ./painting
+import ./show { Show, columns }
 import ./sketch
 
 pub const line_count = show.rows + 2
 
 pub fn lines(show: Show, support: ColorSupport) -> List<Text> {
-  has_color = support is not :plain | :no_color
-  sketch.draw(show, has_color) + [legend(show, has_color), " {show.commentary()}"]
+  match support {
+    :plain | :no_color => sketched(show, has_color: false)
+    :ansi16 => sketched(show, has_color: true)
+    :ansi256 => painted(show, :indexed)
+    :true_color => painted(show, :full)
+  }
 }
 
-// Each hen's name and weight, in her own color, with a star for the leader.
-fn legend(show: Show, has_color: Bool) -> Text {
-  flock.ids
-    .map(id => {
-      hen = show.race().flock[id]
-      star = if show.is_starred(id) { "*" } else { " " }
-      entry = "{star}{hen.name} {hen.weight_text()}".pad_end(13)
-      if has_color { sketch.tinted(entry, hen.pigment) } else { entry }
-    })
-    .join("")
+fn sketched(show: Show, has_color: Bool) -> List<Text> {
+  legend = flock.ids.map(id => {
+    entry = legend_entry(show, id, "*")
+    if has_color { sketch.tinted(entry, show.race().flock[id].pigment) } else { entry }
+  })
+
+  sketch.draw(show, has_color) + [legend.join(""), " {show.commentary()}"]
+}
+
+const slate = rgb(0x201820)
+const chalk = rgb(0xfff4e0)
+
+fn painted(show: Show, depth: Depth) -> List<Text> {
+  var cells = painting.draw(show)
+  for id, hen in show.race().flock {
+    cells.append(caption(legend_entry(show, id, "★"), paint.hue(hen.pigment).mix(chalk, 0.35)))
+  }
+
+  cells.append(caption(" ".repeat(columns - cells.size % columns), chalk))
+  cells.append(caption(" {show.commentary()}".pad_end(columns), chalk))
+  cells.chunks(columns).map(row => paint.encode(row, depth))
+}
+
+fn caption(text: Str, ink: Rgb) -> List<Cell> {
+  text.char_list().map(glyph => Cell { glyph, ink, paper: slate })
+}
+
+// A hen's name and weight, with a star if she's leading. Six of these fill a line.
+fn legend_entry(show: Show, id: HenId, star: Str) -> Text {
+  hen = show.race().flock[id]
+  (if show.is_starred(id) { "{star}" } else { " " }) + "{hen.name} {hen.weight_text()}".pad_end(12)
 }

@@ -117,13 +117,6 @@ pub fn Show.rod_y(self, rod_index: Size, x: Int) -> F64 {
   F64(floor_y) + 0.5 - F64(@race().roost.rod_height(rod_index, x)) / F64(per_pixel)
 }
 
-// The rows of text that a rod's cord hangs through, as (first, last).
-pub fn Show.cord_rows(self, rod_index: Size) -> (Int, Int) {
-  rod = @race().roost.rods[rod_index]
-  pivot_y = pixel_row(@race().roost.rod_height(rod_index, rod.pivot_x))
-  ((pivot_y - rod.cord) / 2 + 1, pivot_y / 2 - 1)
-}
-
 // Whether to mark her as a leader. Nobody leads from the straw.
 pub fn Show.is_starred(self, id: HenId) -> Bool {
   @race().leaders().has(id) and @race().position(id).height > 0

@@ -65,8 +65,8 @@ fn Sheet.draw_washes(edit self, show: Show) {
 fn Sheet.draw_roost(edit self, show: Show) {
   roost = show.race().roost
   for at, rod in roost.rods {
-    (first, last) = show.cord_rows(at)
-    for row in first..=last { @write(rod.pivot_x, row, "|") }
+    pivot_y = pixel_row(roost.rod_height(at, rod.pivot_x))
+    for row in (pivot_y - rod.cord) / 2 + 1..pivot_y / 2 { @write(rod.pivot_x, row, "|") }
     for x in rod.pivot_x - rod.left..=rod.pivot_x + rod.right {
       third = (show.rod_y(at, x) * 1.5).floor().to_int() else panic("a rod is in the henhouse")
       @write(x, third.floor_div(3), ["~", "-", "_"][third.floor_mod(3)])

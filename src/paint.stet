@@ -1,0 +1,113 @@
+// Colors, how pigments mix, and how to ask a terminal for them.
+import arrays
+import ./flock { Pigment }
+
+// Each channel runs from 0 to 1.
+pub data Rgb { red: F64, green: F64, blue: F64 }
+
+pub fn rgb(hex: Int) -> Rgb {
+  Rgb {
+    red: F64(hex >> 16) / 255.0,
+    green: F64((hex >> 8) & 255) / 255.0,
+    blue: F64(hex & 255) / 255.0,
+  }
+}
+
+// The color of a pigment at full strength on white paper.
+pub table hue(pigment: Pigment) -> Rgb {
+  :madder      => rgb(0xd02c50)
+  :ochre       => rgb(0xd87c08)
+  :viridian    => rgb(0x2c9444)
+  :cerulean    => rgb(0x0c9cb8)
+  :ultramarine => rgb(0x3450d0)
+  :violet      => rgb(0x9c38b8)
+}
+
+pub fn Rgb.mix(self, other: Rgb, share: F64) -> Rgb {
+  Rgb {
+    red: @red + (other.red - @red) * share,
+    green: @green + (other.green - @green) * share,
+    blue: @blue + (other.blue - @blue) * share,
+  }
+}
+
+// This color as it's seen through a transparent layer. Layers only take light away, as watercolors
+// do, so blue over yellow makes green.
+pub fn Rgb.glazed(self, layer: Rgb, strength: F64) -> Rgb {
+  Rgb {
+    red: @red * layer.red.pow(strength),
+    green: @green * layer.green.pow(strength),
+    blue: @blue * layer.blue.pow(strength),
+  }
+}
+
+pub fn Rgb.lightness(self) -> F64 { 0.3 * @red + 0.59 * @green + 0.11 * @blue }
+
+fn Rgb.bytes(self) -> [Int; 3] {
+  arrays.map([@red, @green, @blue], channel => (channel * 255.0).round().to_int_clamped(0, 255))
+}
+
+pub type Depth = indexed | full
+
+// The part of an escape sequence that follows 38 or 48.
+pub fn Rgb.code(self, depth: Depth) -> Text {
+  [red, green, blue] = @bytes()
+  match depth {
+    :full => "2;{red};{green};{blue}"
+    :indexed => "5;{nearest_index(red, green, blue)}"
+  }
+}
+
+const cube_levels = [0, 95, 135, 175, 215, 255]
+
+fn nearest_level(channel: Int) -> Int {
+  cube_levels.find_min_by(level => (level - channel).abs()) else panic("there are six levels")
+}
+
+// Only the color cube is used, since the gray ramp would turn pale washes to mud.
+fn nearest_index(red: Int, green: Int, blue: Int) -> Int {
+  16 + 36 * nearest_level(red) + 6 * nearest_level(green) + nearest_level(blue)
+}
+
+// One character on the screen.
+pub data Cell { glyph: Char, ink: Rgb, paper: Rgb }
+
+// Colors are only sent when they change, and the line leaves none set.
+pub fn encode(cells: [Cell], depth: Depth) -> Text {
+  var line = "", ink = "", paper = ""
+  for cell in cells {
+    new_ink = cell.ink.code(depth)
+    new_paper = cell.paper.code(depth)
+    if new_paper != paper {
+      line.add("\u{1b}[48;{new_paper}m")
+      paper = new_paper
+    }
+
+    if cell.glyph == ' ' or new_ink == paper {
+      line.push(' ')
+      continue
+    }
+
+    if new_ink != ink {
+      line.add("\u{1b}[38;{new_ink}m")
+      ink = new_ink
+    }
+
+    line.push_char(cell.glyph)
+  }
+
+  line + "\u{1b}[0m"
+}
+
+expect rgb(0xff8700).code(:full) == "2;255;135;0"
+expect rgb(0xff8700).code(:indexed) == "5;208"
+
+test "a color that doesn't change isn't sent again" {
+  cell = Cell { glyph: 'x', ink: rgb(0), paper: rgb(0xffffff) }
+  expect encode([cell, cell], :indexed) == "\u{1b}[48;5;231m\u{1b}[38;5;16mxx\u{1b}[0m"
+}
+
+test "blue over yellow makes green" {
+  mixed = rgb(0xffffff).glazed(hue(:ochre), 0.3).glazed(hue(:cerulean), 0.3)
+  expect mixed.green > mixed.red and mixed.green > mixed.blue
+}
