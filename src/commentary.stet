@@ -18,6 +18,7 @@ pub type Commentator {
   pub readonly line: Text = "Good evening! Six hens, one hanging roost, and a minute of daylight.",
   urgency: Urgency = :bulletin,
   age: Int = 0,
+  said: Set<Text> = Set(),
   last_event: Event? = none,
   leader: HenId? = none,
   lead_frames: Int = 0,
@@ -63,7 +64,9 @@ fn Commentator.offer(edit self, remark: Remark) -> Bool {
   }
 
   if @age < wait { return false }
-  @line = @rng.choice(remark.wordings) else panic("every remark has a wording")
+  fresh = remark.wordings.filter(wording => not @said.has(wording))
+  @line = @rng.choice(fresh) else @rng.choice(remark.wordings) else panic("a remark has a wording")
+  @said.add(@line)
   @urgency = remark.urgency
   @age = 0
   true

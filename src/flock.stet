@@ -38,11 +38,12 @@ pub data Hen {
 
 pub type Flock = [Hen; hen_count]
 
-// No two start with the same letter, so a hen can be marked and called by her initial.
+// No two start with the same letter, so a hen can be marked and called by her initial. None is
+// over five letters, so that the whole flock fits on a line.
 const names: List<Text> = [
-  "Agnes", "Beryl", "Clover", "Dot", "Edna", "Fern", "Gladys", "Hattie", "Ida", "Joyce", "Kitty",
-  "Lottie", "Mabel", "Nutmeg", "Olive", "Pearl", "Queeny", "Rita", "Sybil", "Tansy", "Una", "Vera",
-  "Winnie", "Zelda",
+  "Agnes", "Beryl", "Cora", "Dot", "Edna", "Fern", "Greta", "Hetty", "Ida", "Joyce", "Kitty",
+  "Lotte", "Mabel", "Nell", "Olive", "Pearl", "Quill", "Rita", "Sybil", "Tansy", "Una", "Vera",
+  "Wilma", "Zelda",
 ]
 
 pub fn hatch(edit rng: Rng) -> Flock {

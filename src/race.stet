@@ -238,7 +238,7 @@ fn Race.clout(self, id: HenId) -> Int {
 }
 
 // How far a perch has to be about to rise to throw a hen, for each 100 g of her weight.
-const fling_lurch = per_pixel * 3 / 10
+const fling_lurch = per_pixel * 28 / 100
 
 fn Race.fling_somebody(edit self) -> Event? {
   proved require not @is_over

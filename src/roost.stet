@@ -34,15 +34,15 @@ const plans: List<List<Int>> = [[3, 3, 3], [4, 3, 2], [3, 2, 2, 2]]
 // `dip` is the limit, in pixels, of how far a pole's longer arm can sink. The top pole carries the
 // most, so it's the stiffest.
 table Tier | dip: Int | stiffness: Stiffness {
-  top      | 6        | 500
-  middle   | 5        | 300
-  seesaw   | 6        | 160
+  top      | 5        | 500
+  middle   | 4        | 300
+  seesaw   | 7        | 160
 }
 
 pub fn Roost.new(edit rng: Rng) -> Roost {
   seesaws = lay_out_seesaws(edit rng)
   var builder = Builder {}
-  builder.hang(edit rng, seesaws, :top, rafter_pixels + 3)
+  builder.hang(edit rng, seesaws, :top, rafter_pixels + 4)
   Roost {
     mobile: Mobile.new(builder.poles, builder.levels),
     rods: builder.rods,
@@ -122,7 +122,7 @@ fn Builder.hang(edit self, edit rng: Rng, seesaws: [Seesaw], tier: Tier, hook_le
   pivot_x = pivot_of(seesaws)
   first_perch = seesaws[0].first_perch
   if seesaws is [seesaw] {
-    level = rng.between(16, 19)
+    level = rng.between(14, 17)
     for at, offset in seesaw.offsets {
       @levels[first_perch + at] = level * per_pixel
       @perch_xs[first_perch + at] = pivot_x + offset
@@ -136,7 +136,7 @@ fn Builder.hang(edit self, edit rng: Rng, seesaws: [Seesaw], tier: Tier, hook_le
   right = seesaws[left.size..]
   offsets = List.filled(count_perches(left), pivot_of(left) - pivot_x)
     + List.filled(count_perches(right), pivot_of(right) - pivot_x)
-  level = hook_level - 5
+  level = hook_level - 6
   @add_pole(tier, offsets, pivot_x, first_perch, level, hook_level)
   @hang(edit rng, left, :middle, level)
   @hang(edit rng, right, :middle, level)

@@ -56,10 +56,13 @@ pub fn Show.step(edit self) {
   }
 }
 
-// Runs on until there's a new line of commentary, or the show ends.
+// Runs on until there's a new line of commentary, or the show ends. A fling is seen through.
 pub fn Show.step_to_next_remark(edit self) {
   before = @commentator.line
   while @commentator.line == before and not @is_finished() { @step() }
+  while @race().stances.any(stance => stance is :flying(flight) and flight.motion is :flung) {
+    @step()
+  }
 }
 
 // A hen faces the way that she's flying. On landing she turns to the room, or sulks at the wall.
@@ -147,7 +150,7 @@ pub fn Show.results(self) -> List<Text> {
     }
 
     lines.push(
-      "{rank}. {hen.name.pad_end(6)} {centimeters} cm  {place.pad_end(7)}  {hen.weight_text()}  "
+      "{rank}. {hen.name.pad_end(5)} {centimeters} cm  {place.pad_end(7)}  {hen.weight_text()}  "
         + hen.temperament.description
     )
   }

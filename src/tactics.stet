@@ -121,7 +121,7 @@ fn best_move(race: Race, id: HenId, place: Place, perches: [Perch]) -> Perch? {
   best = try perches.max_by(perch => height_after_move(race, id, place, perch))
   :perch(own) = place else return best
   gain = height_after_move(race, id, place, best) - height_after_move(race, id, place, own)
-  if gain > mobile.per_pixel { best } else { none }
+  if gain > mobile.per_pixel / 2 { best } else { none }
 }
 
 fn height_after_move(race: Race, id: HenId, from: Place, to: Perch) -> Int {
