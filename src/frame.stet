@@ -8,6 +8,7 @@ import ./sketch
 
 pub const line_count = show.rows + 2
 
+// Every line is full width, so it covers whatever was there before.
 pub fn lines(show: Show, support: ColorSupport) -> List<Text> {
   match support {
     :plain | :no_color => sketched(show, has_color: false)
@@ -23,7 +24,7 @@ fn sketched(show: Show, has_color: Bool) -> List<Text> {
     if has_color { sketch.tinted(entry, show.race().flock[id].pigment) } else { entry }
   })
 
-  sketch.draw(show, has_color) + [legend.join(""), " {show.commentary()}"]
+  sketch.draw(show, has_color) + [legend.join("") + "  ", commentary(show)]
 }
 
 const slate = rgb(0x201820)
@@ -36,9 +37,11 @@ fn painted(show: Show, depth: Depth) -> List<Text> {
   }
 
   cells.append(caption(" ".repeat(columns - cells.size % columns), chalk))
-  cells.append(caption(" {show.commentary()}".pad_end(columns), chalk))
+  cells.append(caption(commentary(show), chalk))
   cells.chunks(columns).map(row => paint.encode(row, depth))
 }
+
+fn commentary(show: Show) -> Text { " {show.commentary()}".pad_end(columns) }
 
 fn caption(text: Str, ink: Rgb) -> List<Cell> {
   text.char_list().map(glyph => Cell { glyph, ink, paper: slate })

@@ -1,9 +1,10 @@
-// The command line, and the loop that prints the show.
+// The command line. A terminal gets the animation, and anything else gets stills.
 import cli
 import colors { ColorSupport }
 import io
 import terminal
 import ./frame
+import ./live
 import ./show { Show }
 
 // Six watercolor hens race to be highest on a hanging roost when the sun goes down.
@@ -37,11 +38,16 @@ fn print_stills(edit show: Show, support: ColorSupport) {
   }
 }
 
+fn can_animate() -> Bool { Terminal.is_terminal(:output) and Env.get("TERM") != "dumb" }
+
 fn run(options: Options) {
   // A short seed is easy to type again.
   var show = Show.new(options.seed else u64(Random.below(1_000_000)))
-  print_stills(edit show, color_support(options.color))
-  print_lines(show.results())
+  support = color_support(options.color)
+  if can_animate() { live.play(edit show, support) } else { print_stills(edit show, support) }
+
+  // A show that's interrupted has no winner.
+  if show.race().is_over { print_lines(show.results()) }
 }
 
 fn main() -> u8 {

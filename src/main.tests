@@ -1,5 +1,7 @@
 // These tests run the real main on a simulated machine.
-import server/scenarios { run_command, start_command }
+import tasks
+import extra/tui
+import server/scenarios { HostProcess, run_command, start_command }
 
 fn with_tool(scene: fn()) { scenarios.run(main, autostart: false, scene) }
 
@@ -39,5 +41,49 @@ test "a reader that goes away ends the program quietly" with scenarios {
     process.close_output()
     expect process.wait_for_exit(1m) == 141
     expect process.stderr() == ""
+  })
+}
+
+// What a terminal of this size shows by now.
+fn screen(process: HostProcess, columns: Int = 80, rows: Int = 24) -> List<Text> {
+  var pane = tui.Pane.new(columns, rows, 0)
+  _ = pane.push(process.terminal_output().bytes)
+  pane.frame(0).text().lines().map(line => "{line}")
+}
+
+test "a terminal gets an animation in real time, with the same result as the stills"
+    with scenarios {
+  with_tool(() => {
+    process = start_command("--seed 7 --color off", has_terminal: true)
+    _ = tasks.sleep(10.5s)
+    expect screen(process)[20].contains("seed 7   0:50")
+    expect process.wait_for_exit(50s) is none
+    expect process.wait_for_exit(20s) == 0
+
+    results = run_command("--seed 7").stdout.lines().last_items(7).join("\n")
+    expect screen(process).join("\n").contains(results)
+  })
+}
+
+test "a short window keeps the commentary, and says what it needs" with scenarios {
+  with_tool(() => {
+    process = start_command("--seed 7 --color off", has_terminal: true)
+    process.resize(60, 12)
+    _ = tasks.sleep(1s)
+    lines = screen(process, 60, 12)
+    expect lines[10].starts_with(" Good evening!") and lines[11].contains("80x24")
+    process.signal(:kill)
+  })
+}
+
+test "Ctrl-C stops the show at once, with the cursor back and no winner" with scenarios {
+  with_tool(() => {
+    process = start_command("--seed 7 --color full", has_terminal: true)
+    _ = tasks.sleep(500ms)
+    process.signal(:int)
+    expect process.wait_for_exit(100ms) == 130
+    output = process.terminal_output()
+    expect output.count("\u{1b}[?25l") == output.count("\u{1b}[?25h")
+    expect not output.contains("Top Hen:")
   })
 }

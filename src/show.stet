@@ -135,6 +135,8 @@ pub fn Show.banner(self) -> Text { " TOP HEN AT SUNDOWN   seed {@evening.seed}  
 
 // The final order, highest first. A pixel is 5 cm.
 pub fn Show.results(self) -> List<Text> {
+  require @race().is_over
+
   final = @race()
   winners = final.leaders()
   var lines: List<Text> = ["Top Hen: {commentary.names(final, winners)} (seed {@evening.seed})"]

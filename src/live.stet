@@ -1,0 +1,64 @@
+// Plays the show on a terminal, by printing each frame's lines over the last. The terminal stays in
+// its usual line mode, and the cursor waits on a prompt line below the frame.
+import colors { ColorSupport }
+import io
+import sockets
+import tasks
+import ./frame
+import ./race { frames_per_second }
+import ./show { Show }
+
+const frame_time = 1s / frames_per_second
+
+// Saves and hides the cursor, turns off wrapping and goes to the top. The last part asks the
+// terminal not to show the frame until it's whole.
+const begin_frame = "\u{1b}7\u{1b}[?25l\u{1b}[?7l\u{1b}[H\u{1b}[?2026h"
+const end_frame = "\u{1b}[?2026l\u{1b}[?7h\u{1b}[?25h\u{1b}8"
+const clear_screen = "\u{1b}[2J"
+const clear_line = "\r\u{1b}[2K"
+
+type Window { columns: Int, rows: Int }
+
+fn window() -> Window {
+  :ok(width, height) = Terminal.size(:output) else return Window { columns: 80, rows: 24 }
+  Window { columns: width, rows: height }
+}
+
+// A short window loses the top of the picture, so that the screen never scrolls.
+fn Window.frame_rows(self) -> Size { (@rows - 1).clamp(0, frame.line_count) }
+
+fn Window.prompt(self) -> Text {
+  fits = @columns >= show.columns and @rows > frame.line_count
+  words = if fits { "" } else { "(needs 80x24) " }
+  "\u{1b}[{@frame_rows() + 1};1H\u{1b}[J{words}"
+}
+
+pub fn play(edit show: Show, support: ColorSupport) {
+  // A signal in the middle of a frame would leave the cursor hidden and the colors on.
+  (_, received) = sockets.until_signal([:int, :term, :hup], 2s, () => {
+    animate(edit show, support) catch io.Error { reason: :canceled, .. } {}
+  })
+
+  io.write_stdout("\u{1b}[0m{clear_line}")
+  if received is some(signal) { Signals.exit_with_signal(signal) }
+}
+
+fn animate(edit show: Show, support: ColorSupport) {
+  var last_window: Window? = none, due = Clock.monotonic()
+  loop {
+    current = window()
+    if current != last_window { io.write_stdout("{clear_screen}{current.prompt()}") }
+    last_window = current
+    lines = frame.lines(show, support).last_items(current.frame_rows()).map(line => "{line}\n")
+    io.write_stdout("{begin_frame}{lines.join("")}{end_frame}")
+    if show.is_finished() { break }
+
+    // After a stall the show carries on from where it was, and doesn't rush to catch up.
+    due = max(due + frame_time, Clock.monotonic())
+    if tasks.sleep(due - Clock.monotonic()) is not :woke { return }
+    show.step()
+  }
+
+  // This leaves time to see the sleepers before the results scroll the picture up.
+  _ = tasks.sleep(2s)
+}
