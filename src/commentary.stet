@@ -181,6 +181,10 @@ fn describe_takeoff(evening: Evening, id: HenId, from: Place, to: Place) -> Rema
     return remark(:news, ["{hen.name} finds that she's lowest, and flounces off to sulk."])
   }
 
+  if reason is :advice {
+    return remark(:news, ["{hen.name} takes your advice, and flaps off to {perch + 1}."])
+  }
+
   if reason is :scheme(rival) {
     rival_name = evening.race.flock[rival].name
     return remark(:drama, [

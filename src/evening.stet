@@ -1,5 +1,6 @@
-// One evening in the henhouse, a frame at a time. Everything in it comes from its seed.
+// One evening in the henhouse, a frame at a time. It depends only on its seed and on advice.
 import random { Rng }
+import ./advice { Advice }
 import ./flock
 import ./race { Event, Race }
 import ./roost { Roost }
@@ -18,6 +19,9 @@ pub fn Evening.new(seed: u64) -> Evening {
   minds = Minds.new(edit rng)
   Evening { seed, race, minds, rng }
 }
+
+// Returns false if she won't listen.
+pub fn Evening.advise(edit self, advice: Advice) -> Bool { @minds.hear(@race, advice) }
 
 // Moves on by one frame, and returns what happened in it.
 pub fn Evening.step(edit self) -> Event? {

@@ -1,5 +1,5 @@
-import ./flock { Build, Temperament, hen_count }
-import ./mobile { perch_count }
+import ./flock { Build, HenId, Temperament, hen_count }
+import ./mobile { Perch, perch_count }
 import ./race { frames_per_second, sundown }
 
 // Runs to last light, and returns all that happened.
@@ -108,4 +108,51 @@ test "chasers go for the highest perch, and schemers go opposite a heavy rival" 
   }
 
   expect chases > 100 and schemes > 100
+}
+
+fn Evening.wait(edit self, seconds: Int) {
+  for _ in 0..seconds * frames_per_second { _ = @step() }
+}
+
+test "a hen goes where she's told, and stays a while" (seed: u64, hen: HenId, perch: Perch) {
+  var evening = Evening.new(seed)
+  expect evening.advise(Advice { hen, target: :perch(perch) })
+  evening.wait(3)
+  expect evening.race.holder(perch) == hen
+  evening.wait(2)
+  expect evening.race.holder(perch) == hen
+  expect evening.advise(Advice { hen, target: :down })
+  evening.wait(2)
+  expect evening.race.stances[hen] is :standing(:straw(_))
+}
+
+test "a sulking hen won't listen" {
+  var evening = Evening.new(7)
+  while not evening.minds.of[4].is_sulking and not evening.race.is_over { _ = evening.step() }
+  expect not evening.advise(Advice { hen: 4, target: :perch(0) })
+}
+
+test "nothing is arranged: one late shout often changes the winner" {
+  var upsets = 0
+  for seed in u64(0)..40 {
+    var quiet = Evening.new(seed)
+    quiet.wait(55)
+    var heckled = copy quiet
+    _ = quiet.finish()
+    _ = heckled.advise(Advice { hen: quiet.race.leaders()[0], target: :down })
+    _ = heckled.finish()
+    if heckled.race.leaders() != quiet.race.leaders() { upsets += 1 }
+  }
+
+  expect upsets >= 30
+}
+
+test "the race ends however the crowd heckles" (seed: u64, shouts: List<(u8, Advice)>) {
+  var evening = Evening.new(seed)
+  for (delay, shout) in shouts {
+    for _ in 0..delay { _ = evening.step() }
+    _ = evening.advise(shout)
+  }
+
+  _ = evening.finish()
 }

@@ -1,4 +1,5 @@
 // Everything that a viewer sees: the evening, its washes, its commentary and the fall of night.
+import ./advice
 import ./commentary { Commentator }
 import ./evening { Evening }
 import ./flock { HenId, hen_count }
@@ -54,6 +55,30 @@ pub fn Show.step(edit self) {
     @turn(id)
     @stain(id)
   }
+}
+
+// Passes on a line that a viewer has typed. The commentary says how it went down.
+pub fn Show.shout(edit self, line: Str) {
+  if line.is_blank() or @race().is_over { return }
+  reply = @reply_to(line)
+  @commentator.announce(reply)
+}
+
+fn Show.reply_to(edit self, line: Str) -> Text {
+  if @race().frame >= race.sundown { return "Too late for advice. It's too dark to fly." }
+  heard =
+    advice.parse(line, @race().flock) else return "The hens look blank. Try {@example_shouts()}."
+
+  name = @race().flock[heard.hen].name
+  if not @evening.advise(heard) { return "{name} is sulking, and pretends not to hear." }
+  match heard.target {
+    :perch(perch) => "\"{name}! Perch {perch + 1}!\" yells the crowd, and {name} cocks her head."
+    :down => "\"{name}! Get down!\" yells the crowd, and {name} eyes the straw."
+  }
+}
+
+pub fn Show.example_shouts(self) -> Text {
+  "\"{@race().flock[0].name} 3\" or \"{@race().flock[1].name} down\""
 }
 
 // Runs on until there's a new line of commentary, or the show ends. A fling is seen through.

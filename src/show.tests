@@ -32,3 +32,23 @@ test "the clock counts down to sundown and stops" {
   while not show.is_finished() { show.step() }
   expect show.clock() == "0:00"
 }
+
+test "the commentary answers each shout, until last light" {
+  var show = Show.new(7)
+  show.shout("  ")
+  expect show.commentary().starts_with("Good evening!")
+  show.shout("fly, my pretties")
+  expect show.commentary() == `The hens look blank. Try "Quill 3" or "Hetty down".`
+  show.shout("u9")
+  expect show.commentary() == `"Una! Perch 9!" yells the crowd, and Una cocks her head.`
+
+  while show.race().frame < race.sundown - 1 { show.step() }
+  var late = copy show
+  late.step()
+  late.shout("u9")
+  expect late.commentary().starts_with(if late.race().is_over { "Last light" } else { "Too late" })
+
+  while not show.race().is_over { show.step() }
+  show.shout("u9")
+  expect show.commentary().starts_with("Last light")
+}

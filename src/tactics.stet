@@ -1,6 +1,7 @@
 // What each hen wants to do next. She knows only what a viewer can see.
 import arrays
 import random { Rng }
+import ./advice { Advice }
 import ./flock { HenId, hen_count }
 import ./mobile { Perch, perch_count }
 import ./race { Event, Place, Race, Wishes, frames_per_second }
@@ -11,14 +12,19 @@ pub const starting_frame = 5 * frames_per_second
 // A schemer counts a hen of this weight as a heavy rival.
 const heavy = 20
 
-pub type Reason = ambition | scheme(rival: HenId) | huff
+// How long a hen stays where a viewer has sent her.
+const obedience = 6 * frames_per_second
+
+pub type Reason = ambition | scheme(rival: HenId) | huff | advice
 
 pub data Plan { goal: Place, reason: Reason }
 
 pub type Mind {
   pub readonly plan: Plan? = none,  // It's kept until she next lands, to say why she's flying.
   pub readonly is_sulking: Bool = false,
-  restless_at: Int,  // The frame at which she'll look for a better place.
+  advised: Place? = none,    // Where a viewer has told her to go, once she has landed.
+  is_obeying: Bool = false,  // She's where a viewer told her to be, and has no ideas of her own.
+  restless_at: Int,          // The frame at which she'll look for a better place.
 }
 
 pub type Minds { pub readonly of: [Mind; hen_count] }
@@ -36,16 +42,31 @@ fn frames(edit rng: Rng, least: Duration, most: Duration) -> Int {
 pub fn Minds.wishes(edit self, race: Race, edit rng: Rng) -> Wishes {
   for id in flock.ids {
     edit mind = @of[id]
-    if race.stances[id] is :standing(place)
-        and mind.plan is none
-        and race.frame >= mind.restless_at {
-      mind.is_sulking = false
-      mind.plan = choose(race, id, place, edit rng)
-      if mind.plan is none { mind.restless_at = race.frame + frames(edit rng, 500ms, 2s) }
+    :standing(place) = race.stances[id] else continue
+    if mind.advised.take() is some(goal) {
+      mind.plan = if goal == place { none } else { Plan { goal, reason: :advice } }
+      mind.is_obeying = true
+      mind.restless_at = race.frame + obedience
+    } else if mind.plan is none and race.frame >= mind.restless_at {
+      mind = Mind {
+        plan: choose(race, id, place, edit rng),
+        restless_at: race.frame + frames(edit rng, 500ms, 2s),
+      }
     }
   }
 
   arrays.map(@of, mind => mind.plan?.goal)
+}
+
+// Returns false if she won't listen, because she's sulking.
+pub fn Minds.hear(edit self, race: Race, advice: Advice) -> Bool {
+  if @of[advice.hen].is_sulking { return false }
+  @of[advice.hen].advised = match advice.target {
+    :perch(perch) => :perch(perch)
+    :down => race.straw_near(advice.hen, race.position(advice.hen).x)
+  }
+
+  true
 }
 
 // Lets the hens react to what has just happened.
@@ -61,7 +82,14 @@ pub fn Minds.notice(edit self, race: Race, event: Event, edit rng: Rng) {
     frames(edit rng, 2s, 3s)
   }
 
-  @of[id] = Mind { is_sulking, restless_at: race.frame + pause }
+  is_obeying = motion is :flapping and @of[id].plan?.reason == :advice
+  @of[id] = Mind {
+    is_sulking,
+    is_obeying,
+    advised: if is_sulking { none } else { @of[id].advised },
+    restless_at: race.frame + if is_obeying { obedience } else { pause },
+  }
+
   if place is :perch(perch) and race.flock[id].weight >= heavy { @cue_schemers(race, id, perch) }
 }
 
@@ -71,7 +99,7 @@ fn Minds.cue_schemers(edit self, race: Race, rival: HenId, rival_perch: Perch) {
   for id in flock.ids {
     if id == rival or race.flock[id].temperament is not :schemer or @of[id].is_sulking { continue }
     :standing(place) = race.stances[id] else continue
-    if place is :rafters(_) { continue }
+    if place is :rafters(_) or @of[id].is_obeying { continue }
     top_pole = race.roost.mobile.poles[0]
     opposite = free_perches(race)
       .filter(perch => { top_pole.levers[perch] * top_pole.levers[rival_perch] < 0 })

@@ -1,0 +1,24 @@
+import random
+
+// Quill, Hetty, Una, Zelda, Dot and Vera.
+fn hens() -> Flock {
+  var rng = random.new(7)
+  flock.hatch(edit rng)
+}
+
+test "a hen answers to her name or the start of it" {
+  line = each("Una 3", "u3", "UN 3", "  una,3!! ", "Una, go to perch 3.")
+  expect parse(line, hens()) == Advice { hen: 2, target: :perch(2) }
+}
+
+test "a hen can be called down" {
+  expect parse("Dot, get down!", hens()) == Advice { hen: 4, target: :down }
+}
+
+test "anything else is just noise" {
+  line = each("", "3", "Una", "Una 0", "Una 10", "Una -1", "Unas 3", "Mabel 3", "Úna 3", "Una ３")
+  expect parse(line, hens()) is none
+  expect parse("Una 99999999999999999999999", hens()) is none
+}
+
+test "no shout is a crash" (name: Text, place: Text) { _ = parse("u{name} {place}", hens()) }
