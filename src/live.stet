@@ -1,10 +1,11 @@
 // Plays the show on a terminal, by printing each frame's lines over the last. The terminal stays in
-// its usual line mode, and the cursor waits on a prompt line below the frame.
+// its usual line mode, and the cursor waits below the frame, where the viewer can type advice.
 import colors { ColorSupport }
 import io
 import sockets
 import tasks
 import ./frame
+import ./listener { Listener }
 import ./race { frames_per_second }
 import ./show { Show }
 
@@ -27,10 +28,10 @@ fn window() -> Window {
 // A short window loses the top of the picture, so that the screen never scrolls.
 fn Window.frame_rows(self) -> Size { (@rows - 1).clamp(0, frame.line_count) }
 
-fn Window.prompt(self) -> Text {
+fn Window.prompt(self, shown: Show) -> Text {
   fits = @columns >= show.columns and @rows > frame.line_count
-  words = if fits { "" } else { "(needs 80x24) " }
-  "\u{1b}[{@frame_rows() + 1};1H\u{1b}[J{words}"
+  words = if fits { "Shout {shown.example_shouts()}, and press Enter" } else { "Needs 80x24" }
+  "\u{1b}[{@frame_rows() + 1};1H\u{1b}[J {words}: "
 }
 
 pub fn play(edit show: Show, support: ColorSupport) {
@@ -44,10 +45,10 @@ pub fn play(edit show: Show, support: ColorSupport) {
 }
 
 fn animate(edit show: Show, support: ColorSupport) {
-  var last_window: Window? = none, due = Clock.monotonic()
+  var last_window: Window? = none, due = Clock.monotonic(), listener = Listener.new()
   loop {
     current = window()
-    if current != last_window { io.write_stdout("{clear_screen}{current.prompt()}") }
+    if current != last_window { io.write_stdout("{clear_screen}{current.prompt(show)}") }
     last_window = current
     lines = frame.lines(show, support).last_items(current.frame_rows()).map(line => "{line}\n")
     io.write_stdout("{begin_frame}{lines.join("")}{end_frame}")
@@ -55,7 +56,12 @@ fn animate(edit show: Show, support: ColorSupport) {
 
     // After a stall the show carries on from where it was, and doesn't rush to catch up.
     due = max(due + frame_time, Clock.monotonic())
-    if tasks.sleep(due - Clock.monotonic()) is not :woke { return }
+    if listener.poll(max(due - Clock.monotonic(), 1ms)) is some(line) {
+      show.shout(line)
+      io.write_stdout(current.prompt(show))
+    }
+
+    if tasks.sleep(max(due - Clock.monotonic(), 0s)) is not :woke { return }
     show.step()
   }
 

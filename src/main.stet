@@ -4,12 +4,14 @@ import colors { ColorSupport }
 import io
 import terminal
 import ./frame
+import ./listener { Listener }
 import ./live
 import ./show { Show }
 
 // Six watercolor hens race to be highest on a hanging roost when the sun goes down.
 data Options {
   seed: u64?,            // replay the evening that has this number
+  step: Bool,            // print stills, and wait after each for Enter or a shout such as "Mabel 3"
   color: Color = :auto,  // off and basic draw in ASCII; indexed (256 colors) and full paint
 }
 
@@ -30,12 +32,21 @@ fn color_support(color: Color) -> ColorSupport {
 fn print_lines(lines: [Text]) { io.write_stdout(lines.join("\n") + "\n") }
 
 // Prints one frame for each line of commentary, like the pages of a flip book.
-fn print_stills(edit show: Show, support: ColorSupport) {
+fn print_stills(edit show: Show, support: ColorSupport, is_stepping: Bool) {
+  var listener = Listener.new()
   print_lines(frame.lines(show, support) + [""])
   while not show.is_finished() {
+    if is_stepping and not show.race().is_over { take_a_shout(edit show, edit listener) }
     show.step_to_next_remark()
     print_lines(frame.lines(show, support) + [""])
   }
+}
+
+fn take_a_shout(edit show: Show, edit listener: Listener) {
+  print_lines([" Press Enter to go on, or first shout {show.example_shouts()}."])
+  line = listener.next_line() else return
+  show.shout(line)
+  if not line.is_blank() { print_lines([" {show.commentary()}", ""]) }
 }
 
 fn can_animate() -> Bool { Terminal.is_terminal(:output) and Env.get("TERM") != "dumb" }
@@ -44,7 +55,11 @@ fn run(options: Options) {
   // A short seed is easy to type again.
   var show = Show.new(options.seed else u64(Random.below(1_000_000)))
   support = color_support(options.color)
-  if can_animate() { live.play(edit show, support) } else { print_stills(edit show, support) }
+  if can_animate() and not options.step {
+    live.play(edit show, support)
+  } else {
+    print_stills(edit show, support, options.step)
+  }
 
   // A show that's interrupted has no winner.
   if show.race().is_over { print_lines(show.results()) }

@@ -87,3 +87,48 @@ test "Ctrl-C stops the show at once, with the cursor back and no winner" with sc
     expect not output.contains("Top Hen:")
   })
 }
+
+test "a line typed during the animation reaches the hen" with scenarios {
+  with_tool(() => {
+    process = start_command("--seed 7 --color off", has_terminal: true)
+    process.type_text("Una")
+    _ = tasks.sleep(500ms)
+    process.type_text(" 9\n")
+    _ = tasks.sleep(200ms)
+    lines = screen(process)
+    expect lines[22].starts_with(` "Una! Perch 9!" yells the crowd`)
+    expect lines[23].trim() == `Shout "Quill 3" or "Hetty down", and press Enter:`
+
+    process.close_input()
+    expect process.wait_for_exit(90s) == 0
+  })
+}
+
+test "--step waits for each line, and runs on when the input ends" with scenarios {
+  with_tool(() => {
+    process = start_command("--seed 7 --step")
+    expect process.wait_for_exit(1h) is none
+    expect process.stdout().count("TOP HEN AT SUNDOWN") == 1
+    process.type_text("\n")
+    expect process.wait_for_exit(1h) is none
+    expect process.stdout().count("TOP HEN AT SUNDOWN") == 2
+    process.close_input()
+    expect process.wait_for_exit(1s) == 0
+  })
+}
+
+test "the same shouts give the same evening, however the lines end" with scenarios {
+  with_tool(() => {
+    heckled = run_command("--seed 7 --step", input: "Una 9\n\nd1\n").stdout
+    expect heckled.contains(`"Una! Perch 9!"`) and heckled.contains(`"Dot! Perch 1!"`)
+    expect run_command("--seed 7 --step", input: "Una 9\r\n\r\nd1").stdout == heckled
+    expect run_command("--seed 7 --step").stdout.last_bytes(500) != heckled.last_bytes(500)
+  })
+}
+
+test "bytes that aren't text are just noise" with scenarios {
+  with_tool(() => {
+    ran = run_command("--seed 7 --step", input: [0xff, 0, 0x1b, '\n'])
+    expect ran.exit_code == 0 and ran.stdout.contains("The hens look blank.")
+  })
+}

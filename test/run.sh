@@ -10,3 +10,7 @@ cmp first second
 grep -q '^Top Hen: .* (seed 18446744073709551615)$' largest
 
 "$PROGRAM" --help | grep -q -- --seed
+
+# Endless advice doesn't keep the sun up.
+yes 'Una 9' | "$PROGRAM" --seed 7 --step > heckled
+grep -q '^Top Hen: ' heckled
