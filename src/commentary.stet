@@ -50,9 +50,8 @@ pub fn Commentator.announce(edit self, take line: Text) {
 }
 
 pub fn Commentator.say_good_night(edit self, race: Race) {
-  @announce(
-    "Darkness. Every hen is asleep where she stood. Good night, {names(race, race.leaders())}."
-  )
+  name = if race.sole_leader() is some(id) { race.flock[id].name } else { "all" }
+  @announce("Darkness. Every hen is asleep where she stood. Good night, {name}.")
 }
 
 fn Commentator.offer(edit self, remark: Remark) -> Bool {
@@ -115,7 +114,7 @@ fn time_check(race: Race) -> Text? {
 
 fn verdict(race: Race) -> Text {
   winners = race.leaders()
-  [winner] = winners else return "Last light, and it's a dead heat: {names(race, winners)}!"
+  [winner] = winners else return "Last light! A dead heat: {names(race, winners)}!"
   name = race.flock[winner].name
   match race.stances[winner].place() {
     :rafters(_) => "Last light! {name} is Top Hen, from the rafters, entirely by accident!"

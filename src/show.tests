@@ -52,3 +52,20 @@ test "the commentary answers each shout, until last light" {
   show.shout("u9")
   expect show.commentary().starts_with("Last light")
 }
+
+test "if the crowd keeps every hen in the straw, all six tie, and the lines still fit" {
+  var show = Show.new(longest_names_seed())
+  while not show.is_finished() {
+    for hen in copy show.race().flock { show.shout("{hen.name} down") }
+    show.step()
+    expect show.commentary().size < columns
+  }
+
+  expect show.race().leaders().size == hen_count
+}
+
+fn longest_names_seed() -> u64 {
+  var seed: u64 = 0
+  while Evening.new(seed).race.flock.any(hen => hen.name.size < 5) { seed += 1 }
+  seed
+}
