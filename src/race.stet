@@ -97,9 +97,11 @@ fn Flight.position(self, goal: Point) -> Point {
   done = @elapsed
   left = @frames - done
   climb = goal.height - @from.height
+
+  // A flap arcs over the straight line, a tumble speeds up, and a fling slows down.
   risen = match @motion {
-    :flapping => (climb * done * @frames + 16 * per_pixel * done * left)
-    :tumbling => (climb * done * done + 8 * per_pixel * done * left)
+    :flapping => climb * done * @frames + 16 * per_pixel * done * left
+    :tumbling => climb * done * done + 8 * per_pixel * done * left
     :flung => climb * (@frames * @frames - left * left)
   }
 
@@ -210,7 +212,7 @@ fn Race.arrive(edit self, id: HenId, flight: Flight, edit luck: Rng) -> Event? {
   @stances[id] = :standing(flight.to)
 
   // She won't settle on a perch that's swinging up too fast for her weight to turn it. She hovers
-  // for a frame or two, until it has slowed.
+  // for a few frames, until it has slowed.
   if flight.to is :perch(perch) and not @is_sinking(perch) {
     @stances[id] = :flying(flight)
     return none

@@ -29,17 +29,11 @@ pub fn draw(show: Show, has_color: Bool) -> List<Text> {
   sheet.draw_roost(show)
   for id in flock.ids { sheet.draw_hen(show, id) }
 
-  sheet.marks.chunks(columns).map(
-    row => row
-      .map(mark => {
-        if has_color and mark.pigment is some(pigment) {
-          tinted("{mark.glyph}", pigment)
-        } else {
-          "{mark.glyph}"
-        }
-      })
-      .join("")
-  )
+  sheet.marks.chunks(columns).map(row => row.map(mark => mark.text(has_color)).join(""))
+}
+
+fn Mark.text(self, has_color: Bool) -> Text {
+  if has_color and @pigment is some(pigment) { tinted("{@glyph}", pigment) } else { "{@glyph}" }
 }
 
 // Whatever falls off the edge is left out.
