@@ -14,3 +14,19 @@
 5. The washes fade, and never hide a hen or a perch.
 6. Every race ends, with every hen asleep where she stood.
 7. The same seed and the same advice give the same evening, and another seed gives a new one.
+
+## Other rules that a viewer would notice
+- A flock has one big hen, three middling ones and two bantams. It always has a chaser, a schemer
+  and a bully, and one bantam tags along with the big one.
+- A roost has nine perches on three or four seesaws. It hangs level when it's empty.
+- A hen who flies at a taken perch fights for it. The odds go by weight, a bully's counts double, and
+  the loser sulks in the straw.
+- A hen is flung when her perch lurches up far enough for her weight, whether somebody hopped off or
+  landed opposite. She clings to the rafters for two or three seconds. Nobody can fly there.
+- Nobody takes off after sundown. Last light comes once the hens and poles have settled.
+- A hen's height is that of her feet, and a hen in flight can't hold the star. Heights are compared
+  exactly, so two that print alike can rank differently.
+- A hen follows advice as soon as she's on her feet, and stays for six seconds unless she's shoved or
+  flung. A sulking hen ignores it, and it's too late after sundown.
+- Stills read no input without `--step`. When the input ends, the show runs on by itself.
+- A window that's too small gets a cropped picture. A show that's interrupted prints no winner.
