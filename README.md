@@ -17,7 +17,7 @@ It needs a window of 80x24, and looks best in 24-bit color. With fewer than 256 
 Each hen wears her initial, the perches are numbered, and a star marks the leader. You can just
 watch, or type advice and press Enter: `Una 9`, `u9` or `Una down`. A heavy hen on one side lifts
 everybody on the other, and she does more from the end of a pole than from its middle. To launch a
-bantam, sit her beside the big one, and call the big one down.
+bantam, sit her on the same arm as the big one, and call the big one down.
 
 ## What's proved
 - In every frame, each pole moves toward its balance, and never past it. At that balance, the side
@@ -36,7 +36,7 @@ bantam, sit her beside the big one, and call the big one down.
 - The winners match a separate calculation from the weights and levers. Every build and temperament
   can win, and a late shout can change the result.
 - The poles that are drawn are where the physics puts them, and stay joined by their cords.
-- Washes mingle and fade, and stay paler than the hens and perches that are painted over them.
+- Washes mingle and fade, and stay distinct from the hens and perches that are painted over them.
 - The tactics, the commentary, the shouts, replaying a seed, and all that's sent to the terminal.
 
 ## The code

@@ -2,7 +2,7 @@ fn distance(a: Rgb, b: Rgb) -> F64 {
   ((a.red - b.red).powi(2) + (a.green - b.green).powi(2) + (a.blue - b.blue).powi(2)).sqrt()
 }
 
-test "the wettest wash is still far paler than a hen, a rod or a perch" (
+test "the wettest wash still can't be mistaken for a hen, a rod or a perch" (
   stain: Stain,
   pigment: Pigment,
 ) {

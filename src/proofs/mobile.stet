@@ -20,11 +20,9 @@ proof fn curve_rises(steepest: Steepest, stiffness: Stiffness, less: Torque, mor
   a = less + stiffness
   b = more + stiffness
   low = steepest * less / a
-  prove a * b <= 19_000 * 19_000
+
+  // Before rounding, the two tilts differ by this over a * b, which is at least one whole step.
   prove steepest * stiffness * (more - less) >= a * b
-  prove steepest * more * a >= steepest * less * b + a * b
-  prove low * a * b <= steepest * less * b
-  prove (low + 1) * b * a <= steepest * more * a
   prove (low + 1) * b <= steepest * more
 }
 
@@ -41,6 +39,8 @@ proof fn pole_gives_way(pole: Pole, loads: Loads, perch: Perch, weight: Weight) 
     at => heavier[at] * pole.levers[at],
     at => loads[at] * pole.levers[at],
   )
+
+  // The extra weight turns the pole toward its own side.
   prove pole.torque(heavier) == pole.torque(loads) + (weight - loads[perch]) * lever
   if lever > 0 {
     more_torque_tips_further(pole, pole.torque(loads), pole.torque(heavier))
