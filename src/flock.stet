@@ -1,5 +1,4 @@
 // Who the hens are. Each seed deals out new names, weights, temperaments and pigments.
-import arrays
 import random { Rng }
 import ./mobile { Weight }
 
@@ -50,11 +49,13 @@ pub fn hatch(edit rng: Rng) -> Flock {
   chosen_names = rng.sample(names, hen_count)
   pigments = rng.sample(Pigment.all, hen_count)
   roles = deal_roles(edit rng)
-  arrays.filled_by(id => {
-    (build, temperament) = roles[id]
+  var hens = List<Hen>()
+  for id, (build, temperament) in roles {
     weight = rng.between(build.lightest, build.heaviest)
-    Hen { name: chosen_names[id], build, weight, temperament, pigment: pigments[id] }
-  })
+    hens.push(Hen { name: chosen_names[id], build, weight, temperament, pigment: pigments[id] })
+  }
+
+  [hens[0], hens[1], hens[2], hens[3], hens[4], hens[5]]
 }
 
 // Every race needs a chaser, a schemer and a bully, and a bantam who sits too close to the big one.

@@ -1,5 +1,4 @@
 // Colors, how pigments mix, and how to ask a terminal for them.
-import arrays
 import ./flock { Pigment }
 
 // Each channel runs from 0 to 1.
@@ -43,18 +42,16 @@ pub fn Rgb.glazed(self, layer: Rgb, strength: F64) -> Rgb {
 
 pub fn Rgb.lightness(self) -> F64 { 0.3 * @red + 0.59 * @green + 0.11 * @blue }
 
-fn Rgb.bytes(self) -> [Int; 3] {
-  arrays.map([@red, @green, @blue], channel => (channel * 255.0).round().to_int_clamped(0, 255))
-}
+fn to_byte(channel: F64) -> Int { (channel * 255.0).round().to_int_clamped(0, 255) }
 
 pub type Depth = indexed | full
 
 // The part of an escape sequence that follows 38 or 48.
 pub fn Rgb.code(self, depth: Depth) -> Text {
-  [red, green, blue] = @bytes()
+  (r, g, b) = (to_byte(@red), to_byte(@green), to_byte(@blue))
   match depth {
-    :full => "2;{red};{green};{blue}"
-    :indexed => "5;{nearest_index(red, green, blue)}"
+    :full => "2;{r};{g};{b}"
+    :indexed => "5;{nearest_index(r, g, b)}"
   }
 }
 

@@ -1,6 +1,5 @@
 // The rules of the race: how hens fly, land, shove and get flung. What a hen wants is decided
 // elsewhere, and comes in as a wish.
-import arrays
 import random { Rng }
 import ./flock { Flock, HenId, hen_count }
 import ./mobile { Loads, Perch, per_pixel, perch_count }
@@ -54,7 +53,9 @@ pub type Race {
 
 // The hens start in a row on the straw.
 pub fn Race.new(take flock: Flock, take roost: Roost) -> Race {
-  Race { flock, roost, stances: arrays.filled_by(id => Stance.standing(:straw(10 + 12 * id))) }
+  var stances: Stances = [:standing(:straw(0)); hen_count]
+  for id in 0..hen_count { stances[id] = :standing(:straw(10 + 12 * id)) }
+  Race { flock, roost, stances }
 }
 
 // Who is standing on this perch.
@@ -74,7 +75,12 @@ pub fn Race.loads(self) -> Loads {
     }
   }
 
-  arrays.filled_by(perch => if @holder(perch) is some(id) { @flock[id].weight } else { 0 })
+  var loads: Loads = [0; perch_count]
+  for id in 0..hen_count {
+    if @stances[id] is :standing(:perch(perch)) { loads[perch] = @flock[id].weight }
+  }
+
+  loads
 }
 
 pub fn Race.point_of(self, place: Place) -> Point {

@@ -11,11 +11,12 @@ const no_wishes: Wishes = [none; hen_count]
 // Starts a race with known hens, on this seed's roost.
 fn race_on(seed: Int) -> Race {
   var rng = random.new(seed)
-  hatched = flock.hatch(edit rng)
-  Race.new(
-    arrays.filled_by(id => Hen { ..hatched[id], weight: weights[id], temperament: :chaser }),
-    Roost.new(edit rng),
-  )
+  var hens = flock.hatch(edit rng)
+  for id in 0..hen_count {
+    hens[id] = Hen { ..hens[id], weight: weights[id], temperament: :chaser }
+  }
+
+  Race.new(hens, Roost.new(edit rng))
 }
 
 // Sends a hen off, and returns what happens in the next few seconds.
@@ -93,7 +94,12 @@ test "a scuffle leaves one hen on the perch and one in the straw, and weight usu
 }
 
 fn random_wishes(edit luck: Rng) -> Wishes {
-  arrays.filled_by(_ => if luck.chance(0.1) { Place.perch(luck.below(perch_count)) } else { none })
+  var wishes = no_wishes
+  for edit wish in wishes {
+    if luck.chance(0.1) { wish = :perch(luck.below(perch_count)) }
+  }
+
+  wishes
 }
 
 test "with every hen scrambling at once, each landing sinks its perch" (seed: u16) {

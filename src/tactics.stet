@@ -1,5 +1,4 @@
 // What each hen wants to do next. She knows only what a viewer can see.
-import arrays
 import random { Rng }
 import ./advice { Advice }
 import ./flock { HenId, hen_count }
@@ -30,9 +29,9 @@ pub type Mind {
 pub type Minds { pub readonly of: [Mind; hen_count] }
 
 pub fn Minds.new(edit rng: Rng) -> Minds {
-  Minds {
-    of: arrays.filled_by(_ => Mind { restless_at: starting_frame + frames(edit rng, 0s, 3s) }),
-  }
+  var minds = Minds { of: [Mind { restless_at: starting_frame }; hen_count] }
+  for edit mind in minds.of { mind.restless_at += frames(edit rng, 0s, 3s) }
+  minds
 }
 
 fn frames(edit rng: Rng, least: Duration, most: Duration) -> Int {
@@ -55,7 +54,9 @@ pub fn Minds.wishes(edit self, race: Race, edit rng: Rng) -> Wishes {
     }
   }
 
-  arrays.map(@of, mind => mind.plan?.goal)
+  var wishes: Wishes = [none; hen_count]
+  for id, mind in @of { wishes[id] = mind.plan?.goal }
+  wishes
 }
 
 // Returns false if she won't listen, because she's sulking.

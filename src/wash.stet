@@ -1,5 +1,4 @@
 // The pigment that hens leave in the air. It bleeds outward, runs down a little, and dries away.
-import arrays
 import ./flock { Pigment }
 import ./roost
 
@@ -40,7 +39,12 @@ pub fn Wash.dry(edit self) {
     below = @at(x, min(y + 1, height - 1))
     left = @at(max(x - 1, 0), y)
     right = @at(min(x + 1, width - 1), y)
-    arrays.filled_by(p => bleed(own[p], above[p], below[p], left[p], right[p]))
+    var stain: Stain = [0; 6]
+    for p in 0..stain.size {
+      stain[p] = bleed(own[p], above[p], below[p], left[p], right[p])
+    }
+
+    stain
   })
 }
 
