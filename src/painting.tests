@@ -1,3 +1,6 @@
+import ./show { with_wash }
+import ./wash { Wash, soaked }
+
 fn distance(a: Rgb, b: Rgb) -> F64 {
   ((a.red - b.red).powi(2) + (a.green - b.green).powi(2) + (a.blue - b.blue).powi(2)).sqrt()
 }
@@ -15,6 +18,62 @@ test "the wettest wash still can't be mistaken for a hen, a rod or a perch" (
 }
 
 test "clean paper is left as it is" { expect stained(white, [0; 6], each(0.0, 1.0)) == white }
+
+// The color of a pixel in the finished picture, unless there's a letter on it.
+fn pixel(cells: [Cell], x: Int, y: Int) -> Rgb? {
+  if not (0 <= x < columns and 0 <= y < 2 * rows) { return none }
+  cell = cells[y / 2 * columns + x]
+  if cell.glyph != '▀' { return none }
+  if y % 2 == 0 { cell.ink } else { cell.paper }
+}
+
+test "a wash tints the air where it lies, with its own pigment" {
+  pigment = each(Pigment.all)
+  var paper = Wash.new()
+  paper.dab(pigment, 3, 8, 2, wash.saturated)
+  clean = draw(Show.new(1))
+  wet = draw(with_wash(Show.new(1), paper))
+  sky = pixel(clean, 3, 8) else panic("there's no letter here")
+  tint = pixel(wet, 3, 8) else panic("there's no letter here")
+  expect distance(tint, sky) > 0.15
+  expect Pigment.all.min_by(other => distance(tint, sky.glazed(hue(other), 0.25))) == pigment
+  for at, cell in clean {
+    if at % columns > 5 or at / columns is not 3..=5 { expect wet[at] == cell }
+  }
+}
+
+test "the wettest wash changes no pixel of a hen or a perch, and no letter" {
+  var shown = Show.new(3)
+  while not shown.is_finished() {
+    shown.step_to_next_remark()
+    clean = draw(with_wash(shown, Wash.new()))
+    wet = draw(with_wash(shown, soaked(:ultramarine)))
+    expect wet.map(cell => cell.glyph) == clean.map(cell => cell.glyph)
+    for (x, y) in hen_pixels(shown) + perch_pixels(shown) {
+      color = pixel(clean, x, y) else continue
+      expect pixel(wet, x, y) is some(washed) and distance(washed, color) < 0.000001
+    }
+  }
+}
+
+fn hen_pixels(shown: Show) -> List<(Int, Int)> {
+  flock.ids.flat_map(id => {
+    figure = shown.figure(id)
+    dots = sprites.dots(shown.race().flock[id].build, figure.pose, figure.faces_left)
+    dots.map(dot => (figure.x + dot.dx, figure.y + dot.dy))
+  })
+}
+
+fn perch_pixels(shown: Show) -> List<(Int, Int)> {
+  var pixels = List<(Int, Int)>()
+  for perch, x in shown.race().roost.perch_xs {
+    for dx in -1..=1 {
+      pixels.push((x + dx, pixel_row(shown.race().roost.mobile.height(perch))))
+    }
+  }
+
+  pixels
+}
 
 test "through a whole race, a hen on a perch is drawn on it, and her initial shows" {
   var show = Show.new(u64(each(1, 2)))

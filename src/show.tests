@@ -1,3 +1,6 @@
+// The same moment of the show, on other paper.
+pub fn with_wash(show: Show, take paper: Wash) -> Show { Show { ..copy show, wash: paper } }
+
 test "night finds every hen asleep where she stood at last light" {
   var show = Show.new(u64(each(0..4)))
   while not show.race().is_over { show.step() }
@@ -22,6 +25,28 @@ test "a hen stains the air that she flaps through" {
   for _ in 0..10 { show.step() }
   expect show.figure(0).x != passed.x
   expect show.wash.at(passed.x, passed.y - 3)[Int(show.race().flock[0].pigment)] > 20_000
+}
+
+test "the washes never fill the air, and by nightfall the trails have faded" {
+  var show = Show.new(u64(each(1, 2)))
+  while not show.is_finished() {
+    show.step_to_next_remark()
+    wet = all_pixels().count(((x, y)) => show.wash.at(x, y).sum() > wash.saturated / 2)
+    expect wet < wash.width * wash.height / 3
+  }
+
+  // A sleeping hen still seeps, so only the paper around her stays wet.
+  for id, hen in show.race().flock {
+    figure = show.figure(id)
+    for (x, y) in all_pixels() {
+      if (x - figure.x).abs() <= 10 and (y - figure.y).abs() <= 13 { continue }
+      expect show.wash.at(x, y)[Int(hen.pigment)] < wash.saturated / 6
+    }
+  }
+}
+
+fn all_pixels() -> List<(Int, Int)> {
+  List.filled_by(wash.width * wash.height, at => (at % wash.width, at / wash.width))
 }
 
 test "the clock counts down to sundown and stops" {

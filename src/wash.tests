@@ -5,6 +5,13 @@ fn Wash.darkest(self) -> Int {
   @pixels.flat_map(stain => stain).max() else panic("it has pixels")
 }
 
+// Paper that can't take any more of this pigment.
+pub fn soaked(pigment: Pigment) -> Wash {
+  var stain: Stain = [0; 6]
+  stain[Int(pigment)] = saturated
+  Wash { pixels: List.filled(width * height, stain) }
+}
+
 test "neighboring stains bleed into each other" {
   var wash = Wash.new()
   wash.dab(:madder, 20, 20, 2, saturated)
