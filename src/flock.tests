@@ -23,3 +23,9 @@ test "a seed repeats its flock, and the next seed brings another" {
     expect flock_for(seed) != flock_for(seed + 1)
   }
 }
+
+test "a weight is shown in kilograms" {
+  weight = each(1..=50)
+  text = Hen { ..flock_for(1)[0], weight }.weight_text()
+  expect text.strip_suffix("kg")?.to_float() == F64(weight) / 10.0
+}

@@ -1,3 +1,5 @@
+import extra/tui
+
 test "in every palette, a frame exactly fills its 80 columns and 23 rows" {
   support: ColorSupport = each(:plain, :ansi16, :ansi256, :true_color)
   var shown = Show.new(12)
@@ -18,4 +20,53 @@ fn visible_width(line: Str) -> Int {
   }
 
   width
+}
+
+type Glyph { character: Char, style: tui.Style }
+
+// What a terminal shows for this frame, by row and column.
+fn screen(shown: Show, support: ColorSupport) -> List<List<Glyph>> {
+  var pane = tui.Pane.new(80, 24, 0)
+  _ = pane.push(lines(shown, support).join("\r\n").bytes)
+  pane.frame(0).runs().map(row => row.flat_map(run => {
+    run.text.char_list().map(character => Glyph { character, style: run.style })
+  }))
+}
+
+fn text_of(row: [Glyph]) -> Text { row.map(glyph => "{glyph.character}").join("") }
+
+fn true_color(color: Rgb) -> tui.Color {
+  [red, green, blue] = [color.red, color.green, color.blue].map(channel => {
+    u8((channel * 255.0).round().to_int_clamped(0, 255))
+  }) else panic("there are three channels")
+
+  :rgb(red, green, blue)
+}
+
+test "a terminal shows the painting cell for cell" {
+  var shown = Show.new(5)
+  for _ in 0..300 { shown.step() }
+  glyphs = screen(shown, :true_color)
+  for at, cell in painting.draw(shown) {
+    glyph = glyphs[at / columns][at % columns]
+    expect glyph.style.background == true_color(cell.paper)
+    if true_color(cell.ink) == true_color(cell.paper) { continue }
+    expect glyph.character == cell.glyph
+    expect cell.glyph == ' ' or glyph.style.color == true_color(cell.ink)
+  }
+}
+
+test "in every palette, the legend gives each hen's name and weight" {
+  legend = text_of(screen(Show.new(7), each(:plain, :ansi16, :ansi256, :true_color))[21])
+  expect Show.new(7).race().flock.map(hen => hen.weight) == [20, 25, 41, 17, 9, 7]
+  expect legend.trim_end()
+    == " Quill 2.0kg  Hetty 2.5kg  Una 4.1kg    Zelda 1.7kg  Dot 0.9kg    Vera 0.7kg"
+}
+
+test "the legend has each hen's name in a tint of her own pigment" {
+  shown = Show.new(7)
+  legend = screen(shown, :true_color)[21]
+  for id, hen in shown.race().flock {
+    expect legend[13 * id + 1].style.color == true_color(paint.hue(hen.pigment).mix(chalk, 0.35))
+  }
 }

@@ -1,4 +1,4 @@
-import ./show { with_wash }
+import ./show { depth_of, hens_near, whole, with_wash }
 import ./wash { Wash, soaked }
 
 fn distance(a: Rgb, b: Rgb) -> F64 {
@@ -92,6 +92,40 @@ test "through a whole race, a hen on a perch is drawn on it, and her initial sho
       if show.race().holder(perch) is some(id) {
         expect cells[(y - 3) / 2 * columns + x].glyph == show.race().flock[id].initial()
       }
+    }
+  }
+}
+
+test "through a whole race, the rods are painted where the physics has them" {
+  var shown = Show.new(u64(each(1, 2))), seen = 0
+  while not shown.race().is_over {
+    shown.step_to_next_remark()
+    cells = draw(shown)
+    roost = shown.race().roost
+    for at, rod in roost.rods {
+      for x in rod.pivot_x - rod.left..=rod.pivot_x + rod.right {
+        y = whole(depth_of(roost.rod_height(at, x)))
+        if not hens_near(shown, x, y).is_empty() { continue }
+
+        // No wash is as dark as this.
+        color = pixel(cells, x, y) else continue
+        expect color.lightness() < timber.lightness() + 0.2
+        seen += 1
+      }
+    }
+  }
+
+  expect seen > 1000
+}
+
+test "through a whole race, each hen's feet are painted at her true height" {
+  var shown = Show.new(1)
+  while not shown.is_finished() {
+    shown.step_to_next_remark()
+    for id in flock.ids {
+      at = shown.race().position(id)
+      expect shown.figure(id).x == at.x
+      expect (F64(shown.figure(id).y) + 0.5 - depth_of(at.height)).abs() <= 0.5
     }
   }
 }

@@ -1,6 +1,20 @@
 // The same moment of the show, on other paper.
 pub fn with_wash(show: Show, take paper: Wash) -> Show { Show { ..copy show, wash: paper } }
 
+// How far down the picture something at this height belongs, in pixels. The tests of the pictures
+// work this out for themselves, so that a slip in `rod_y` or `pixel_row` can't move both.
+pub fn depth_of(height: Int) -> F64 { 40.5 - F64(height) / 1e9 }
+
+pub fn whole(number: F64) -> Int { number.floor().to_int() else panic("it's in the picture") }
+
+// The hens who may be in front of this pixel.
+pub fn hens_near(show: Show, x: Int, y: Int) -> List<HenId> {
+  flock.ids.filter(id => {
+    at = show.race().position(id)
+    (x - at.x).abs() <= 5 and -10 <= y - whole(depth_of(at.height)) <= 3
+  })
+}
+
 test "night finds every hen asleep where she stood at last light" {
   var show = Show.new(u64(each(0..4)))
   while not show.race().is_over { show.step() }
