@@ -27,7 +27,8 @@ test "the winners are the hens whom the laws of levers leave highest" (seed: u64
   expect evening.race.leaders() == flock.ids.filter(id => heights[id] > top - 0.000001)
 }
 
-fn model_height(race: Race, id: Int) -> F64 {
+// The height in pixels at which a hen comes to rest.
+pub fn model_height(race: Race, id: Int) -> F64 {
   place = race.stances[id].place()
   :perch(perch) = place else return if place is :rafters(_) { 35.0 } else { 0.0 }
   var height = F64(race.roost.mobile.levels[perch])

@@ -1,4 +1,5 @@
 import extra/tui
+import ./show { hens_near }
 
 test "in every palette, a frame exactly fills its 80 columns and 23 rows" {
   support: ColorSupport = each(:plain, :ansi16, :ansi256, :true_color)
@@ -69,4 +70,36 @@ test "the legend has each hen's name in a tint of her own pigment" {
   for id, hen in shown.race().flock {
     expect legend[13 * id + 1].style.color == true_color(paint.hue(hen.pigment).mix(chalk, 0.35))
   }
+}
+
+test "in the legend and the picture, the star is on the leader and nobody else" {
+  (support, star) = each((ColorSupport.plain, '*'), (ColorSupport.true_color, '★'))
+  var shown = Show.new(u64(each(7, 8)))
+  while not shown.is_finished() {
+    shown.step_to_next_remark()
+    glyphs = screen(shown, support)
+    for id in flock.ids {
+      expect (glyphs[21][13 * id].character == star) == shown.is_starred(id)
+    }
+
+    var stars = List<(Int, Int)>()
+    for row in 0..show.rows {
+      for column, glyph in glyphs[row] {
+        if glyph.character == star { stars.push((column, 2 * row)) }
+      }
+    }
+
+    leaders = flock.ids.filter(id => shown.is_starred(id))
+    expect stars.all(((x, y)) => leaders.any(id => is_just_above(shown, id, x, y)))
+    for id in leaders {
+      // Another hen may be in front of her star.
+      figure = shown.figure(id)
+      if [3, 10].any(up => hens_near(shown, figure.x, figure.y - up) != [id]) { continue }
+      expect stars.any(((x, y)) => is_just_above(shown, id, x, y))
+    }
+  }
+}
+
+fn is_just_above(shown: Show, id: HenId, x: Int, y: Int) -> Bool {
+  x - shown.figure(id).x is 0 | 3 and 0 < shown.figure(id).y - y <= 12
 }

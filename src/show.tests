@@ -1,3 +1,5 @@
+import ./evening { model_height }
+
 // The same moment of the show, on other paper.
 pub fn with_wash(show: Show, take paper: Wash) -> Show { Show { ..copy show, wash: paper } }
 
@@ -101,10 +103,75 @@ test "if the crowd keeps every hen in the straw, all six tie, and the lines stil
   }
 
   expect show.race().leaders().size == hen_count
+  expect show.results()[0].count(" & ") == hen_count - 1
+  expect show.results()[1..].all(line => line.starts_with("1. "))
+  expect show.commentary().ends_with("Good night, all.")
 }
 
 fn longest_names_seed() -> u64 {
   var seed: u64 = 0
   while Evening.new(seed).race.flock.any(hen => hen.name.size < 5) { seed += 1 }
   seed
+}
+
+test "a star marks just the standing hens whom nobody stands above, unless they're in the straw" {
+  var show = Show.new(u64(each(0..3))), stars = 0
+  while not show.is_finished() {
+    show.step()
+    standing = flock.ids.filter(id => show.race().stances[id] is :standing(_))
+    top = standing.map(id => show.race().position(id).height).max()
+    for id in flock.ids {
+      is_aloft = show.race().stances[id] is :standing(:perch(_) | :rafters(_))
+      expect show.is_starred(id) == (is_aloft and show.race().position(id).height == top)
+      if show.is_starred(id) { stars += 1 }
+    }
+  }
+
+  expect stars > 700
+}
+
+test "the results of seed 7 are laid out in full" {
+  var show = Show.new(7)
+  while not show.race().is_over { show.step() }
+  expect show.results() == [
+    "Top Hen: Vera (seed 7)",
+    "1. Vera  175.0 cm  rafters  0.7kg  likes to sit by somebody large",
+    "2. Hetty  80.5 cm  perch 2  2.5kg  can't sit still",
+    "3. Zelda  76.8 cm  perch 1  1.7kg  chases whatever is highest",
+    "4. Una    59.2 cm  perch 8  4.1kg  waits for a heavy rival to land opposite",
+    "5. Quill   0.0 cm  straw    2.0kg  chases whatever is highest",
+    "5. Dot     0.0 cm  straw    0.9kg  goes straight for the leader",
+  ]
+}
+
+// This leaves out the washes, which take most of the time and have no bearing on the results.
+fn at_last_light(seed: u64) -> Show {
+  var show = Show.new(seed)
+  while not show.evening.race.is_over { _ = show.evening.step() }
+  show
+}
+
+test "the results give each hen's true rank, height, place and weight" (seed: u64) {
+  show = at_last_light(seed)
+  hens = show.race().flock
+  heights = flock.ids.map(id => model_height(show.race(), id))
+  ranks = heights.map(own => 1 + heights.count(other => other > own + 0.000001))
+  winners = flock.ids.filter(id => ranks[id] == 1).map(id => hens[id].name)
+  lines = show.results()
+  expect lines.size == 1 + hen_count
+  expect lines[0] == "Top Hen: {winners.join(" & ")} (seed {seed})"
+
+  for at, id in flock.ids.sorted_by(id => ranks[id]) {
+    words = lines[1 + at].words().list()
+    expect words[0] == "{ranks[id]}." and words[1] == hens[id].name and words[3] == "cm"
+    expect words[2].to_float() is some(shown) and (shown - 5.0 * heights[id]).abs() < 0.0501
+    place = match show.race().stances[id].place() {
+      :straw(_) => "straw"
+      :perch(perch) => "perch {perch + 1}"
+      :rafters(_) => "rafters"
+    }
+
+    weight = (F64(hens[id].weight) / 10.0).to_fixed(1)
+    expect words[4..].join(" ") == "{place} {weight}kg {hens[id].temperament.description}"
+  }
 }
