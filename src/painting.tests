@@ -1,4 +1,4 @@
-import ./show { depth_of, hens_near, whole, with_wash }
+import ./show { at_last_light, depth_of, hens_near, whole, with_wash }
 import ./wash { Wash, soaked }
 
 fn distance(a: Rgb, b: Rgb) -> F64 {
@@ -128,4 +128,42 @@ test "through a whole race, each hen's feet are painted at her true height" {
       expect (F64(shown.figure(id).y) + 0.5 - depth_of(at.height)).abs() <= 0.5
     }
   }
+}
+
+fn brightness(shown: Show) -> F64 {
+  cells = draw(with_wash(shown, Wash.new()))
+  cells.sum(cell => cell.paper.lightness()) / F64(cells.size)
+}
+
+test "it's light until last light, and then gets darker every second until it's night" {
+  seed = u64(each(1, 7))
+  var shown = at_last_light(seed)
+  expect brightness(Show.new(seed)) > brightness(shown) > 0.6
+  while not shown.is_finished() {
+    before = brightness(shown)
+    for _ in 0..race.frames_per_second { shown.step() }
+    expect brightness(shown) < before - 0.05
+  }
+
+  expect brightness(shown) < 0.25
+}
+
+test "the sun starts high, and has set by last light" {
+  is_sun = [Show.new(7), at_last_light(7)].map(shown => {
+    canvas = Canvas.backdrop(shown)
+    (sun, sky) = (canvas.pixels[12 * columns + 66], canvas.pixels[12 * columns + 6])
+    distance(sun, sky) > 0.1
+  })
+
+  expect is_sun == [true, false]
+  for y in 0..floor_y {
+    expect distance(bare_paper(72, y, 1.0), bare_paper(6, y, 1.0)) < 0.15 or y < 4
+  }
+}
+
+test "in the dark, every hen is painted asleep" {
+  var shown = at_last_light(7)
+  expect draw(shown).count(cell => cell.glyph == 'z') == 0
+  while not shown.is_finished() { shown.step() }
+  expect draw(shown).count(cell => cell.glyph == 'z') == flock.hen_count
 }

@@ -145,7 +145,7 @@ test "the results of seed 7 are laid out in full" {
 }
 
 // This leaves out the washes, which take most of the time and have no bearing on the results.
-fn at_last_light(seed: u64) -> Show {
+pub fn at_last_light(seed: u64) -> Show {
   var show = Show.new(seed)
   while not show.evening.race.is_over { _ = show.evening.step() }
   show

@@ -1,4 +1,4 @@
-import ./show { depth_of, hens_near, whole, with_wash }
+import ./show { at_last_light, depth_of, hens_near, whole, with_wash }
 import ./wash { Wash, soaked }
 
 test "the wettest wash dots the air, and covers nothing that's drawn" {
@@ -83,4 +83,12 @@ fn top_rod_depth(shown: Show, column: Int) -> Int {
   }
 
   panic("no rod crosses this column")
+}
+
+test "in the last still, every hen is drawn asleep" {
+  var shown = at_last_light(7)
+  expect draw(shown, has_color: false).join("").count("z") == 0
+  while not shown.is_finished() { shown.step() }
+  last = draw(shown, has_color: false).join("")
+  expect last.count("z Z") == flock.hen_count - 1 and last.count("z*Z") == 1
 }
