@@ -7,15 +7,27 @@ fn Evening.finish(edit self) -> List<Event> {
   var events = List<Event>()
   while not @race.is_over {
     expect @race.frame < sundown + 8 * frames_per_second
-    if @step() is some(event) { events.push(event) }
+    event = @step() else continue
+    expect event is not :took_off(_, _, _) or @race.frame < sundown
+    events.push(event)
   }
 
+  expect @race.roost.mobile.is_at_rest(@race.loads())
   events
 }
 
 test "a seed repeats its evening" (seed: u64) {
   var first = Evening.new(seed), second = Evening.new(seed)
   expect first.finish() == second.finish()
+}
+
+test "every bit and every digit of a seed matters, to the flock and to the roost" {
+  seeds = List.filled_by(64, bit => u64(1) << bit) + List.filled_by(19, digit => u64(10.pow(digit)))
+  races = seeds.map(seed => Evening.new(seed).race)
+  unseeded = Evening.new(0).race
+  for race in races {
+    expect race.flock != unseeded.flock and race.roost != unseeded.roost
+  }
 }
 
 // This works the result out again from the hens' weights, in floats, without the mobile's code.
@@ -125,6 +137,55 @@ test "a hen goes where she's told, and stays a while" (seed: u64, hen: HenId, pe
   expect evening.advise(Advice { hen, target: :down })
   evening.wait(2)
   expect evening.race.stances[hen] is :standing(:straw(_))
+}
+
+// The frames of the race that leave time to get anywhere, and to stay there, before sundown.
+type EarlyFrame = Int where 0 <= it < sundown - 20 * frames_per_second
+
+test "in the thick of the race, a hen who takes advice stays six seconds, unless she's knocked off" (
+  seed: u64,
+  frame: EarlyFrame,
+  advice: Advice,
+) {
+  var evening = Evening.new(seed)
+  while evening.race.frame < frame { _ = evening.step() }
+  is_sulking = evening.minds.of[advice.hen].is_sulking
+  expect evening.advise(advice) == not is_sulking
+  if is_sulking { return }
+
+  var frames_there = 0, takeoffs = 0
+  while frames_there < 6 * frames_per_second {
+    if evening.step() is some(:took_off(id, _, _)) and id == advice.hen { takeoffs += 1 }
+    stance = evening.race.stances[advice.hen]
+    if evening.minds.of[advice.hen].is_sulking { return }
+    if stance is :flying(flight) and flight.motion is not :flapping { return }
+    is_there = match advice.target {
+      :perch(perch) => stance == :standing(:perch(perch))
+      :down => stance is :standing(:straw(_))
+    }
+
+    frames_there = if is_there { frames_there + 1 } else { 0 }
+    expect takeoffs <= 1 and evening.race.frame < frame + 12 * frames_per_second
+  }
+}
+
+test "a hen who's flung clings to the rafters for two or three seconds" {
+  var clings = 0
+  for seed in u64(0)..30 {
+    var evening = Evening.new(seed), landed_at = [0; hen_count]
+    while not evening.race.is_over {
+      event = evening.step()
+      if event is some(:landed(id, _, _)) { landed_at[id] = evening.race.frame }
+      some(:took_off(flier, :rafters(_), _)) = event else continue
+
+      // She may have to wait for the others, since only one thing happens in a frame.
+      stay = evening.race.frame - landed_at[flier]
+      expect 2 * frames_per_second <= stay <= 3 * frames_per_second + hen_count
+      clings += 1
+    }
+  }
+
+  expect clings > 30
 }
 
 test "a sulking hen won't listen" {

@@ -17,6 +17,12 @@ test "every flock has a big one, bantams, a chaser and a schemer" (seed: u32) {
   expect flock.any(hen => hen.temperament is :schemer)
 }
 
+test "every flock has a bully, and one bantam who tags along" (seed: u32) {
+  flock = flock_for(seed)
+  expect flock.any(hen => hen.temperament is :bully)
+  expect flock.filter(hen => hen.temperament is :tagalong).map(hen => hen.build) == [:bantam]
+}
+
 test "a seed repeats its flock, and the next seed brings another" {
   for seed in u32(0)..100 {
     expect flock_for(seed) == flock_for(seed)

@@ -34,7 +34,9 @@ fn Window.prompt(self, shown: Show) -> Text {
   "\u{1b}[{@frame_rows() + 1};1H\u{1b}[J {words}: "
 }
 
-pub fn play(edit show: Show, support: ColorSupport) {
+// Returns false if a signal interrupted the show. The program ends by that signal once main
+// returns.
+pub fn play(edit show: Show, support: ColorSupport) -> Bool {
   // A signal in the middle of a frame would leave the cursor hidden and the colors on.
   (_, received) = sockets.until_signal([:int, :term, :hup], 2s, () => {
     animate(edit show, support) catch io.Error { reason: :canceled, .. } {}
@@ -42,6 +44,7 @@ pub fn play(edit show: Show, support: ColorSupport) {
 
   io.write_stdout("\u{1b}[0m{clear_line}")
   if received is some(signal) { Signals.exit_with_signal(signal) }
+  received is none
 }
 
 fn animate(edit show: Show, support: ColorSupport) {

@@ -56,12 +56,12 @@ fn run(options: Options) {
   var show = Show.new(options.seed else u64(Random.below(1_000_000)))
   support = color_support(options.color)
   if can_animate() and not options.step {
-    live.play(edit show, support)
+    // A show that's interrupted has no winner, even after last light.
+    if not live.play(edit show, support) { return }
   } else {
     print_stills(edit show, support, options.step)
   }
 
-  // A show that's interrupted has no winner.
   if show.race().is_over { print_lines(show.results()) }
 }
 

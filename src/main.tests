@@ -88,6 +88,17 @@ test "Ctrl-C stops the show at once, with the cursor back and no winner" with sc
   })
 }
 
+test "a show that's interrupted during nightfall prints no results either" with scenarios {
+  with_tool(() => {
+    process = start_command("--seed 7 --color off", has_terminal: true)
+    _ = tasks.sleep(64s)
+    expect screen(process)[22].starts_with(" Last light!")
+    process.signal(:int)
+    expect process.wait_for_exit(100ms) == 130
+    expect not process.terminal_output().contains("Top Hen:")
+  })
+}
+
 test "a line typed during the animation reaches the hen" with scenarios {
   with_tool(() => {
     process = start_command("--seed 7 --color off", has_terminal: true)

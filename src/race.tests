@@ -1,4 +1,4 @@
-import ./flock { Hen }
+import ./flock { Hen, Temperament }
 import ./mobile { Weight }
 
 const big = 0
@@ -91,6 +91,20 @@ test "a scuffle leaves one hen on the perch and one in the straw, and weight usu
   }
 
   expect 75 <= big_wins < 100
+}
+
+test "a bully's weight counts double in a scuffle" {
+  (temperament, least, most) = each((Temperament.chaser, 170, 230), (Temperament.bully, 237, 297))
+  var wins = 0
+  for seed in 0..400 {
+    var race = race_on(1)
+    race.flock[middling] = Hen { ..race.flock[middling], weight: 20, temperament }
+    _ = race.send(2, :perch(4))
+    if race.send(middling, :perch(4), seed).has(:shoved(middling, 2)) { wins += 1 }
+  }
+
+  // They weigh the same, so she should win half of the 400, or two thirds as a bully.
+  expect least <= wins <= most
 }
 
 fn random_wishes(edit luck: Rng) -> Wishes {

@@ -1,3 +1,4 @@
+import ./flock { Build }
 import ./mobile { Loads }
 
 fn roost_for(seed: u32) -> Roost {
@@ -23,6 +24,35 @@ test "every perch hangs off center from the top pole, so a load must sink it" (s
 
 test "no load takes a perch to the floor or the rafters" (seed: u32, loads: Loads, perch: Perch) {
   expect 0 < settled(seed, loads).mobile.height(perch) < rafter_pixels * per_pixel
+}
+
+// A pole only ever swings toward a balance, so it never tips further than this lets it. That covers
+// a roost in mid-swing, and the few worst loads, which generated ones would miss.
+test "a perch clears the floor and the rafters even with every pole tipped as far as hens can" {
+  for seed in u32(0)..2000 {
+    mobile = roost_for(seed).mobile
+    for perch in 0..perch_count {
+      for direction in [-1, 1] {
+        drop = mobile.poles.sum(pole => {
+          pole.levers[perch] * furthest_tilt(pole, direction * pole.levers[perch].sign())
+        })
+
+        expect 0 < mobile.levels[perch] - drop < rafter_pixels * per_pixel
+      }
+    }
+  }
+}
+
+// The tilt with the heaviest flock all on one side of the pole, and the heaviest furthest out.
+fn furthest_tilt(pole: Pole, side: Int) -> Int {
+  builds: List<Build> = [:big, :middling, :middling, :middling, :bantam, :bantam]
+  perches = List.filled_by(perch_count, perch => perch).sorted_by(at => -side * pole.levers[at])
+  var loads: Loads = [0; perch_count]
+  for at, build in builds {
+    if side * pole.levers[perches[at]] > 0 { loads[perches[at]] = build.heaviest }
+  }
+
+  pole.balance(loads)
 }
 
 test "each perch is on a rod, and each rod's cord reaches another" (seed: u32, loads: Loads) {
