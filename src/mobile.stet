@@ -37,14 +37,22 @@ pub data Pole {
   stiffness: Stiffness,  // This much torque tips it half as far.
 }
 
+// Each pole divides its perches between two arms, so there are fewer poles than perches.
+pub type Poles = List<Pole> where it.size < perch_count
+
+// A height at which something hangs when the mobile is empty.
+pub type Level = Int where 0 <= it <= 100 * per_pixel
+
 pub type Mobile {
-  pub readonly poles: List<Pole>,
+  pub readonly poles: Poles,
   pub readonly tilts: List<Tilt>,
-  pub readonly levels: [Int; perch_count],  // The height of each perch when the mobile is empty.
+  pub readonly levels: [Level; perch_count],
 }
   claim @tilts.size == @poles.size
 
-pub fn Mobile.new(take poles: List<Pole>, levels: [Int; perch_count]) -> Mobile {
+pub fn Mobile.new(take poles: Poles, levels: [Level; perch_count]) -> Mobile {
+  claim result.is_at_rest([0; perch_count]) and result.tilts.all(tilt => tilt == 0)
+
   Mobile { tilts: List.filled(poles.size, 0), poles, levels }
 }
 
@@ -94,12 +102,15 @@ pub fn Mobile.swung(self, loads: Loads) -> Mobile {
 }
 
 pub fn Mobile.is_at_rest(self, loads: Loads) -> Bool {
+  claim result == every at, pole in @poles { @tilts[at] == pole.balance(loads) }
+
   @tilts == @poles.map(pole => pole.balance(loads))
 }
 
 // How far the first `pole_count` poles have lowered whatever hangs on the way to this perch.
 pub fn Mobile.drop(self, perch: Perch, pole_count: Size) -> Int {
   require pole_count <= @poles.size
+  claim result == range_list(0, pole_count).sum(at => @poles[at].levers[perch] * @tilts[at])
 
   var drop = 0
   for at in 0..pole_count { drop += @poles[at].levers[perch] * @tilts[at] }
@@ -111,6 +122,12 @@ pub fn Mobile.height(self, perch: Perch) -> Int { @levels[perch] - @drop(perch, 
 // The height at which a perch comes to rest.
 pub fn Mobile.resting_height(self, loads: Loads, perch: Perch) -> Int {
   @levels[perch] - @poles.sum(pole => pole.resting_drop(loads, perch))
+}
+
+// A perch on a mobile that has stopped swinging is at its resting height.
+pub proof fn rests_at_resting_height(mobile: Mobile, loads: Loads, perch: Perch) {
+  require mobile.is_at_rest(loads)
+  claim mobile.height(perch) == mobile.resting_height(loads, perch)
 }
 
 pub fn with_load(loads: Loads, perch: Perch, weight: Weight) -> Loads {

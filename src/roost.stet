@@ -1,7 +1,7 @@
 // Builds a roost from a seed. The hens stand on three or four seesaws, which hang in pairs from
 // longer poles, and the whole thing hangs from the rafters by one cord.
 import random { Rng }
-import ./mobile { Lever, Mobile, Perch, Pole, Stiffness, per_pixel, perch_count }
+import ./mobile { Level, Lever, Mobile, Perch, Pole, Stiffness, per_pixel, perch_count }
 
 // The size of the henhouse, in pixels. A pixel is a column wide and half a row high.
 pub const width = 80
@@ -113,7 +113,7 @@ fn pivot_of(seesaws: [Seesaw]) -> Int {
 type Builder {
   poles: List<Pole> = [],
   rods: List<Rod> = [],
-  levels: [Int; perch_count] = [0; perch_count],
+  levels: [Level; perch_count] = [0; perch_count],
   perch_xs: [Int; perch_count] = [0; perch_count],
 }
 
