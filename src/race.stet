@@ -2,7 +2,8 @@
 // elsewhere, and comes in as a wish.
 import random { Rng }
 import ./flock { Flock, HenId, hen_count }
-import ./mobile { Loads, Perch, per_pixel, perch_count }
+import ./levers
+import ./mobile { Loads, Perch, Pole, per_pixel, perch_count }
 import ./roost { Roost }
 
 pub const frames_per_second = 15
@@ -51,6 +52,9 @@ pub type Race {
     @frame >= sundown and @stances.all(stance => stance is :standing(_))
   }
 
+  // At last light every pole is at the balance of the hens' weights and places.
+  claim if @is_over { levers.is_balanced(@roost.mobile, @flock, @stances) }
+
 // The hens start in a row on the straw.
 pub fn Race.new(take flock: Flock, take roost: Roost) -> Race {
   var stances: Stances = [:standing(:straw(0)); hen_count]
@@ -75,9 +79,36 @@ pub fn Race.loads(self) -> Loads {
     }
   }
 
+  // So the mobile, given these loads, follows the law of levers.
+  claim every pole: Pole {
+    pole.balance(result) == levers.balance(pole, @flock, @stances)
+  }
+
   var loads: Loads = [0; perch_count]
   for id in 0..hen_count {
-    if @stances[id] is :standing(:perch(perch)) { loads[perch] = @flock[id].weight }
+    invariant every perch in 0..perch_count {
+      (loads[perch] == 0 and not @stances[..id].has(:standing(:perch(perch))))
+        or any other in 0..id {
+          @stances[other] == :standing(:perch(perch)) and loads[perch] == @flock[other].weight
+        }
+    }
+
+    invariant every pole: Pole {
+      pole.torque(loads)
+        == range_list(0, id).sum(hen => @flock[hen].weight * levers.leverage(pole, @stances[hen]))
+    }
+
+    if @stances[id] is :standing(:perch(perch)) {
+      prove loads[perch] == 0
+      prove every pole: Pole {
+        pole.torque(mobile.with_load(loads, perch, @flock[id].weight))
+          == pole.torque(loads) + @flock[id].weight * pole.levers[perch]
+      } by {
+        mobile.weight_turns_a_pole(pole, loads, perch, @flock[id].weight)
+      }
+
+      loads = mobile.with_load(loads, perch, @flock[id].weight)
+    }
   }
 
   loads
@@ -91,7 +122,13 @@ pub fn Race.point_of(self, place: Place) -> Point {
   }
 }
 
+pub spec fn Race.true_height(self, id: HenId) -> Int {
+  levers.true_height(@roost.mobile, @flock, @stances, id)
+}
+
 pub fn Race.position(self, id: HenId) -> Point {
+  claim if @is_over { result.height == @true_height(id) }
+
   match @stances[id] {
     :standing(place) => @point_of(place)
     :flying(flight) => flight.position(@point_of(flight.to))
@@ -126,7 +163,7 @@ pub fn Race.step(edit self, wishes: Wishes, edit luck: Rng) -> Event? {
       mobile.moves_toward(
         (old @roost.mobile.tilts)[at],
         @roost.mobile.tilts[at],
-        pole.balance(@loads()),
+        levers.balance(pole, @flock, @stances),
       )
     }
   }
@@ -163,6 +200,14 @@ pub fn Race.leaders(self) -> List<HenId> {
       == (@stances[id] is :standing(_) and every other in 0..hen_count {
         @stances[other] is :flying(_) or @position(other).height <= @position(id).height
       })
+  }
+
+  // Somebody wins, and the winners are the hens whom the law of levers leaves highest.
+  claim if @is_over { not result.is_empty() }
+  claim if @is_over {
+    every id in 0..hen_count {
+      result.has(id) == every other in 0..hen_count { @true_height(other) <= @true_height(id) }
+    }
   }
 
   flock.ids.filter(

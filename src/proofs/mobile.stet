@@ -26,6 +26,20 @@ proof fn curve_rises(steepest: Steepest, stiffness: Stiffness, less: Torque, mor
   prove (low + 1) * b <= steepest * more
 }
 
+// Extra weight turns a pole toward its own side.
+pub proof fn weight_turns_a_pole(pole: Pole, loads: Loads, perch: Perch, weight: Weight) {
+  claim pole.torque(with_load(loads, perch, weight))
+    == pole.torque(loads) + (weight - loads[perch]) * pole.levers[perch]
+
+  changed = with_load(loads, perch, weight)
+  sum_differs_at(
+    range_list(0, perch_count),
+    perch,
+    at => changed[at] * pole.levers[at],
+    at => loads[at] * pole.levers[at],
+  )
+}
+
 proof fn pole_gives_way(pole: Pole, loads: Loads, perch: Perch, weight: Weight) {
   require weight > loads[perch]
   claim pole.resting_drop(with_load(loads, perch, weight), perch)
@@ -33,15 +47,7 @@ proof fn pole_gives_way(pole: Pole, loads: Loads, perch: Perch, weight: Weight) 
 
   heavier = with_load(loads, perch, weight)
   lever = pole.levers[perch]
-  sum_differs_at(
-    range_list(0, perch_count),
-    perch,
-    at => heavier[at] * pole.levers[at],
-    at => loads[at] * pole.levers[at],
-  )
-
-  // The extra weight turns the pole toward its own side.
-  prove pole.torque(heavier) == pole.torque(loads) + (weight - loads[perch]) * lever
+  weight_turns_a_pole(pole, loads, perch, weight)
   if lever > 0 {
     more_torque_tips_further(pole, pole.torque(loads), pole.torque(heavier))
   }
