@@ -12,8 +12,9 @@ pub type Evening {
   pub readonly minds: Minds,
   rng: Rng,
 }
+  claim every method { @race.continues(old @race) }
 
-pub fn Evening.new(seed: u64) -> Evening {
+pub fn Evening.new(seed: u64) -> Evening uses nothing {
   var rng = random.new(seed)
   race = Race.new(flock.hatch(edit rng), Roost.new(edit rng))
   minds = Minds.new(edit rng)
@@ -21,10 +22,15 @@ pub fn Evening.new(seed: u64) -> Evening {
 }
 
 // Returns false if she won't listen.
-pub fn Evening.advise(edit self, advice: Advice) -> Bool { @minds.hear(@race, advice) }
+pub fn Evening.advise(edit self, advice: Advice) -> Bool uses nothing {
+  // Advice only gives a hen an idea.
+  claim identical(@race, old @race)
+
+  @minds.hear(@race, advice)
+}
 
 // Moves on by one frame, and returns what happened in it.
-pub fn Evening.step(edit self) -> Event? {
+pub fn Evening.step(edit self) -> Event? uses nothing {
   wishes = @minds.wishes(@race, edit @rng)
   event = @race.step(wishes, edit @rng)
   if event is some(happened) { @minds.notice(@race, happened, edit @rng) }

@@ -9,7 +9,7 @@ import ./sketch
 pub const line_count = show.rows + 2
 
 // Every line is full width, so it covers whatever was there before.
-pub fn lines(show: Show, support: ColorSupport) -> List<Text> {
+pub fn lines(show: Show, support: ColorSupport) -> List<Text> uses nothing {
   match support {
     :plain | :no_color => sketched(show, has_color: false)
     :ansi16 => sketched(show, has_color: true)

@@ -55,6 +55,40 @@ pub type Race {
   // At last light every pole is at the balance of the hens' weights and places.
   claim if @is_over { levers.is_balanced(@roost.mobile, @flock, @stances) }
 
+  // Nothing is arranged: no hen's weight and no part of the roost ever changes, except the tilts.
+  claim every method { @flock == old @flock and @roost.is_built_like(old @roost) }
+
+// Whether two moments can belong to one race: they have the same hens and the same roost, and if
+// the first is after last light, nothing has moved since.
+pub spec fn Race.continues(self, earlier: Race) -> Bool {
+  @flock == earlier.flock
+    and @roost.is_built_like(earlier.roost)
+    and if earlier.is_over { identical(self, earlier) }
+}
+
+// Whether an event can take a hen from one stance to the other. She gets nowhere without flying
+// there for the whole of her flight, and only a perch can throw her into the rafters.
+pub spec fn may_become(before: Stance, after: Stance, wish: Place?, is_daylight: Bool) -> Bool {
+  match (before, after) {
+    (:standing(_), :standing(_)) => false
+    (:standing(place), :flying(flight)) => match flight.motion {
+      :flapping => is_daylight and wish == flight.to and flight.to is not :rafters(_)
+      :tumbling => place is :perch(_) and flight.to is :straw(_)
+      :flung => place is :perch(_) and flight.to is :rafters(_)
+    }
+    (:flying(flight), :standing(place)) => place == flight.to and flight.elapsed >= flight.frames
+    (:flying(flight), :flying(fall)) =>
+      flight.to is :perch(_) and fall.motion is :tumbling and fall.to is :straw(_)
+  }
+}
+
+// A hen's stance one frame later, if nothing happens to her.
+pub spec fn carried_on(stance: Stance) -> Stance {
+  :flying(flight) = stance else return stance
+  if flight.elapsed >= flight.frames { return stance }
+  :flying(Flight { ..flight, elapsed: flight.elapsed + 1 })
+}
+
 // The hens start in a row on the straw.
 pub fn Race.new(take flock: Flock, take roost: Roost) -> Race {
   var stances: Stances = [:standing(:straw(0)); hen_count]
@@ -173,19 +207,39 @@ pub fn Race.step(edit self, wishes: Wishes, edit luck: Rng) -> Event? {
     @roost.mobile.height(perch) < (old @roost.mobile).height(perch)
   }
 
+  // The same goes for any hen who has come to be on a perch, whatever event is reported.
+  claim every id in 0..hen_count {
+    if @stances[id] is :standing(:perch(perch)) and (old @stances)[id] != @stances[id] {
+      @roost.mobile.height(perch) < (old @roost.mobile).height(perch)
+    }
+  }
+
+  // No hen is put anywhere, and nobody takes off after sundown.
+  claim every id in 0..hen_count {
+    @stances[id] == carried_on((old @stances)[id])
+      or may_become(carried_on((old @stances)[id]), @stances[id], wishes[id], @frame < sundown)
+  }
+
   // After last light nobody moves, so the result can't change.
   claim if old @is_over { identical(self, old self) }
 
   if @is_over { return none }
   @frame += 1
-  for edit stance in @stances {
-    if edit stance is :flying(flight) and flight.elapsed < flight.frames { flight.elapsed += 1 }
-  }
-
+  @fly_on()
   event = @fling_somebody() else @take_turns(wishes, edit luck)
   @roost.mobile = @roost.mobile.swung(@loads())
   @is_over = @frame >= sundown and @is_still()
   event
+}
+
+fn Race.fly_on(edit self) {
+  proved require not @is_over
+  claim identical(self, Race { ..old self, stances: @stances })
+  claim every id in 0..hen_count { @stances[id] == carried_on((old @stances)[id]) }
+
+  for edit stance in @stances {
+    if edit stance is :flying(flight) and flight.elapsed < flight.frames { flight.elapsed += 1 }
+  }
 }
 
 // Nobody takes off after sundown, and the light lasts until the hens and the poles have settled.
@@ -221,26 +275,40 @@ pub fn Race.sole_leader(self) -> HenId? {
   if @leaders() is [id] { id } else { none }
 }
 
+// All that an event, or the lack of one, may do to the race, before the poles swing.
+spec fn Race.follows_by(self, event: Event?, before: Race, wishes: Wishes) -> Bool {
+  identical(self, Race { ..before, stances: @stances })
+    and (event is none) == (@stances == before.stances)
+    and (if event is some(:landed(_, :perch(perch), _)) { @is_sinking(perch) })
+    and every id in 0..hen_count {
+      @stances[id] == before.stances[id]
+        or (may_become(before.stances[id], @stances[id], wishes[id], @frame < sundown)
+          and if @stances[id] is :standing(:perch(perch)) { @is_sinking(perch) })
+    }
+}
+
 // Lets one hen act. They take turns to have the first chance.
 fn Race.take_turns(edit self, wishes: Wishes, edit luck: Rng) -> Event? {
   proved require not @is_over
-  claim @roost == old @roost and not @is_over
-  claim if result is some(:landed(_, :perch(perch), _)) { @is_sinking(perch) }
+  claim @follows_by(result, old self, wishes)
 
   for turn in 0..hen_count {
+    invariant identical(self, old self)
+
     id = (@frame + turn) % hen_count
-    if @act(id, wishes[id], edit luck) is some(event) { return event }
+    if @act(id, wishes, edit luck) is some(event) { return event }
   }
 
   none
 }
 
-fn Race.act(edit self, id: HenId, wish: Place?, edit luck: Rng) -> Event? {
+fn Race.act(edit self, id: HenId, wishes: Wishes, edit luck: Rng) -> Event? {
   proved require not @is_over
+  claim @follows_by(result, old self, wishes)
 
   match copy @stances[id] {
     :standing(place) => {
-      goal = try wish
+      goal = try wishes[id]
       if goal == place or goal is :rafters(_) or @frame >= sundown { return none }
       @launch(id, goal, :flapping)
       :took_off(id, place, goal)
@@ -295,8 +363,11 @@ const fling_lurch = per_pixel * 28 / 100
 
 fn Race.fling_somebody(edit self) -> Event? {
   proved require not @is_over
+  claim @follows_by(result, old self, [none; hen_count])
 
   for id in 0..hen_count {
+    invariant identical(self, old self)
+
     :standing(:perch(perch)) = @stances[id] else continue
     lurch = @roost.mobile.resting_height(@loads(), perch) - @roost.mobile.height(perch)
     if lurch >= fling_lurch * @flock[id].weight {
@@ -310,6 +381,9 @@ fn Race.fling_somebody(edit self) -> Event? {
 
 fn Race.launch(edit self, id: HenId, to: Place, motion: Motion) {
   proved require not @is_over
+  claim @roost == old @roost and @frame == old @frame and not @is_over
+  claim @stances[id] is :flying(flight) and flight.to == to and flight.motion == motion
+  claim every other in 0..hen_count { other == id or @stances[other] == (old @stances)[other] }
 
   from = @position(id)
   goal = @point_of(to)
@@ -325,6 +399,8 @@ fn Race.launch(edit self, id: HenId, to: Place, motion: Motion) {
 
 // The patch of straw that's nearest to `x`, and that no other hen is on or bound for.
 pub fn Race.straw_near(self, id: HenId, x: Int) -> Place {
+  claim result is :straw(_)
+
   var taken = List<Int>()
   for other, stance in @stances {
     if other != id and stance.place() is :straw(at) { taken.push(at) }

@@ -50,6 +50,14 @@ pub fn Roost.new(edit rng: Rng) -> Roost {
   }
 }
 
+// Whether two roosts differ in nothing but how their poles are tipped.
+pub spec fn Roost.is_built_like(self, other: Roost) -> Bool {
+  @mobile.poles == other.mobile.poles
+    and @mobile.levels == other.mobile.levels
+    and @rods == other.rods
+    and @perch_xs == other.perch_xs
+}
+
 // The height of a rod at `x`.
 pub fn Roost.rod_height(self, rod_index: Size, x: Int) -> Int {
   rod = @rods[rod_index]

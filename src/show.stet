@@ -30,8 +30,10 @@ pub type Show {
   commentator: Commentator,
   faces_left: [Bool; hen_count] = [false; hen_count],
 }
+  // Staging the race never changes its hens, its roost or, after last light, its result.
+  claim every method { @evening.race.continues(old @evening.race) }
 
-pub fn Show.new(seed: u64) -> Show {
+pub fn Show.new(seed: u64) -> Show uses nothing {
   Show { evening: Evening.new(seed), wash: Wash.new(), commentator: Commentator.new(seed) }
 }
 
@@ -41,7 +43,7 @@ pub fn Show.commentary(self) -> Str { @commentator.line }
 
 pub fn Show.is_finished(self) -> Bool { @night >= nightfall }
 
-pub fn Show.step(edit self) {
+pub fn Show.step(edit self) uses nothing {
   if @race().is_over {
     @night += 1
     if @night == nightfall { @commentator.say_good_night(@evening.race) }
@@ -58,7 +60,9 @@ pub fn Show.step(edit self) {
 }
 
 // Passes on a line that a viewer has typed. The commentary says how it went down.
-pub fn Show.shout(edit self, line: Str) {
+pub fn Show.shout(edit self, line: Str) uses nothing {
+  claim identical(@evening.race, old @evening.race)
+
   if line.is_blank() or @race().is_over { return }
   reply = @reply_to(line)
   @commentator.announce(reply)
