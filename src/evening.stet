@@ -1,6 +1,7 @@
 // One evening in the henhouse, a frame at a time. It depends only on its seed and on advice.
 import random { Rng }
 import ./advice { Advice }
+import ./ending
 import ./flock
 import ./race { Event, Race }
 import ./roost { Roost }
@@ -31,6 +32,8 @@ pub fn Evening.advise(edit self, advice: Advice) -> Bool uses nothing {
 
 // Moves on by one frame, and returns what happened in it.
 pub fn Evening.step(edit self) -> Event? uses nothing {
+  claim @race.is_over or ending.is_nearer_the_end(@race, old @race)
+
   wishes = @minds.wishes(@race, edit @rng)
   event = @race.step(wishes, edit @rng)
   if event is some(happened) { @minds.notice(@race, happened, edit @rng) }

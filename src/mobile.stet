@@ -101,6 +101,11 @@ pub fn Mobile.swung(self, loads: Loads) -> Mobile {
   Mobile { ..copy self, tilts }
 }
 
+// Whether every perch hangs off center from the top pole.
+pub fn Mobile.is_all_off_center(self) -> Bool {
+  @poles.first() is some(top) and top.levers.all(lever => lever != 0)
+}
+
 pub fn Mobile.is_at_rest(self, loads: Loads) -> Bool {
   claim result == every at, pole in @poles { @tilts[at] == pole.balance(loads) }
 
@@ -144,4 +149,20 @@ pub proof fn weight_sinks_a_perch(mobile: Mobile, loads: Loads, perch: Perch, we
     < mobile.resting_height(loads, perch)
 
   poles_give_way(mobile.poles, loads, perch, weight)
+}
+
+// On a mobile that's at rest, the perch starts to sink in the very next frame.
+pub proof fn sinks_at_once(mobile: Mobile, loads: Loads, perch: Perch, weight: Weight) {
+  require weight > loads[perch]
+  require mobile.is_all_off_center() and mobile.is_at_rest(loads)
+  claim mobile.swung(with_load(loads, perch, weight)).height(perch) < mobile.height(perch)
+
+  later = mobile.swung(with_load(loads, perch, weight))
+  prove every at in 0..mobile.poles.size {
+    mobile.poles[at].levers[perch] * later.tilts[at]
+      >= mobile.poles[at].levers[perch] * mobile.tilts[at]
+        + if mobile.poles[at].levers[perch] == 0 { 0 } else { 1 }
+  } by {
+    pole_gives_way(mobile.poles[at], loads, perch, weight)
+  }
 }

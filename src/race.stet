@@ -1,10 +1,13 @@
 // The rules of the race: how hens fly, land, shove and get flung. What a hen wants is decided
 // elsewhere, and comes in as a wish.
 import random { Rng }
+import ./ending
 import ./flock { Flock, HenId, hen_count }
 import ./levers
 import ./mobile { Loads, Perch, Pole, per_pixel, perch_count }
 import ./roost { Roost }
+
+part proofs/race
 
 pub const frames_per_second = 15
 pub const sundown = 60 * frames_per_second
@@ -46,6 +49,9 @@ pub type Race {
       not (@stances[a] is :standing(:perch(_)) and @stances[a] == @stances[b])
     }
   }
+
+  // So a load on any perch sinks it.
+  claim @roost.mobile.is_all_off_center()
 
   // Last light catches nobody in the air.
   claim if @is_over {
@@ -91,6 +97,8 @@ pub spec fn carried_on(stance: Stance) -> Stance {
 
 // The hens start in a row on the straw.
 pub fn Race.new(take flock: Flock, take roost: Roost) -> Race {
+  require roost.mobile.is_all_off_center()
+
   var stances: Stances = [:standing(:straw(0)); hen_count]
   for id in 0..hen_count { stances[id] = :standing(:straw(10 + 12 * id)) }
   Race { flock, roost, stances }
@@ -220,6 +228,9 @@ pub fn Race.step(edit self, wishes: Wishes, edit luck: Rng) -> Event? {
       or may_become(carried_on((old @stances)[id]), @stances[id], wishes[id], @frame < sundown)
   }
 
+  // Every race ends, whatever the hens wish for and however their luck runs.
+  claim @is_over or ending.is_nearer_the_end(self, old self)
+
   // After last light nobody moves, so the result can't change.
   claim if old @is_over { identical(self, old self) }
 
@@ -227,8 +238,13 @@ pub fn Race.step(edit self, wishes: Wishes, edit luck: Rng) -> Event? {
   @frame += 1
   @fly_on()
   event = @fling_somebody() else @take_turns(wishes, edit luck)
+  prove if @stances == old @stances and levers.is_balanced(@roost.mobile, @flock, @stances) {
+    every id in 0..hen_count { @stances[id] is :standing(_) }
+  }
+
   @roost.mobile = @roost.mobile.swung(@loads())
   @is_over = @frame >= sundown and @is_still()
+  proof ending.a_frame_nears_the_end(old self, self, wishes)
   event
 }
 
@@ -244,6 +260,10 @@ fn Race.fly_on(edit self) {
 
 // Nobody takes off after sundown, and the light lasts until the hens and the poles have settled.
 fn Race.is_still(self) -> Bool {
+  claim result
+    == (levers.is_balanced(@roost.mobile, @flock, @stances)
+      and every id in 0..hen_count { @stances[id] is :standing(_) })
+
   @stances.all(stance => stance is :standing(_)) and @roost.mobile.is_at_rest(@loads())
 }
 
@@ -287,13 +307,24 @@ spec fn Race.follows_by(self, event: Event?, before: Race, wishes: Wishes) -> Bo
     }
 }
 
+// Whether she's hovering over a roost that has stopped swinging, where waiting would do no good.
+spec fn Race.is_stuck(self, id: HenId) -> Bool {
+  @stances[id] is :flying(flight)
+    and flight.elapsed >= flight.frames
+    and levers.is_balanced(@roost.mobile, @flock, @stances)
+}
+
 // Lets one hen act. They take turns to have the first chance.
 fn Race.take_turns(edit self, wishes: Wishes, edit luck: Rng) -> Event? {
   proved require not @is_over
   claim @follows_by(result, old self, wishes)
+  claim if result is none {
+    every id in 0..hen_count { not @is_stuck(id) }
+  }
 
   for turn in 0..hen_count {
     invariant identical(self, old self)
+    invariant every done in 0..turn { not @is_stuck((@frame + done) % hen_count) }
 
     id = (@frame + turn) % hen_count
     if @act(id, wishes, edit luck) is some(event) { return event }
@@ -305,6 +336,7 @@ fn Race.take_turns(edit self, wishes: Wishes, edit luck: Rng) -> Event? {
 fn Race.act(edit self, id: HenId, wishes: Wishes, edit luck: Rng) -> Event? {
   proved require not @is_over
   claim @follows_by(result, old self, wishes)
+  claim if result is none { not @is_stuck(id) }
 
   match copy @stances[id] {
     :standing(place) => {
@@ -322,17 +354,19 @@ fn Race.act(edit self, id: HenId, wishes: Wishes, edit luck: Rng) -> Event? {
 }
 
 fn Race.arrive(edit self, id: HenId, flight: Flight, edit luck: Rng) -> Event? {
-  proved require not @is_over
+  proved require not @is_over and @stances[id] == :flying(flight)
 
   if flight.to is :perch(perch) and @holder(perch) is some(holder) {
     return @scuffle(id, holder, edit luck)
   }
 
+  spec before = self
   @stances[id] = :standing(flight.to)
 
   // She won't settle on a perch that's swinging up too fast for her weight to turn it. She hovers
   // for a few frames, until it has slowed.
   if flight.to is :perch(perch) and not @is_sinking(perch) {
+    proof a_still_roost_gives_way(before, self, id, perch)
     @stances[id] = :flying(flight)
     return none
   }

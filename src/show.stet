@@ -1,6 +1,7 @@
 // Everything that a viewer sees: the evening, its washes, its commentary and the fall of night.
 import ./advice
 import ./commentary { Commentator }
+import ./ending
 import ./evening { Evening }
 import ./flock { HenId, hen_count }
 import ./mobile { per_pixel }
@@ -44,6 +45,10 @@ pub fn Show.commentary(self) -> Str { @commentator.line }
 pub fn Show.is_finished(self) -> Bool { @night >= nightfall }
 
 pub fn Show.step(edit self) uses nothing {
+  // Each frame brings last light nearer, and after that, the end of the show.
+  claim @evening.race.is_over or ending.is_nearer_the_end(@evening.race, old @evening.race)
+  claim @night == old @night + if old @evening.race.is_over { 1 } else { 0 }
+
   if @race().is_over {
     @night += 1
     if @night == nightfall { @commentator.say_good_night(@evening.race) }
