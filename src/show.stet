@@ -49,6 +49,9 @@ pub fn Show.step(edit self) uses nothing {
   claim @evening.race.is_over or ending.is_nearer_the_end(@evening.race, old @evening.race)
   claim @night == old @night + if old @evening.race.is_over { 1 } else { 0 }
 
+  // The washes dry in every frame, by day and by night.
+  claim Wash.dry.calls.size == 1
+
   if @race().is_over {
     @night += 1
     if @night == nightfall { @commentator.say_good_night(@evening.race) }
@@ -156,6 +159,13 @@ pub fn Show.rod_y(self, rod_index: Size, x: Int) -> F64 {
 
 // Whether to mark her as a leader. Nobody leads from the straw.
 pub fn Show.is_starred(self, id: HenId) -> Bool {
+  // At last light the star is on the true winners.
+  claim if @race().is_over {
+    result
+      == (@race().true_height(id) > 0
+        and every other in 0..hen_count { @race().true_height(other) <= @race().true_height(id) })
+  }
+
   @race().leaders().has(id) and @race().position(id).height > 0
 }
 

@@ -13,6 +13,7 @@ pub type Density = Int where 0 <= it <= saturated
 pub type Stain = [Density; 6]
 
 pub type Wash { pixels: List<Stain> = List.filled(width * height, [0; 6]) }
+  claim @pixels.size == width * height
 
 pub fn Wash.new() -> Wash { Wash {} }
 
@@ -30,8 +31,19 @@ pub fn Wash.dab(edit self, pigment: Pigment, x: Int, y: Int, radius: Int, amount
   }
 }
 
+pub spec fn Wash.is_within(self, pigment: Int, limit: Int) -> Bool {
+  every stain in @pixels { (stain.get(pigment) else 0) <= limit }
+}
+
 // Moves on by one frame.
 pub fn Wash.dry(edit self) {
+  // Each pigment loses at least 2% of its strength, measured where it's darkest.
+  claim every pigment in 0..6 {
+    every darkest: Density {
+      if (old self).is_within(pigment, darkest) { @is_within(pigment, darkest * 98 / 100) }
+    }
+  }
+
   @pixels = List.filled_by(width * height, at => {
     (x, y) = (at % width, at / width)
     own = @at(x, y)
