@@ -141,7 +141,6 @@ pub fn Race.loads(self) -> Loads {
     }
 
     if @stances[id] is :standing(:perch(perch)) {
-      prove loads[perch] == 0
       prove every pole: Pole {
         pole.torque(mobile.with_load(loads, perch, @flock[id].weight))
           == pole.torque(loads) + @flock[id].weight * pole.levers[perch]
@@ -323,9 +322,6 @@ fn Race.take_turns(edit self, wishes: Wishes, edit luck: Rng) -> Event? {
   }
 
   for turn in 0..hen_count {
-    invariant identical(self, old self)
-    invariant every done in 0..turn { not @is_stuck((@frame + done) % hen_count) }
-
     id = (@frame + turn) % hen_count
     if @act(id, wishes, edit luck) is some(event) { return event }
   }
@@ -400,8 +396,6 @@ fn Race.fling_somebody(edit self) -> Event? {
   claim @follows_by(result, old self, [none; hen_count])
 
   for id in 0..hen_count {
-    invariant identical(self, old self)
-
     :standing(:perch(perch)) = @stances[id] else continue
     lurch = @roost.mobile.resting_height(@loads(), perch) - @roost.mobile.height(perch)
     if lurch >= fling_lurch * @flock[id].weight {

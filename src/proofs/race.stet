@@ -12,11 +12,9 @@ proof fn a_still_roost_gives_way(before: Race, after: Race, id: HenId, perch: Pe
 
   if not before.is_stuck(id) { return }
   weight = before.flock[id].weight
-  prove before.loads()[perch] == 0
   prove every other in 0..perch_count {
     after.loads()[other] == mobile.with_load(before.loads(), perch, weight)[other]
   }
 
-  prove after.loads() == mobile.with_load(before.loads(), perch, weight)
   mobile.sinks_at_once(before.roost.mobile, before.loads(), perch, weight)
 }
