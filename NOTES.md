@@ -26,7 +26,11 @@
 - Nobody takes off after sundown. Last light comes once the hens and poles have settled.
 - A hen's height is that of her feet, and a hen in flight can't hold the star. Heights are compared
   exactly, so two that print alike can rank differently.
+- Nobody gets a star in the straw, though if all six end up there, they share the win.
 - A hen follows advice as soon as she's on her feet, and stays for six seconds unless she's shoved or
   flung. A sulking hen ignores it, and it's too late after sundown.
 - Stills read no input without `--step`. When the input ends, the show runs on by itself.
-- A window that's too small gets a cropped picture. A show that's interrupted prints no winner.
+- A window that's too small gets a cropped picture.
+- Only the watercolor has a sun and goes dark. In ASCII, night shows in the sleeping hens and the
+  commentary.
+- A show that's interrupted prints no results, even if last light has passed.

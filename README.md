@@ -20,26 +20,56 @@ everybody on the other, and she does more from the end of a pole than from its m
 bantam, sit her on the same arm as the big one, and call the big one down.
 
 ## What's proved
-- In every frame, each pole moves toward its balance, and never past it. At that balance, the side
-  with more weight times distance is down, and equal sides are level. Only hens who are standing on
-  perches count.
-- More weight on a perch always brings it to rest lower, whatever is on the other perches, provided
-  that it hangs off center from some pole. That every perch does is only tested.
+The proofs cover any flock, any luck and any advice. They stop at the race's own numbers, so all
+that's drawn or printed is only tested. They don't rule out a crash.
+
+- **The poles.** In every frame, each pole moves toward its balance, and never past it. At that
+  balance, the side with more weight times distance is down, and equal sides are level. Only hens
+  who are standing on perches count. More weight on a perch always brings it to rest lower,
+  whatever is on the other perches.
+- **The winner.** At last light nobody is in the air, every pole is at its balance, and every perch
+  is at its resting height. The winners are exactly the hens who are highest by the law of levers,
+  worked out from their weights and places alone, and there's at least one. They're the hens picked
+  for a star, unless they're in the straw. After last light no hen or pole moves.
+- **Nothing is arranged.** No frame and no shout changes a hen's weight, a lever, or the height at
+  which a perch hangs when the roost is empty. A shout moves nothing by itself. A hen gets nowhere
+  without flying there, and reaches the rafters only by being flung from a perch. Nobody takes off
+  after sundown.
+- **No two hens stand on the same perch.**
+- **Every race ends.** Each frame brings last light nearer, so no hen can hover or scuffle forever.
+  How soon it comes is only tested.
+- **The washes fade.** They dry once in every frame, which takes at least 2% off the darkest spot
+  of each pigment. What the hens add is only tested.
+
+## What's checked as it runs
 - A perch sinks in the very frame that a hen lands on it. This is checked at each landing: she
-  hovers until it's so.
-- No two hens stand on the same perch.
-- At last light nobody is in the air, and after it no hen or pole moves. The winners are exactly
-  the hens whom nobody is above. Working out their heights, and printing the result, are only tested.
+  hovers until it's so. It's proved that no hen gets onto a perch without that check, and that it
+  passes once the roost is still.
+- Every perch hangs off center from the top pole. The proofs that weight sinks a perch and that a
+  race ends need this, so it's checked when a race starts.
+
+The compiler also makes sure that the race and its pictures can't use the clock, or any randomness
+but the seed's.
 
 ## What's only tested
-- Every race ends within seconds of sundown, however the crowd heckles.
-- The winners match a separate calculation from the weights and levers. Every build and temperament
-  can win, and a late shout can change the result.
-- The poles that are drawn are where the physics puts them, and stay joined by their cords.
-- Washes mingle and fade, and stay distinct from the hens and perches that are painted over them.
-- The tactics, the commentary, the shouts, replaying a seed, and all that's sent to the terminal.
+- The levers match the rods and cords, and no flock can tip a perch to the floor or the rafters.
+- In both the watercolor and the ASCII, the rods, perches and hens are drawn where the physics has
+  them, the legend gives the true weights, and the star is on the leader.
+- The results give each hen's true rank, height, place and weight, and the verdict names the
+  winners.
+- The washes show, mingle and leave most of the air clear. The wettest wash covers no hen or perch,
+  and can't be mistaken for one.
+- The sun sets, darkness falls, and every hen is drawn asleep where she stood.
+- Last light comes within seconds of sundown, however the crowd heckles.
+- Every build and temperament can win, and a late shout can change the result.
+- A seed replays its evening, and other seeds bring other flocks and roosts.
+- The odds in a scuffle, how hard a lurch has to be to fling a hen, the tactics, the commentary,
+  the shouts, and all that's sent to the terminal.
 
 ## The code
 In src/, `mobile` is the physics, `roost` and `flock` deal from the seed, `race` has the rules,
 `tactics` has the hens' ideas, and `evening` runs them together. `show` adds the `wash` and the
 `commentary`, `painting` or `sketch` draws it, and `live` animates it.
+
+`levers` and `ending` never run. They define the law of levers and the measure of what's left of a
+race, for the claims to use. The longer proofs are in src/proofs/.

@@ -142,7 +142,7 @@ test "a hen goes where she's told, and stays a while" (seed: u64, hen: HenId, pe
 // The frames of the race that leave time to get anywhere, and to stay there, before sundown.
 type EarlyFrame = Int where 0 <= it < sundown - 20 * frames_per_second
 
-test "in the thick of the race, a hen who takes advice stays six seconds, unless she's knocked off" (
+test "in mid-race, a hen who takes advice stays six seconds, unless she's knocked off" (
   seed: u64,
   frame: EarlyFrame,
   advice: Advice,

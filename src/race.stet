@@ -50,7 +50,7 @@ pub type Race {
     }
   }
 
-  // So a load on any perch sinks it.
+  // No perch hangs right under the top pivot, where a hen might not sink it.
   claim @roost.mobile.is_all_off_center()
 
   // Last light catches nobody in the air.
