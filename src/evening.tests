@@ -188,6 +188,16 @@ test "a hen who's flung clings to the rafters for two or three seconds" {
   expect clings > 30
 }
 
+test "a diva who's flung just as she takes offense doesn't sulk in the rafters" {
+  var evening = Evening.new(104)
+  while evening.race.frame < 841 { _ = evening.step() }
+  fern = 5
+  expect evening.race.flock[fern].temperament is :diva
+  expect evening.race.stances[fern] is :standing(:rafters(_))
+  evening.wait(3)
+  expect evening.race.stances[fern] is :flying(_)
+}
+
 test "a sulking hen won't listen" {
   var evening = Evening.new(7)
   while not evening.minds.of[4].is_sulking and not evening.race.is_over { _ = evening.step() }
