@@ -72,6 +72,13 @@ pub fn Minds.hear(edit self, race: Race, advice: Advice) -> Bool {
 
 // Lets the hens react to what has just happened.
 pub fn Minds.notice(edit self, race: Race, event: Event, edit rng: Rng) {
+  // A sulk starts only in the straw, so it never keeps a hen aloft.
+  claim every hen in 0..hen_count {
+    if @of[hen].is_sulking and not (old @of)[hen].is_sulking {
+      event is :landed(lander, :straw(_), _) and lander == hen
+    }
+  }
+
   :landed(id, place, motion) = event else return
   is_sulking = motion is :tumbling or @of[id].plan?.reason == :huff
   temperament = race.flock[id].temperament
@@ -97,6 +104,8 @@ pub fn Minds.notice(edit self, race: Race, event: Event, edit rng: Rng) {
 // A heavy rival has landed. Each schemer works out where the perches opposite would come to rest
 // with her own weight on them, and goes if the best of them beats where she is.
 fn Minds.cue_schemers(edit self, race: Race, rival: HenId, rival_perch: Perch) {
+  claim every id in 0..hen_count { @of[id].is_sulking == (old @of)[id].is_sulking }
+
   for id in flock.ids {
     if id == rival or race.flock[id].temperament is not :schemer or @of[id].is_sulking { continue }
     :standing(place) = race.stances[id] else continue
