@@ -3,7 +3,7 @@ import random { Rng }
 import ./advice { Advice }
 import ./flock { HenId, hen_count }
 import ./mobile { Perch, perch_count }
-import ./race { Event, Place, Race, Wishes, frames_per_second }
+import ./race { Event, Motion, Place, Race, Wishes, frames_per_second }
 
 // The hens wait while they're introduced.
 pub const starting_frame = 5 * frames_per_second
@@ -24,6 +24,11 @@ pub type Mind {
   advised: Place? = none,    // Where a viewer has told her to go, once she has landed.
   is_obeying: Bool = false,  // She's where a viewer told her to be, and has no ideas of her own.
   restless_at: Int,          // The frame at which she'll look for a better place.
+}
+
+// Whether she'll sulk on landing. A hen who meant to flounce off may have been flung first.
+fn Mind.will_sulk(self, place: Place, motion: Motion) -> Bool {
+  place is :straw(_) and (motion is :tumbling or @plan?.reason == :huff)
 }
 
 pub type Minds { pub readonly of: [Mind; hen_count] }
@@ -80,7 +85,7 @@ pub fn Minds.notice(edit self, race: Race, event: Event, edit rng: Rng) {
   }
 
   :landed(id, place, motion) = event else return
-  is_sulking = motion is :tumbling or @of[id].plan?.reason == :huff
+  is_sulking = @of[id].will_sulk(place, motion)
   temperament = race.flock[id].temperament
   pause = if is_sulking {
     frames(edit rng, 2s, 4s) * if temperament is :diva { 2 } else { 1 }
