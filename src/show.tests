@@ -94,6 +94,17 @@ test "the commentary answers each shout, until last light" {
   expect show.commentary().starts_with("Last light")
 }
 
+test "a hen who's falling to the straw doesn't seem to take advice that she'll ignore" {
+  var show = Show.new(7)
+  dot = 4
+  while not (show.race().stances[dot] is :flying(flight) and flight.motion is :tumbling) {
+    show.step()
+  }
+
+  show.shout("Dot 3")
+  expect show.commentary() == "Dot is sulking, and pretends not to hear."
+}
+
 test "if the crowd keeps every hen in the straw, all six tie, and the lines still fit" {
   var show = Show.new(longest_names_seed())
   while not show.is_finished() {
