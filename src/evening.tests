@@ -149,23 +149,50 @@ test "in mid-race, a hen who takes advice stays six seconds, unless she's knocke
 ) {
   var evening = Evening.new(seed)
   while evening.race.frame < frame { _ = evening.step() }
-  is_sulking = evening.minds.of[advice.hen].is_sulking
-  expect evening.advise(advice) == not is_sulking
-  if is_sulking { return }
+  expect_a_true_answer(evening, advice)
+}
+
+test "whatever a hen is doing when she's called, she does as she answers" {
+  var evening = Evening.new(u64(each(0..4)))
+  while evening.race.frame < sundown - 20 * frames_per_second {
+    for hen in flock.ids {
+      expect_a_true_answer(evening, Advice {
+        hen,
+        target: :perch(evening.race.frame % perch_count),
+      })
+    }
+
+    for _ in 0..7 { _ = evening.step() }
+  }
+}
+
+// She refuses only if she's sulking by the time that she's on her feet. Otherwise she goes, and
+// stays for six seconds, unless she's knocked off after the shout.
+fn expect_a_true_answer(start: Evening, advice: Advice) {
+  var evening = copy start
+  if not evening.advise(advice) {
+    while evening.race.stances[advice.hen] is :flying(_) { _ = evening.step() }
+    expect evening.minds.of[advice.hen].is_sulking
+    return
+  }
 
   var frames_there = 0, takeoffs = 0
   while frames_there < 6 * frames_per_second {
-    if evening.step() is some(:took_off(id, _, _)) and id == advice.hen { takeoffs += 1 }
+    match evening.step() {
+      some(:took_off(id, _, _)) if id == advice.hen => takeoffs += 1
+      some(:shoved(_, id) | :bounced(id, _) | :flung(id)) if id == advice.hen => return
+      else => {}
+    }
+
+    expect not evening.minds.of[advice.hen].is_sulking
     stance = evening.race.stances[advice.hen]
-    if evening.minds.of[advice.hen].is_sulking { return }
-    if stance is :flying(flight) and flight.motion is not :flapping { return }
     is_there = match advice.target {
       :perch(perch) => stance == :standing(:perch(perch))
       :down => stance is :standing(:straw(_))
     }
 
     frames_there = if is_there { frames_there + 1 } else { 0 }
-    expect takeoffs <= 1 and evening.race.frame < frame + 12 * frames_per_second
+    expect takeoffs <= 1 and evening.race.frame < start.race.frame + 12 * frames_per_second
   }
 }
 
