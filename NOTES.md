@@ -28,7 +28,8 @@
   exactly, so two that print alike can rank differently.
 - Nobody gets a star in the straw, though if all six end up there, they share the win.
 - A hen follows advice as soon as she's on her feet, and stays for six seconds unless she's shoved or
-  flung. A sulking hen ignores it, and it's too late after sundown.
+  flung. A hen who's sulking, or on her way down to sulk, ignores it, and the commentary says so.
+  It's too late after sundown.
 - Stills read no input without `--step`. When the input ends, the show runs on by itself.
 - A window that's too small gets a cropped picture.
 - Only the watercolor has a sun and goes dark. In ASCII, night shows in the sleeping hens and the

@@ -64,10 +64,15 @@ pub fn Minds.wishes(edit self, race: Race, edit rng: Rng) -> Wishes {
   wishes
 }
 
-// Returns false if she won't listen, because she's sulking.
+// Returns false if she won't listen, because she's sulking or on her way to sulk.
 pub fn Minds.hear(edit self, race: Race, advice: Advice) -> Bool {
-  if @of[advice.hen].is_sulking { return false }
-  @of[advice.hen].advised = match advice.target {
+  edit mind = @of[advice.hen]
+  if mind.is_sulking { return false }
+  if race.stances[advice.hen] is :flying(flight) and mind.will_sulk(flight.to, flight.motion) {
+    return false
+  }
+
+  mind.advised = match advice.target {
     :perch(perch) => :perch(perch)
     :down => race.straw_near(advice.hen, race.position(advice.hen).x)
   }
