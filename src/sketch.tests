@@ -92,3 +92,14 @@ test "in the last still, every hen is drawn asleep" {
   last = draw(shown, has_color: false).join("")
   expect last.count("z Z") == flock.hen_count - 1 and last.count("z*Z") == 1
 }
+
+// With seed 651 both winners are flung from one perch, and with 2372 two hens make for one patch of
+// straw.
+test "no hen falls asleep behind another" {
+  var shown = at_last_light(u64(each(651, 2372)))
+  while not shown.is_finished() { shown.step() }
+  last = draw(shown, has_color: false).join("")
+  for id, hen in shown.race().flock {
+    expect last.contains(body_of(hen.build, hen.initial(), shown.figure(id)))
+  }
+}
