@@ -246,6 +246,32 @@ test "nothing is arranged: one late shout often changes the winner" {
   expect upsets >= 30
 }
 
+test "hens stand a hen's width apart, in the straw, on the perches and in the rafters" {
+  shouts_per_frame = each(0.0, 0.2)
+  for seed in u64(0)..100 {
+    var evening = Evening.new(seed), crowd = random.stream(seed, 2)
+    while not evening.race.is_over {
+      if crowd.chance(shouts_per_frame) {
+        _ = evening.advise(Advice {
+          hen: crowd.below(hen_count),
+          target: if crowd.chance(0.5) { :down } else { :perch(crowd.below(perch_count)) },
+        })
+      }
+
+      some(:landed(id, place, _)) = evening.step() else continue
+      for other, stance in evening.race.stances {
+        :standing(hers) = stance else continue
+        if other != id
+            and (place, hers) is (:straw(_), :straw(_))
+              | (:perch(_), :perch(_))
+              | (:rafters(_), :rafters(_)) {
+          expect (evening.race.position(id).x - evening.race.position(other).x).abs() >= 7
+        }
+      }
+    }
+  }
+}
+
 test "the race ends however the crowd heckles" (seed: u64, shouts: List<(u8, Advice)>) {
   var evening = Evening.new(seed)
   for (delay, shout) in shouts {
