@@ -10,7 +10,7 @@
 1. The poles tip only as the weights and positions of the hens on them say.
 2. A perch sinks as soon as a hen lands on it.
 3. Whoever is truly highest at last light wins, and nothing is arranged beforehand.
-4. No two hens have the same perch.
+4. No two hens have the same perch, or stand within a hen's width in the straw or the rafters.
 5. The washes fade, and never hide a hen or a perch.
 6. Every race ends, with every hen asleep where she stood.
 7. The same seed and the same advice give the same evening, and another seed gives a new one.
@@ -22,7 +22,8 @@
 - A hen who flies at a taken perch fights for it. The odds go by weight, a bully's counts double, and
   the loser sulks in the straw.
 - A hen is flung when her perch lurches up far enough for her weight, whether somebody hopped off or
-  landed opposite. She clings to the rafters for two or three seconds. Nobody can fly there.
+  landed opposite. She clings to the nearest free spot in the rafters for two or three seconds,
+  unless she's called away. Nobody can fly there.
 - Nobody takes off after sundown. Last light comes once the hens and poles have settled.
 - A hen's height is that of her feet, and a hen in flight can't hold the star. Heights are compared
   exactly, so two that print alike can rank differently.

@@ -399,7 +399,7 @@ fn Race.fling_somebody(edit self) -> Event? {
     :standing(:perch(perch)) = @stances[id] else continue
     lurch = @roost.mobile.resting_height(@loads(), perch) - @roost.mobile.height(perch)
     if lurch >= fling_lurch * @flock[id].weight {
-      @launch(id, :rafters(@roost.perch_xs[perch]), :flung)
+      @launch(id, @rafters_near(id, @roost.perch_xs[perch]), :flung)
       return :flung(id)
     }
   }
@@ -429,14 +429,26 @@ fn Race.launch(edit self, id: HenId, to: Place, motion: Motion) {
 pub fn Race.straw_near(self, id: HenId, x: Int) -> Place {
   claim result is :straw(_)
 
+  :straw(@room_near(id, x, place => if place is :straw(at) { at } else { none }))
+}
+
+// The same for the rafters.
+fn Race.rafters_near(self, id: HenId, x: Int) -> Place {
+  claim result is :rafters(_)
+
+  :rafters(@room_near(id, x, place => if place is :rafters(at) { at } else { none }))
+}
+
+// `across` says how far across a place is, if it's at the height where she needs room.
+fn Race.room_near(self, id: HenId, x: Int, across: fn(Place) -> Int?) -> Int {
   var taken = List<Int>()
   for other, stance in @stances {
-    if other != id and stance.place() is :straw(at) { taken.push(at) }
+    if other != id and across(stance.place()) is some(at) { taken.push(at) }
   }
 
   patches = List.filled_by(roost.width - 10, at => at + 5)
   free = patches.filter(patch => taken.all(at => (at - patch).abs() >= 7))
-  :straw(free.min_by(patch => (patch - x).abs()) else panic("five hens cover 65 of 70 patches"))
+  free.min_by(patch => (patch - x).abs()) else panic("five hens cover 65 of 70 patches")
 }
 
 // Where she is, or where she's going.

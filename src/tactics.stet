@@ -1,6 +1,6 @@
 // What each hen wants to do next. She knows only what a viewer can see.
 import random { Rng }
-import ./advice { Advice }
+import ./advice { Advice, Target }
 import ./flock { HenId, hen_count }
 import ./mobile { Perch, perch_count }
 import ./race { Event, Motion, Place, Race, Wishes, frames_per_second }
@@ -16,12 +16,13 @@ const obedience = 6 * frames_per_second
 
 pub type Reason = ambition | scheme(rival: HenId) | huff | advice
 
-pub data Plan { goal: Place, reason: Reason }
+// A plan names no patch of straw, since another hen could take it before she sets off.
+pub data Plan { goal: Target, reason: Reason }
 
 pub type Mind {
   pub readonly plan: Plan? = none,  // It's kept until she next lands, to say why she's flying.
   pub readonly is_sulking: Bool = false,
-  advised: Place? = none,    // Where a viewer has told her to go, once she has landed.
+  advised: Target? = none,   // Where a viewer has told her to go, once she has landed.
   is_obeying: Bool = false,  // She's where a viewer told her to be, and has no ideas of her own.
   restless_at: Int,          // The frame at which she'll look for a better place.
 }
@@ -48,7 +49,8 @@ pub fn Minds.wishes(edit self, race: Race, edit rng: Rng) -> Wishes {
     edit mind = @of[id]
     :standing(place) = race.stances[id] else continue
     if mind.advised.take() is some(goal) {
-      mind.plan = if goal == place { none } else { Plan { goal, reason: :advice } }
+      is_there = place_for(race, id, goal) == place
+      mind.plan = if is_there { none } else { Plan { goal, reason: :advice } }
       mind.is_obeying = true
       mind.restless_at = race.frame + obedience
     } else if mind.plan is none and race.frame >= mind.restless_at {
@@ -60,8 +62,19 @@ pub fn Minds.wishes(edit self, race: Race, edit rng: Rng) -> Wishes {
   }
 
   var wishes: Wishes = [none; hen_count]
-  for id, mind in @of { wishes[id] = mind.plan?.goal }
+  for id, mind in @of {
+    wishes[id] = mind.plan.map(plan => place_for(race, id, plan.goal))
+  }
+
   wishes
+}
+
+// Where she'd go if she set off in this frame.
+fn place_for(race: Race, id: HenId, goal: Target) -> Place {
+  match goal {
+    :perch(perch) => :perch(perch)
+    :down => race.straw_near(id, race.position(id).x)
+  }
 }
 
 // Returns false if she won't listen, because she's sulking or on her way to sulk.
@@ -72,11 +85,7 @@ pub fn Minds.hear(edit self, race: Race, advice: Advice) -> Bool {
     return false
   }
 
-  mind.advised = match advice.target {
-    :perch(perch) => :perch(perch)
-    :down => race.straw_near(advice.hen, race.position(advice.hen).x)
-  }
-
+  mind.advised = advice.target
   true
 }
 
@@ -136,10 +145,7 @@ fn choose(race: Race, id: HenId, place: Place, edit rng: Rng) -> Plan? {
     :schemer => best_move(race, id, place, free)
     :bully => highest(race, all_perches().filter(perch => race.holder(perch) is not none))
     :diva => {
-      if is_lowest(race, id, place) {
-        return Plan { goal: race.straw_near(id, race.position(id).x), reason: :huff }
-      }
-
+      if is_lowest(race, id, place) { return Plan { goal: :down, reason: :huff } }
       if race.leaders() == [id] and place is :perch(_) { return none }
       highest(race, free)
     }
