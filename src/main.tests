@@ -128,6 +128,19 @@ test "--step waits for each line, and runs on when the input ends" with scenario
   })
 }
 
+test "with --step, a window of 80x24 shows the hen who's been flung" with scenarios {
+  with_tool(() => {
+    process = start_command("--seed 7 --step --color off", has_terminal: true)
+    while not screen(process).any(line => line.contains("Vera is FLUNG")) {
+      process.type_text("\n")
+      expect process.wait_for_exit(1s) is none
+    }
+
+    expect screen(process)[..2].any(line => line.contains("V>") or line.contains("<V"))
+    process.signal(:kill)
+  })
+}
+
 test "the same shouts give the same evening, however the lines end" with scenarios {
   with_tool(() => {
     heckled = run_command("--seed 7 --step", input: "Una 9\n\nd1\n").stdout
