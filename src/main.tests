@@ -141,6 +141,35 @@ test "with --step, a window of 80x24 shows the hen who's been flung" with scenar
   })
 }
 
+test "with --step, every still stays whole in a window of 80x24 until Enter" with scenarios {
+  with_tool(() => {
+    process = start_command("--seed 7 --step --color off", has_terminal: true)
+    stills = run_command("--seed 7").stdout.lines().map(line => "{line.trim_end()}")
+    for still in stills[..stills.size - 7].chunks(frame.line_count + 1) {
+      expect process.wait_for_exit(1m) is none
+      lines = screen(process).map(line => "{line.trim_end()}")
+      expect lines[..frame.line_count] == still[..frame.line_count]
+      expect lines[frame.line_count].starts_with(" Press Enter")
+      process.type_text("\n")
+    }
+
+    expect process.wait_for_exit(1s) == 0
+    expect screen(process).any(line => line.starts_with("Top Hen: "))
+  })
+}
+
+test "with --step, the answer to a shout stays in the window long enough to read" with scenarios {
+  with_tool(() => {
+    process = start_command("--seed 7 --step --color off", has_terminal: true)
+    (shout, answer) = each(("Una 9", ` "Una! Perch 9!"`), ("Mabel 9", " The hens look blank."))
+    expect process.wait_for_exit(1s) is none
+    process.type_text("{shout}\n")
+    expect process.wait_for_exit(1.5s) is none
+    expect screen(process).any(line => line.contains(answer))
+    process.signal(:kill)
+  })
+}
+
 test "the same shouts give the same evening, however the lines end" with scenarios {
   with_tool(() => {
     heckled = run_command("--seed 7 --step", input: "Una 9\n\nd1\n").stdout
