@@ -32,6 +32,8 @@
   flung. A hen who's sulking, or on her way down to sulk, ignores it, and the commentary says so.
   It's too late after sundown.
 - Stills read no input without `--step`. When the input ends, the show runs on by itself.
+- With `--step`, a terminal shows the answer to a shout for two seconds before the next still. The
+  results wait for Enter too.
 - A window that's too small gets a cropped picture.
 - Only the watercolor has a sun and goes dark. In ASCII, night shows in the sleeping hens and the
   commentary.

@@ -2,6 +2,7 @@
 import cli
 import colors { ColorSupport }
 import io
+import tasks
 import terminal
 import ./frame
 import ./listener { Listener }
@@ -34,19 +35,35 @@ fn print_lines(lines: [Text]) { io.write_stdout(lines.join("\n") + "\n") }
 // Prints one frame for each line of commentary, like the pages of a flip book.
 fn print_stills(edit show: Show, support: ColorSupport, is_stepping: Bool) {
   var listener = Listener.new()
-  print_lines(frame.lines(show, support) + [""])
-  while not show.is_finished() {
-    if is_stepping and not show.race().is_over { take_a_shout(edit show, edit listener) }
+  loop {
+    print_lines(frame.lines(show, support))
+    if is_stepping { wait_for_viewer(edit show, edit listener) }
+    print_lines([""])
+    if show.is_finished() { return }
     show.step_to_next_remark()
-    print_lines(frame.lines(show, support) + [""])
   }
 }
 
-fn take_a_shout(edit show: Show, edit listener: Listener) {
-  print_lines([" Press Enter to go on, or first shout {show.example_shouts()}."])
+fn wait_for_viewer(edit show: Show, edit listener: Listener) {
+  can_shout = not show.race().is_over
+  prompt = if can_shout {
+    " Press Enter to go on, or first shout {show.example_shouts()}."
+  } else {
+    " Press Enter to go on."
+  }
+
+  // A still and its prompt fill 24 rows, so in a window the viewer's Enter has to end the line.
+  is_in_window = Terminal.is_terminal(:input) and Terminal.is_terminal(:output)
+  io.write_stdout(prompt + if is_in_window { " " } else { "\n" })
   line = listener.next_line() else return
+  if line.is_blank() or not can_shout { return }
   show.shout(line)
-  if not line.is_blank() { print_lines([" {show.commentary()}", ""]) }
+
+  // If the viewer typed ahead, the prompt's line hasn't been ended.
+  print_lines(["", " {show.commentary()}"])
+
+  // The next still will scroll the answer away.
+  if is_in_window { _ = tasks.sleep(2s) }
 }
 
 fn can_animate() -> Bool { Terminal.is_terminal(:output) and Env.get("TERM") != "dumb" }
