@@ -3,6 +3,7 @@
 import os
 import pty
 import signal
+import time
 
 signal.alarm(50)
 pid, terminal = pty.fork()
@@ -16,11 +17,11 @@ if pid == 0:
 output = b""
 
 
-def read_more():
+def read_more(size=1 << 16):
     """Returns False once the program has closed the terminal."""
     global output
     try:
-        chunk = os.read(terminal, 1 << 16)
+        chunk = os.read(terminal, size)
     except OSError:
         return False
     output += chunk
@@ -36,7 +37,17 @@ wait_for(b"Good evening!")
 assert b"\x1b[48;2;" in output, "the picture should be in full color"
 os.write(terminal, b"Una 9\n")
 wait_for(b'"Una! Perch 9!"')
+
+# Ctrl-C throws away what the terminal hasn't taken yet. So lag by the last 6 KB of a frame, as over
+# a slow link.
+BEGIN = b"\x1b[?25l"
+frames = output.split(BEGIN)
+wanted = len(frames[-2]) - 6000
+while output.count(BEGIN) < len(frames) or len(output) - output.rfind(BEGIN) < wanted:
+    assert read_more(256), "the program ended before Ctrl-C"
+time.sleep(0.01)
 os.write(terminal, b"\x03")
+time.sleep(0.1)
 while read_more():
     pass
 
