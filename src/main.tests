@@ -88,6 +88,28 @@ test "Ctrl-C stops the show at once, with the cursor back and no winner" with sc
   })
 }
 
+test "whatever output Ctrl-C throws away, the terminal is left fit for the shell" with scenarios {
+  with_tool(() => {
+    process = start_command("--seed 7 --color {each("off", "full")}", has_terminal: true)
+    _ = tasks.sleep(100ms)
+    sent = process.terminal_output().size
+    process.signal(:int)
+    expect process.wait_for_exit(100ms) == 130
+    output = process.terminal_output()
+    for taken in 0..=sent by sent / 50 {
+      var pane = tui.Pane.new(80, 24, 0)
+      _ = pane.push(output.bytes[..taken])
+      _ = pane.push(output.bytes[sent..])
+      expect not pane.is_updating() and pane.frame(0).cursor == (0, 23)
+
+      // What the shell prints next is plain, and wraps.
+      _ = pane.push("$".repeat(81))
+      expect pane.frame(0).cursor == (1, 23)
+      expect pane.frame(0).runs()[22].all(run => run.style == tui.Style {})
+    }
+  })
+}
+
 test "a show that's interrupted during nightfall prints no results either" with scenarios {
   with_tool(() => {
     process = start_command("--seed 7 --color off", has_terminal: true)
