@@ -14,9 +14,9 @@ const frame_time = 1s / frames_per_second
 // Saves and hides the cursor, turns off wrapping and goes to the top. The last part asks the
 // terminal not to show the frame until it's whole.
 const begin_frame = "\u{1b}7\u{1b}[?25l\u{1b}[?7l\u{1b}[H\u{1b}[?2026h"
-const end_frame = "\u{1b}[?2026l\u{1b}[?7h\u{1b}[?25h\u{1b}8"
+const restore_modes = "\u{1b}[0m\u{1b}[?2026l\u{1b}[?7h\u{1b}[?25h"
+const end_frame = "{restore_modes}\u{1b}8"
 const clear_screen = "\u{1b}[2J"
-const clear_line = "\r\u{1b}[2K"
 
 type Window { columns: Int, rows: Int }
 
@@ -28,10 +28,13 @@ fn window() -> Window {
 // A short window loses the top of the picture, so that the screen never scrolls.
 fn Window.frame_rows(self) -> Size { (@rows - 1).clamp(0, frame.line_count) }
 
+// Goes to the row below the frame, and clears the screen from there down.
+fn Window.clear_prompt(self) -> Text { "\u{1b}[{@frame_rows() + 1};1H\u{1b}[J" }
+
 fn Window.prompt(self, shown: Show) -> Text {
   fits = @columns >= show.columns and @rows > frame.line_count
   words = if fits { "Shout {shown.example_shouts()}, and press Enter" } else { "Needs 80x24" }
-  "\u{1b}[{@frame_rows() + 1};1H\u{1b}[J {words}: "
+  "{@clear_prompt()} {words}: "
 }
 
 // Returns false if a signal interrupted the show. The program ends by that signal once main
@@ -42,7 +45,8 @@ pub fn play(edit show: Show, support: ColorSupport) -> Bool {
     animate(edit show, support) catch io.Error { reason: :canceled, .. } {}
   })
 
-  io.write_stdout("\u{1b}[0m{clear_line}")
+  // Ctrl-C drops what the terminal hadn't yet taken, which may include the end of the last frame.
+  io.write_stdout("{restore_modes}{window().clear_prompt()}")
   if received is some(signal) { Signals.exit_with_signal(signal) }
   received is none
 }

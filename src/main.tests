@@ -83,7 +83,7 @@ test "Ctrl-C stops the show at once, with the cursor back and no winner" with sc
     process.signal(:int)
     expect process.wait_for_exit(100ms) == 130
     output = process.terminal_output()
-    expect output.count("\u{1b}[?25l") == output.count("\u{1b}[?25h")
+    expect output.count("\u{1b}[?25l") + 1 == output.count("\u{1b}[?25h")
     expect not output.contains("Top Hen:")
   })
 }
