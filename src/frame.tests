@@ -100,6 +100,18 @@ test "in the legend and the picture, the star is on the leader and nobody else" 
   }
 }
 
+test "the leader keeps her star when a hen flies past it" {
+  (support, star, seed, frame) = each(
+    (ColorSupport.plain, "*", u64(7), 197),
+    (ColorSupport.true_color, "★", u64(11), 312),
+    (ColorSupport.ansi256, "★", u64(14), 591),
+  )
+
+  var shown = Show.new(seed)
+  for _ in 0..frame { shown.step() }
+  expect lines(shown, support)[..show.rows].join("").count(star) == 1
+}
+
 fn is_just_above(shown: Show, id: HenId, x: Int, y: Int) -> Bool {
   x - shown.figure(id).x is 0 | 3 and 0 < shown.figure(id).y - y <= 12
 }
