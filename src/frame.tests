@@ -1,5 +1,4 @@
 import extra/tui
-import ./show { hens_near }
 
 test "in every palette, a frame exactly fills its 80 columns and 23 rows" {
   support: ColorSupport = each(:plain, :ansi16, :ansi256, :true_color)
@@ -73,8 +72,9 @@ test "the legend has each hen's name in a tint of her own pigment" {
 }
 
 test "in the legend and the picture, the star is on the leader and nobody else" {
-  (support, star) = each((ColorSupport.plain, '*'), (ColorSupport.true_color, '★'))
-  var shown = Show.new(u64(each(7, 8)))
+  support: ColorSupport = each(:plain, :ansi16, :ansi256, :true_color)
+  star = if support is :plain | :ansi16 { '*' } else { '★' }
+  var shown = Show.new(u64(each(7, 8, 11, 14)))
   while not shown.is_finished() {
     shown.step_to_next_remark()
     glyphs = screen(shown, support)
@@ -91,12 +91,8 @@ test "in the legend and the picture, the star is on the leader and nobody else" 
 
     leaders = flock.ids.filter(id => shown.is_starred(id))
     expect stars.all(((x, y)) => leaders.any(id => is_just_above(shown, id, x, y)))
-    for id in leaders {
-      // Another hen may be in front of her star.
-      figure = shown.figure(id)
-      if [3, 10].any(up => hens_near(shown, figure.x, figure.y - up) != [id]) { continue }
-      expect stars.any(((x, y)) => is_just_above(shown, id, x, y))
-    }
+    expect leaders.all(id => stars.any(((x, y)) => is_just_above(shown, id, x, y)))
+    expect stars.size == leaders.size
   }
 }
 
