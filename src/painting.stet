@@ -27,6 +27,7 @@ pub fn draw(show: Show) -> List<Cell> {
 
   // The heavy hens go first, so that they never hide a small one.
   for id in flock.ids.sorted_by(id => -show.race().flock[id].weight) { canvas.draw_hen(show, id) }
+  for id in flock.ids.filter(id => show.is_starred(id)) { canvas.draw_star(show, id) }
   canvas.write(2, rows - 1, show.banner(), sepia.mix(white, darkness(show).round() * 0.7))
   canvas.cells()
 }
@@ -143,10 +144,9 @@ fn Canvas.draw_roost(edit self, show: Show) {
 fn Canvas.draw_hen(edit self, show: Show, id: HenId) {
   hen = show.race().flock[id]
   figure = show.figure(id)
-  is_starred = show.is_starred(id)
 
   // The hens keep more of the light than the henhouse does, and the moon finds the winner.
-  glow = light(show).mix(white, if is_starred { 1.0 } else { 0.65 })
+  glow = light(show).mix(white, if show.is_starred(id) { 1.0 } else { 0.65 })
   dots = sprites.dots(hen.build, figure.pose, figure.faces_left)
 
   // She's still wet, so her edges bleed.
@@ -172,21 +172,32 @@ fn Canvas.draw_hen(edit self, show: Show, id: HenId) {
 
   @write(figure.x, (belly - 3).floor_div(2), "{hen.initial()}", white.glazed(glow, 1.0))
 
-  top = figure.y + (dots.map(dot => dot.dy).min() else panic("a hen has pixels"))
-  overhead = max(top.floor_div(2) - 1, 0)
+  overhead = row_above(top_of(show, id))
   ink = sepia.mix(white, darkness(show).round())
   if figure.pose is :sulking { @write(figure.x - 1, overhead, "hmf", ink) }
   if figure.pose is :asleep { @write(figure.x + 2, overhead, "z", ink) }
-  if is_starred {
-    // In the rafters there's no room above her.
-    column = if top < 2 { figure.x + 3 } else { figure.x }
-    @write(
-      column,
-      overhead,
-      "★",
-      rgb(if top < 4 or darkness(show) > 0.3 { 0xffe060 } else { 0xc02010 }),
-    )
-  }
+}
+
+// The highest row of pixels that a hen reaches.
+fn top_of(show: Show, id: HenId) -> Int {
+  figure = show.figure(id)
+  dots = sprites.dots(show.race().flock[id].build, figure.pose, figure.faces_left)
+  figure.y + (dots.map(dot => dot.dy).min() else panic("a hen has pixels"))
+}
+
+// The row of text above this row of pixels, or the top one if there's none.
+fn row_above(y: Int) -> Int { max(y.floor_div(2) - 1, 0) }
+
+fn Canvas.draw_star(edit self, show: Show, id: HenId) {
+  top = top_of(show, id)
+  row = row_above(top)
+
+  // In the rafters there's no room above her.
+  column = show.figure(id).x + if top < 2 { 3 } else { 0 }
+
+  // It's gold against a rafter, the night or a passing hen, and red against the sky.
+  is_on_dark = @paper_at(column, row).lightness() < 0.6
+  @write(column, row, "★", rgb(if is_on_dark { 0xffe060 } else { 0xc02010 }))
 }
 
 fn part_color(pigment: Pigment, dot: Dot, tooth: F64) -> Rgb {
@@ -201,12 +212,21 @@ fn part_color(pigment: Pigment, dot: Dot, tooth: F64) -> Rgb {
   }
 }
 
+// The color behind a letter, which covers two pixels.
+fn Canvas.paper_at(self, column: Int, row: Int) -> Rgb {
+  @pixels[2 * row * columns + column].mix(@pixels[(2 * row + 1) * columns + column], 0.5)
+}
+
 fn Canvas.cells(self) -> List<Cell> {
   List.filled_by(columns * rows, at => {
     upper = @pixels[at / columns * 2 * columns + at % columns]
     lower = @pixels[(at / columns * 2 + 1) * columns + at % columns]
     match @letters[at] {
-      some(letter) => Cell { glyph: letter.glyph, ink: letter.ink, paper: upper.mix(lower, 0.5) }
+      some(letter) => Cell {
+        glyph: letter.glyph,
+        ink: letter.ink,
+        paper: @paper_at(at % columns, at / columns),
+      }
       none => Cell { glyph: '▀', ink: upper, paper: lower }
     }
   })

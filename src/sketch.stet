@@ -28,6 +28,7 @@ pub fn draw(show: Show, has_color: Bool) -> List<Text> {
   sheet.write(2, rows - 1, show.banner())
   sheet.draw_roost(show)
   for id in flock.ids { sheet.draw_hen(show, id) }
+  for id in flock.ids.filter(id => show.is_starred(id)) { sheet.draw_star(show, id) }
 
   sheet.marks.chunks(columns).map(row => row.map(mark => mark.text(has_color)).join(""))
 }
@@ -87,8 +88,12 @@ fn Sheet.draw_hen(edit self, show: Show, id: flock.HenId) {
   }
 
   @write(figure.x - 1, row - 1, above, hen.pigment)
-  if show.is_starred(id) { @write(figure.x, row - 1, "*", hen.pigment) }
   @write(figure.x - body.size / 2, row, body, hen.pigment)
+}
+
+fn Sheet.draw_star(edit self, show: Show, id: flock.HenId) {
+  figure = show.figure(id)
+  @write(figure.x, figure.y.floor_div(2) - 2, "*", show.race().flock[id].pigment)
 }
 
 fn body_of(build: Build, initial: Char, figure: Figure) -> Text {
