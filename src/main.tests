@@ -18,6 +18,13 @@ test "a pipe gets plain stills from the welcome to the results" with scenarios {
   })
 }
 
+test "a fling gets its still, though more news comes while she's in the air" with scenarios {
+  with_tool(() => {
+    expect run_command("--seed 11").stdout
+      .contains("TWANG goes the pole, and Hetty is in the rafters!")
+  })
+}
+
 test "the seed that's printed replays the evening" with scenarios {
   with_tool(() => {
     first = run_command("").stdout
