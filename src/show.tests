@@ -65,6 +65,19 @@ fn all_pixels() -> List<(Int, Int)> {
   List.filled_by(wash.width * wash.height, at => (at % wash.width, at / wash.width))
 }
 
+test "the stills have every line of commentary, in order" {
+  var show = Show.new(u64(each(0..30))), stills = copy show
+  while not show.is_finished() {
+    said = "{show.commentary()}"
+    show.step()
+    if show.commentary() == said { continue }
+    stills.step_to_next_remark()
+    expect stills.commentary() == show.commentary()
+  }
+
+  expect stills.is_finished()
+}
+
 test "the clock counts down to sundown and stops" {
   var show = Show.new(1)
   expect show.clock() == "1:00"
