@@ -93,12 +93,16 @@ pub fn Show.example_shouts(self) -> Text {
   "\"{@race().flock[0].name} 3\" or \"{@race().flock[1].name} down\""
 }
 
-// Runs on until there's a new line of commentary, or the show ends. A fling is seen through.
+// Runs on until there's a new line of commentary, or the show ends. A fling is seen through,
+// unless there's more to say first.
 pub fn Show.step_to_next_remark(edit self) {
   before = @commentator.line
   while @commentator.line == before and not @is_finished() { @step() }
   while @race().stances.any(stance => stance is :flying(flight) and flight.motion is :flung) {
-    @step()
+    var next = copy self
+    next.step()
+    if next.commentator.line != @commentator.line { return }
+    self = next
   }
 }
 

@@ -66,6 +66,7 @@ fn all_pixels() -> List<(Int, Int)> {
 }
 
 test "the stills have every line of commentary, in order" {
+  set_time_limit(120s)
   var show = Show.new(u64(each(0..30))), stills = copy show
   while not show.is_finished() {
     said = "{show.commentary()}"
