@@ -15,6 +15,9 @@ grep -q '^Top Hen: .* (seed 18446744073709551615)$' largest
 yes 'Una 9' | "$PROGRAM" --seed 7 --step > heckled
 grep -q '^Top Hen: ' heckled
 
-# A huge line is one shout, and reading it takes time in proportion to its size.
-head -c 64000000 /dev/zero | timeout 20 "$PROGRAM" --seed 7 --step > flooded
-test "$(grep -c 'The hens look blank' flooded)" = 1
+# Whatever a huge line holds, it's one shout, and reading it takes time in proportion to its size.
+for filler in '\000' u ' ' 9 '\r' '\377'; do
+  { printf Una; head -c 32000000 /dev/zero | tr '\000' "$filler"; printf ' 9'; } |
+    timeout 10 "$PROGRAM" --seed 7 --step > flooded
+  test "$(grep -c -e 'The hens look blank' -e 'yells the crowd' flooded)" = 1
+done
