@@ -1,30 +1,38 @@
 // Reads whole lines from standard input, without holding up the show for them.
 import tasks
 
-pub type Listener { pending: List<u8> = [], has_ended: Bool = false }
+pub type Listener {
+  lines: Deque<Text> = Deque(),
+  partial: List<u8> = [],  // The start of the next line.
+  has_ended: Bool = false,
+}
 
 pub fn Listener.new() -> Listener { Listener {} }
 
 // Returns a line if there is one after at most one read, which may wait for `patience`. So a flood
 // of input can't stall the caller, and a line that comes in parts is kept for a later call.
 pub fn Listener.poll(edit self, patience: Duration) -> Text? {
-  if not @pending.has('\n') and not @has_ended {
+  if @lines.is_empty() and not @has_ended {
     match tasks.limit_waits(patience, () => Stdin.read(4096)) {
-      :ok(bytes) => @pending.append(bytes)
+      :ok(bytes) => for byte in bytes {
+        if byte == '\n' { @end_line() } else { @partial.push(byte) }
+      }
       :timed_out | :canceled => {}
 
       // Advice is optional, so the show goes on if there's no input that can be read.
       :closed | :failed(_) | :malformed => {
         @has_ended = true
-        if not @pending.is_empty() { @pending.push('\n') }
+        if not @partial.is_empty() { @end_line() }
       }
     }
   }
 
-  end = try @pending.find('\n')
-  line = @pending[..end].utf8_lossy()
-  @pending.remove_range(0, end + 1)
-  "{line.trim()}"
+  @lines.pop_front()
+}
+
+fn Listener.end_line(edit self) {
+  @lines.push_back("{@partial.utf8_lossy().trim()}")
+  @partial.clear()
 }
 
 // Waits for a line, and returns none if the input has ended.
