@@ -272,6 +272,35 @@ test "hens stand a hen's width apart, in the straw, on the perches and in the ra
   }
 }
 
+// The claims let a hen be flung or knocked off at any time, which would be a way to fix the race.
+test "a hen loses her perch only to a lurch that's big enough, or to a hen who flew at it" (
+  seed: u64,
+) {
+  var evening = Evening.new(seed)
+  while not evening.race.is_over {
+    before = copy evening.race
+    event = evening.step()
+    for id in flock.ids {
+      :standing(:perch(perch)) = before.stances[id] else continue
+
+      // It takes 0.28 pixels for each 100 g. Floats can't judge a very close call.
+      lurch = model_height(before, id) - F64(before.position(id).height) / 1e9
+      excess = lurch - 0.28 * F64(before.flock[id].weight)
+      if excess > 0.000001 { expect event is some(:flung(_)) }
+      :flying(flight) = evening.race.stances[id] else continue
+      match flight.motion {
+        :flapping => expect event == :took_off(id, :perch(perch), flight.to)
+        :flung => expect event == :flung(id) and excess > -0.000001
+        :tumbling => expect event is some(:shoved(rival, loser))
+          and loser == id
+          and before.stances[rival] is :flying(attack)
+          and attack.to == :perch(perch)
+          and attack.elapsed + 1 >= attack.frames
+      }
+    }
+  }
+}
+
 test "the race ends however the crowd heckles" (seed: u64, shouts: List<(u8, Advice)>) {
   var evening = Evening.new(seed)
   for (delay, shout) in shouts {
