@@ -69,6 +69,17 @@ test "when the big one hops off, the bantam beside her is flung into the rafters
   expect race.stances[bantam] is :standing(:rafters(_))
 }
 
+test "a hen who's flung toward another takes the nearest free spot in the rafters" {
+  var race = race_on(each(0..10))
+  (inner, outer) = race.neighbors()
+  taken = race.roost.perch_xs[outer] + each(-6, 0, 6)
+  race.stances[middling] = :standing(:rafters(taken))
+  _ = race.send(big, :perch(inner))
+  _ = race.send(bantam, :perch(outer))
+  expect race.send(big, :straw(40)).has(:flung(bantam))
+  expect (race.position(bantam).x - taken).abs() == 7
+}
+
 test "a bantam who hops off flings nobody" {
   var race = race_on(each(0..10))
   (inner, outer) = race.neighbors()
