@@ -4,7 +4,17 @@
 - Should the hens hear the advice that viewers shout? The spec only says that viewers can shout it.
   Here a typed line reaches the hen, and a race needs no input.
 - Does a hen who is still in the rafters at last light win? Here she does, as she's truly highest.
-- Who wins an exact tie, such as two hens in the rafters? Here they share the win.
+  That decides nearly one evening in four, and helps the two bantams to win three in five.
+- Who wins an exact tie, such as two hens in the rafters? Here they share the win. If the crowd
+  keeps all six in the straw, they all win, with no star.
+- Should darkness fall in the ASCII picture too? Here only the watercolor has a sun and goes dark.
+  In ASCII, night shows in the sleeping hens and the commentary.
+- Must hens and perches always be in plain view? Here a hen can pass in front of another, and a hen
+  in the straw can cover a low perch. Only the star is always drawn on top.
+- Should the big one's hop always fling the bantam beside her? Here it goes by weight, and in about
+  one flock in twenty the big one is too light, or the bantam too heavy.
+- Should a win by less than a millimeter count? Here heights are compared exactly, so in about one
+  evening in 500 the winner's height prints the same as the runner-up's.
 
 ## Rules that must always hold
 1. The poles tip only as the weights and positions of the hens on them say.
@@ -20,21 +30,18 @@
   and a bully, and one bantam tags along with the big one.
 - A roost has nine perches on three or four seesaws. It hangs level when it's empty.
 - A hen who flies at a taken perch fights for it. The odds go by weight, a bully's counts double, and
-  the loser sulks in the straw.
+  the loser sulks in the straw. Nobody sulks anywhere else.
 - A hen is flung when her perch lurches up far enough for her weight, whether somebody hopped off or
   landed opposite. She clings to the nearest free spot in the rafters for two or three seconds,
   unless she's called away. Nobody can fly there.
 - Nobody takes off after sundown. Last light comes once the hens and poles have settled.
-- A hen's height is that of her feet, and a hen in flight can't hold the star. Heights are compared
-  exactly, so two that print alike can rank differently.
-- Nobody gets a star in the straw, though if all six end up there, they share the win.
-- A hen follows advice as soon as she's on her feet, and stays for six seconds unless she's shoved or
-  flung. A hen who's sulking, or on her way down to sulk, ignores it, and the commentary says so.
+- A hen's height is that of her feet, and a hen in flight can't hold the star.
+- Nobody gets a star in the straw.
+- A hen follows advice as soon as she's on her feet, and stays for six seconds unless she's shoved
+  or flung. A hen who's sulking, or on her way down to sulk, ignores it, and the commentary says so.
   It's too late after sundown.
 - Stills read no input without `--step`. When the input ends, the show runs on by itself.
 - With `--step`, a terminal shows the answer to a shout for two seconds before the next still. The
   results wait for Enter too.
 - A window that's too small gets a cropped picture.
-- Only the watercolor has a sun and goes dark. In ASCII, night shows in the sleeping hens and the
-  commentary.
 - A show that's interrupted prints no results, even if last light has passed.

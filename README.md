@@ -17,7 +17,8 @@ It needs a window of 80x24, and looks best in 24-bit color. With fewer than 256 
 Each hen wears her initial, the perches are numbered, and a star marks the leader. You can just
 watch, or type advice and press Enter: `Una 9`, `u9` or `Una down`. A heavy hen on one side lifts
 everybody on the other, and she does more from the end of a pole than from its middle. To launch a
-bantam, sit her on the same arm as the big one, and call the big one down.
+bantam, sit her on the same arm as the big one, and call the big one down. That nearly always
+works, but a heavy bantam may hold on.
 
 ## What's proved
 The proofs cover any flock, any luck and any advice. They stop at the race's own numbers, so all
@@ -31,10 +32,11 @@ that's drawn or printed is only tested. They don't rule out a crash.
   is at its resting height. The winners are exactly the hens who are highest by the law of levers,
   worked out from their weights and places alone, and there's at least one. They're the hens picked
   for a star, unless they're in the straw. After last light no hen or pole moves.
-- **Nothing is arranged.** No frame and no shout changes a hen's weight, a lever, or the height at
-  which a perch hangs when the roost is empty. A shout moves nothing by itself. A hen gets nowhere
-  without flying there, and reaches the rafters only by being flung from a perch. Nobody takes off
-  after sundown.
+- **The hens and the roost aren't tampered with.** No frame and no shout changes a hen's weight, a
+  lever, or the height at which a perch hangs when the roost is empty. A shout moves nothing by
+  itself. A hen gets nowhere without flying there, and reaches the rafters only by being flung from
+  a perch. Nobody takes off after sundown. Who gets flung or shoved, and when, is only tested, so
+  it isn't proved that the race is fair.
 - **No two hens stand on the same perch.**
 - **Every race ends.** Each frame brings last light nearer, so no hen can hover or scuffle forever.
   How soon it comes is only tested.
@@ -53,6 +55,8 @@ but the seed's.
 
 ## What's only tested
 - The levers match the rods and cords, and no flock can tip a perch to the floor or the rafters.
+- A hen loses her perch only to a lurch that's big enough for her weight, or to a hen who flew at
+  it. Hens keep a hen's width apart in the straw and the rafters.
 - In both the watercolor and the ASCII, the rods, perches and hens are drawn where the physics has
   them, the legend gives the true weights, and the star is on the leader.
 - The results give each hen's true rank, height, place and weight, and the verdict names the
@@ -63,8 +67,8 @@ but the seed's.
 - Last light comes within seconds of sundown, however the crowd heckles.
 - Every build and temperament can win, and a late shout can change the result.
 - A seed replays its evening, and other seeds bring other flocks and roosts.
-- The odds in a scuffle, how hard a lurch has to be to fling a hen, the tactics, the commentary,
-  the shouts, and all that's sent to the terminal.
+- The odds in a scuffle, the tactics, the commentary, the shouts, and all that's sent to the
+  terminal.
 
 ## The code
 In src/, `mobile` is the physics, `roost` and `flock` deal from the seed, `race` has the rules,
