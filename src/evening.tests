@@ -21,6 +21,33 @@ test "a seed repeats its evening" (seed: u64) {
   expect first.finish() == second.finish()
 }
 
+fn Evening.heckle(edit self, edit crowd: Rng, shouts_per_frame: F64) {
+  if not crowd.chance(shouts_per_frame) { return }
+  _ = @advise(Advice {
+    hen: crowd.below(hen_count),
+    target: if crowd.chance(0.5) { :down } else { :perch(crowd.below(perch_count)) },
+  })
+}
+
+// Viewers keep their seeds. The digest covers every hen's height, and the frame of last light.
+test "a seed, with the same advice at the same moments, ends as it always has" {
+  (shouts_per_frame, expected) = each((0.0, 494_354_984), (0.05, 176_875_617))
+  var digest = 0
+  for seed in u64(0)..100 {
+    var evening = Evening.new(seed), crowd = random.stream(seed, 2)
+    while not evening.race.is_over {
+      evening.heckle(edit crowd, shouts_per_frame)
+      _ = evening.step()
+    }
+
+    for id in flock.ids {
+      digest = (digest * 31 + evening.race.position(id).height + evening.race.frame) % 1_000_000_007
+    }
+  }
+
+  expect digest == expected
+}
+
 test "every bit and every digit of a seed matters, to the flock and to the roost" {
   seeds = List.filled_by(64, bit => u64(1) << bit) + List.filled_by(19, digit => u64(10.pow(digit)))
   races = seeds.map(seed => Evening.new(seed).race)
@@ -251,13 +278,7 @@ test "hens stand a hen's width apart, in the straw, on the perches and in the ra
   for seed in u64(0)..100 {
     var evening = Evening.new(seed), crowd = random.stream(seed, 2)
     while not evening.race.is_over {
-      if crowd.chance(shouts_per_frame) {
-        _ = evening.advise(Advice {
-          hen: crowd.below(hen_count),
-          target: if crowd.chance(0.5) { :down } else { :perch(crowd.below(perch_count)) },
-        })
-      }
-
+      evening.heckle(edit crowd, shouts_per_frame)
       some(:landed(id, place, _)) = evening.step() else continue
       for other, stance in evening.race.stances {
         :standing(hers) = stance else continue
