@@ -88,3 +88,62 @@ test "the commentary doesn't mix up who won a scuffle" {
   described = Commentator.new(7).describe(evening, event) else panic("a scuffle is news")
   expect described.wordings[0].starts_with(first_wording)
 }
+
+// One frame of an evening that nobody interrupts.
+type Beat { frame: Int, line: Text, event: Event?, flock: flock.Flock, starred: List<HenId> }
+
+// Every frame from the start until last light, at the index of its number.
+fn broadcast(seed: u64) -> List<Beat> {
+  var evening = Evening.new(seed), commentator = Commentator.new(seed), beats = List<Beat>()
+  var event: Event? = none
+  loop {
+    race = evening.race
+    starred = race.leaders().filter(id => race.position(id).height > 0)
+    beats.push(Beat {
+      frame: race.frame,
+      line: commentator.line,
+      event,
+      flock: race.flock,
+      starred,
+    })
+
+    if race.is_over { return beats }
+    event = evening.step()
+    commentator.watch(evening, event)
+  }
+}
+
+fn Beat.has_word(self, words: [Str]) -> Bool {
+  @line.lower_ascii().words().any(word => words.has(word.trim_chars(punctuation)))
+}
+
+// The hens whom the line names, if it's about the lead.
+fn Beat.announced_leaders(self) -> List<HenId> {
+  if not @has_word(["lead", "leads", "leading", "leader", "top", "highest", "ahead", "front"]) {
+    return []
+  }
+
+  flock.ids.filter(id => @line.contains(@flock[id].name))
+}
+
+fn Beat.is_in_the_past_tense(self) -> Bool {
+  @has_word(["took", "got", "rose", "came"])
+    and not @has_word(["is", "it's", "she's", "has", "now", "still", "comes", "leads", "leading"])
+}
+
+test "with seed 7, Hetty isn't said to be leading while Una has the star" {
+  (hetty, una) = (1, 2)
+  for beat in broadcast(7) {
+    if beat.starred == [una] and beat.announced_leaders() == [hetty] {
+      expect beat.is_in_the_past_tense()
+    }
+  }
+}
+
+test "with seed 7, Dot's lead is announced once from 0:41 to 0:37" {
+  dot = 4
+  beats = broadcast(7)[19 * frames_per_second..24 * frames_per_second]
+    .filter(beat => beat.announced_leaders() == [dot])
+
+  expect Set.of(beats.map(beat => beat.line)).size == 1
+}
