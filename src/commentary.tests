@@ -147,3 +147,33 @@ test "with seed 7, Dot's lead is announced once from 0:41 to 0:37" {
 
   expect Set.of(beats.map(beat => beat.line)).size == 1
 }
+
+test "a hen is announced while she has the star, and the line stays true if she loses it" (
+  seed: u64,
+) {
+  beats = broadcast(seed)
+
+  // The last is the verdict.
+  for at in 1..beats.size - 1 {
+    beat = beats[at]
+    if beat.announced_leaders().all(id => beat.starred.has(id)) { continue }
+    expect beat.line == beats[at - 1].line and beat.is_in_the_past_tense()
+  }
+}
+
+test "no two lines running announce the same leader" {
+  var announcements = 0
+  for seed in u64(0)..50 {
+    var lines = broadcast(seed)
+    _ = lines.pop()  // The verdict names the winner, whatever was said before.
+    lines.dedup_by(beat => beat.line)
+    for at in 1..lines.size {
+      for id in lines[at].announced_leaders() {
+        expect not lines[at - 1].announced_leaders().has(id)
+        announcements += 1
+      }
+    }
+  }
+
+  expect announcements > 300
+}
