@@ -24,6 +24,7 @@
 5. The washes fade, and never hide a hen or a perch.
 6. Every race ends, with every hen asleep where she stood.
 7. The same seed and the same advice give the same evening, and another seed gives a new one.
+8. The commentary never says that a hen is leading while she hasn't the star.
 
 ## Other rules that a viewer would notice
 - A flock has one big hen, three middling ones and two bantams. It always has a chaser, a schemer
@@ -37,6 +38,8 @@
 - Nobody takes off after sundown. Last light comes once the hens and poles have settled.
 - A hen's height is that of her feet, and a hen in flight can't hold the star.
 - Nobody gets a star in the straw.
+- The commentary tells a lead in the past tense, while she has the star. No two lines running
+  announce the same leader, though the verdict names the winner whatever was said before it.
 - A hen follows advice as soon as she's on her feet, and stays for six seconds unless she's shoved
   or flung. A hen who's sulking, or on her way down to sulk, ignores it, and the commentary says so.
   It's too late after sundown.

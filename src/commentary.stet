@@ -23,6 +23,7 @@ pub type Commentator {
   leader: HenId? = none,
   lead_frames: Int = 0,
   is_lead_reported: Bool = false,
+  announced_leader: HenId? = none,  // Whose lead the line is about.
   rng: Rng,
 }
 
@@ -43,10 +44,13 @@ pub fn Commentator.watch(edit self, evening: Evening, event: Event?) {
 }
 
 // Interrupts whatever is being said.
-pub fn Commentator.announce(edit self, take line: Text) {
+pub fn Commentator.announce(edit self, take line: Text) { @say(line, :bulletin) }
+
+fn Commentator.say(edit self, take line: Text, urgency: Urgency) {
   @line = line
-  @urgency = :bulletin
+  @urgency = urgency
   @age = 0
+  @announced_leader = none
 }
 
 pub fn Commentator.say_good_night(edit self, race: Race) {
@@ -64,10 +68,9 @@ fn Commentator.offer(edit self, remark: Remark) -> Bool {
 
   if @age < wait { return false }
   fresh = remark.wordings.filter(wording => not @said.has(wording))
-  @line = @rng.choice(fresh) else @rng.choice(remark.wordings) else panic("a remark has a wording")
-  @said.add(@line)
-  @urgency = remark.urgency
-  @age = 0
+  line = @rng.choice(fresh) else @rng.choice(remark.wordings) else panic("a remark has a wording")
+  @said.add(line)
+  @say(line, remark.urgency)
   true
 }
 
@@ -84,12 +87,16 @@ fn Commentator.follow_the_lead(edit self, race: Race) {
   if @is_lead_reported or @lead_frames < settled_lead or race.is_over { return }
   :standing(:perch(perch)) = race.stances[id] else return
   name = race.flock[id].name
-  @is_lead_reported = @offer(remark(:news, [
-    "{name} is top hen, on perch {perch + 1}. Nobody breathe.",
-    "It's {name} in the lead, and she's pretending that she planned it.",
-    "{name} is highest now, and looking down her beak at everyone.",
-    "The roost swings, and {name} comes out on top!",
+
+  // These are in the past tense, since she may lose the star while the line is still up.
+  @is_lead_reported = @announced_leader == id or @offer(remark(:news, [
+    "{name} took the lead, on perch {perch + 1}. Nobody breathed.",
+    "{name} got into the lead, and pretended that she'd planned it.",
+    "{name} rose to the top, and looked down her beak at everyone.",
+    "The roost swung, and {name} came out on top!",
   ]))
+
+  if @is_lead_reported { @announced_leader = id }
 }
 
 fn time_check(race: Race) -> Text? {

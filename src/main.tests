@@ -21,7 +21,7 @@ test "a pipe gets plain stills from the welcome to the results" with scenarios {
 test "a fling gets its still, though more news comes while she's in the air" with scenarios {
   with_tool(() => {
     expect run_command("--seed 11").stdout
-      .contains("TWANG goes the pole, and Hetty is in the rafters!")
+      .contains("Dot hops off, and Hetty is FLUNG INTO THE RAFTERS!")
   })
 }
 
