@@ -177,3 +177,21 @@ test "no two lines running announce the same leader" {
 
   expect announcements > 300
 }
+
+test "a fling stays up for a second, and the time check that it held up follows" {
+  (seed, frame, flier, next) =
+    each((u64(11), 749, "Hetty", "Ten seconds of sun!"), (u64(7), sundown - 4, "Vera", "Sundown!"))
+
+  beats = broadcast(seed)
+  fling = beats[frame]
+  expect fling.event is some(:flung(id)) and fling.flock[id].name == flier
+  expect fling.line.contains(flier) and fling.has_word(["rafters"])
+  expect beats[frame..frame + 15].all(beat => beat.line == fling.line)
+  expect beats[frame + 15].line.starts_with(next)
+}
+
+test "with seed 7, neither the hens nor the verdict wait for the word that it's sundown" {
+  beats = broadcast(7)
+  expect not beats[sundown - 4..].any(beat => beat.event is some(:took_off(_, _, _)))
+  expect beats.find_where(beat => beat.line.starts_with("Last light!")) == 917
+}

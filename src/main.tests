@@ -18,10 +18,13 @@ test "a pipe gets plain stills from the welcome to the results" with scenarios {
   })
 }
 
-test "a fling gets its still, though more news comes while she's in the air" with scenarios {
+test "a fling gets its still, and so does the time check that's due while she's in the air"
+    with scenarios {
   with_tool(() => {
-    expect run_command("--seed 11").stdout
-      .contains("Dot hops off, and Hetty is FLUNG INTO THE RAFTERS!")
+    lines = run_command("--seed 11").stdout.lines().map(line => "{line.trim()}")
+    at = lines.find("Dot hops off, and Hetty is FLUNG INTO THE RAFTERS!") else panic("she's flung")
+    expect lines[at - 2].contains("0:11")
+    expect lines[at + frame.line_count + 1].starts_with("Ten seconds of sun!")
   })
 }
 
