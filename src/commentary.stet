@@ -32,6 +32,12 @@ pub fn Commentator.new(seed: u64) -> Commentator { Commentator { rng: random.str
 // Call this after each frame of the race. News that can't be told at once is dropped, so that the
 // line never lags behind the picture.
 pub fn Commentator.watch(edit self, evening: Evening, event: Event?) {
+  // Only a fling or the verdict replaces a line that has been up for under a second.
+  claim @line == old @line
+    or old @age + 1 >= frames_per_second
+    or event is some(:flung(_))
+    or evening.race.is_over
+
   race = evening.race
   @age += 1
   if time_check(race) is some(line) { @announce(line) }

@@ -195,3 +195,26 @@ test "with seed 7, neither the hens nor the verdict wait for the word that it's 
   expect not beats[sundown - 4..].any(beat => beat.event is some(:took_off(_, _, _)))
   expect beats.find_where(beat => beat.line.starts_with("Last light!")) == 917
 }
+
+test "each time check is said once, in the first frame that's free after it's due" (seed: u64) {
+  (due, words) = each(
+    (3 * frames_per_second, "the big one tonight"),
+    (30 * frames_per_second, "half a minute"),
+    (50 * frames_per_second, "ten seconds"),
+    (60 * frames_per_second, "sundown!"),
+  )
+
+  beats = broadcast(seed)
+  var starts = List<Int>(), turn: Int? = none
+  for at in 15..beats.size - 1 {
+    is_new = beats[at].line != beats[at - 1].line
+    if is_new and beats[at].line.lower_ascii().contains(words) { starts.push(at) }
+    is_free = beats[at - 15..at].all(beat => beat.line == beats[at - 1].line)
+      and not beats[at - 14..=at].any(beat => beat.event is some(:flung(_)))
+
+    if turn is none and at >= due and is_free { turn = at }
+  }
+
+  // The verdict may come before "Sundown!" gets its turn.
+  expect starts == if turn is some(at) { [at] } else { [] }
+}

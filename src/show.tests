@@ -1,3 +1,4 @@
+import random
 import ./evening { model_height }
 
 // The same moment of the show, on other paper.
@@ -77,6 +78,63 @@ test "the stills have every line of commentary, in order" {
   }
 
   expect stills.is_finished()
+}
+
+// This counts the frames that are drawn, as `live` does: a shout comes between a frame and a step.
+test "only a fling, an answer or the verdict replaces a line that's been up for under a second" {
+  set_time_limit(120s)
+  (seed, shouts_per_frame) = (u64(each(0..4)), each(0.0, 0.05))
+  var show = Show.new(seed), crowd = random.new(seed), frames_up = 1
+  while not show.is_finished() {
+    said = "{show.commentary()}"
+    was_over = show.race().is_over
+    is_shouting = not was_over and crowd.chance(shouts_per_frame)
+    if is_shouting {
+      show.shout("{show.race().flock[crowd.below(hen_count)].name} 3")
+    }
+
+    answer = "{show.commentary()}"
+    show.step()
+    is_fling = show.race().stances.any(stance => {
+      stance is :flying(flight) and flight.motion is :flung and flight.elapsed == 0
+    })
+
+    if is_fling or show.race().is_over != was_over {
+      frames_up = 1
+    } else if is_shouting {
+      expect show.commentary() == answer
+      frames_up = 1
+    } else if show.commentary() != said {
+      expect frames_up >= 15
+      frames_up = 1
+    } else {
+      frames_up += 1
+    }
+  }
+}
+
+test "a time check waits while the crowd shouts, and is still true when it's said" {
+  (first_shout, last_shout, expected) = each(
+    (44, 44, "The big one tonight is Una"),
+    (449, 449, "Half a minute left"),
+    (449, 600, "Under half a minute left"),
+    (449, 749, "Ten seconds of sun!"),
+    (749, 800, "Under ten seconds of sun!"),
+  )
+
+  var show = Show.new(7)
+  while show.race().frame < first_shout { show.step() }
+  while show.race().frame <= last_shout {
+    show.shout("cluck")
+    show.step()
+  }
+
+  for _ in 0..15 {
+    expect show.commentary().starts_with("The hens look blank.")
+    show.step()
+  }
+
+  expect show.commentary().starts_with(expected)
 }
 
 test "the clock counts down to sundown and stops" {
