@@ -40,6 +40,10 @@
 - Nobody gets a star in the straw.
 - The commentary tells a lead in the past tense, while she has the star. No two lines running
   announce the same leader, though the verdict names the winner whatever was said before it.
+- Only a fling, the answer to a shout or the verdict replaces a line that has been up for under a
+  second. The word about the big one, the time checks and "Sundown!" wait their turn. One that's
+  still waiting when the next is due, or at the verdict, isn't said. A time check that's over two
+  seconds late says "Under half a minute" or "Under ten seconds".
 - A hen follows advice as soon as she's on her feet, and stays for six seconds unless she's shoved
   or flung. A hen who's sulking, or on her way down to sulk, ignores it, and the commentary says so.
   It's too late after sundown.

@@ -14,10 +14,19 @@ type Urgency = chatter | news | drama | bulletin
 
 type Remark { urgency: Urgency, wordings: List<Text> }
 
+// What's said by the clock, and the frame at which it's due.
+table TimeCheck | due: Int {
+  big_one       | 3 * frames_per_second
+  half_minute   | sundown - 30 * frames_per_second
+  ten_seconds   | sundown - 10 * frames_per_second
+  sunset        | sundown
+}
+
 pub type Commentator {
   pub readonly line: Text = "Good evening! Six hens, one hanging roost, and a minute of daylight.",
   urgency: Urgency = :bulletin,
-  age: Int = 0,
+  age: Int = 0,  // Frames since the first that showed the line.
+  waiting_check: TimeCheck? = none,
   said: Set<Text> = Set(),
   last_event: Event? = none,
   leader: HenId? = none,
@@ -30,7 +39,7 @@ pub type Commentator {
 pub fn Commentator.new(seed: u64) -> Commentator { Commentator { rng: random.stream(seed, 1) } }
 
 // Call this after each frame of the race. News that can't be told at once is dropped, so that the
-// line never lags behind the picture.
+// line never lags behind the picture. A time check waits its turn, until the next one is due.
 pub fn Commentator.watch(edit self, evening: Evening, event: Event?) {
   // Only a fling or the verdict replaces a line that has been up for under a second.
   claim @line == old @line
@@ -40,7 +49,14 @@ pub fn Commentator.watch(edit self, evening: Evening, event: Event?) {
 
   race = evening.race
   @age += 1
-  if time_check(race) is some(line) { @announce(line) }
+  @waiting_check = TimeCheck.all.first_where(check => check.due == race.frame) else @waiting_check
+  is_free = @age >= frames_per_second and event is not some(:flung(_))
+  if race.is_over {
+    @say(verdict(race), :bulletin)
+  } else if is_free and @waiting_check.take() is some(check) {
+    @say(check.wording(race), :bulletin)
+  }
+
   if event is some(happened) {
     if @describe(evening, happened) is some(remark) { _ = @offer(remark) }
     if happened is not :flung(_) { @last_event = happened }
@@ -49,8 +65,13 @@ pub fn Commentator.watch(edit self, evening: Evening, event: Event?) {
   @follow_the_lead(race)
 }
 
-// Interrupts whatever is being said.
-pub fn Commentator.announce(edit self, take line: Text) { @say(line, :bulletin) }
+// Interrupts whatever is being said, to answer a shout.
+pub fn Commentator.answer(edit self, take line: Text) {
+  @say(line, :bulletin)
+
+  // A shout comes between two frames, so the next is the first to show the answer.
+  @age = -1
+}
 
 fn Commentator.say(edit self, take line: Text, urgency: Urgency) {
   @line = line
@@ -61,7 +82,7 @@ fn Commentator.say(edit self, take line: Text, urgency: Urgency) {
 
 pub fn Commentator.say_good_night(edit self, race: Race) {
   name = if race.sole_leader() is some(id) { race.flock[id].name } else { "all" }
-  @announce("Darkness. Every hen is asleep where she stood. Good night, {name}.")
+  @say("Darkness. Every hen is asleep where she stood. Good night, {name}.", :bulletin)
 }
 
 fn Commentator.offer(edit self, remark: Remark) -> Bool {
@@ -105,23 +126,23 @@ fn Commentator.follow_the_lead(edit self, race: Race) {
   if @is_lead_reported { @announced_leader = id }
 }
 
-fn time_check(race: Race) -> Text? {
-  if race.is_over { return verdict(race) }
-  big = try race.flock.max_by(hen => hen.weight)
-  if race.frame == 3 * frames_per_second {
-    return "The big one tonight is {big.name}, at {big.weight_text()}. Watch where she sits."
-  }
-
-  left = sundown - race.frame
-  if left == 30 * frames_per_second {
-    return "Half a minute left, and the shadows are lengthening."
-  }
-
-  if left == 10 * frames_per_second { return "Ten seconds of sun! It's now or never, ladies." }
-  if left == 0 {
-    "Sundown! It's too dark to take off. Let the poles settle..."
-  } else {
-    none
+fn TimeCheck.wording(self, race: Race) -> Text {
+  // A noisy crowd can hold it up for as long as they like.
+  is_late = race.frame > @due + reading_time
+  match self {
+    :big_one => {
+      big = race.flock.max_by(hen => hen.weight) else panic("there are six hens")
+      "The big one tonight is {big.name}, at {big.weight_text()}. Watch where she sits."
+    }
+    :half_minute => {
+      left = if is_late { "Under half a minute" } else { "Half a minute" }
+      "{left} left, and the shadows are lengthening."
+    }
+    :ten_seconds => {
+      left = if is_late { "Under ten seconds" } else { "Ten seconds" }
+      "{left} of sun! It's now or never, ladies."
+    }
+    :sunset => "Sundown! It's too dark to take off. Let the poles settle..."
   }
 }
 

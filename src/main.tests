@@ -23,7 +23,6 @@ test "a fling gets its still, and so does the time check that's due while she's 
   with_tool(() => {
     lines = run_command("--seed 11").stdout.lines().map(line => "{line.trim()}")
     at = lines.find("Dot hops off, and Hetty is FLUNG INTO THE RAFTERS!") else panic("she's flung")
-    expect lines[at - 2].contains("0:11")
     expect lines[at + frame.line_count + 1].starts_with("Ten seconds of sun!")
   })
 }

@@ -73,7 +73,7 @@ pub fn Show.shout(edit self, line: Str) uses nothing {
 
   if line.is_blank() or @race().is_over { return }
   reply = @reply_to(line)
-  @commentator.announce(reply)
+  @commentator.answer(reply)
 }
 
 fn Show.reply_to(edit self, line: Str) -> Text {

@@ -119,7 +119,7 @@ test "a time check waits while the crowd shouts, and is still true when it's sai
     (449, 449, "Half a minute left"),
     (449, 600, "Under half a minute left"),
     (449, 749, "Ten seconds of sun!"),
-    (749, 800, "Under ten seconds of sun!"),
+    (749, 780, "Under ten seconds of sun!"),
   )
 
   var show = Show.new(7)
