@@ -1,3 +1,5 @@
+import arrays
+import colors
 import extra/tui
 
 test "in every palette, a frame exactly fills its 80 columns and 23 rows" {
@@ -110,4 +112,62 @@ test "the leader keeps her star when a hen flies past it" {
 
 fn is_just_above(shown: Show, id: HenId, x: Int, y: Int) -> Bool {
   x - shown.figure(id).x is 0 | 3 and 0 < shown.figure(id).y - y <= 12
+}
+
+// The amount of light in a color, as WCAG measures it.
+fn luminance(color: tui.Color) -> F64 {
+  channels = match color {
+    :rgb(red, green, blue) => [Int(red), Int(green), Int(blue)]
+    :numbered(index) if 16 <= index < 232 => {
+      at = Int(index) - 16
+      arrays.map([at / 36, at / 6 % 6, at % 6], level => if level == 0 {
+        0
+      } else {
+        55 + 40 * level
+      })
+    }
+    else => panic("the painting uses only full colors and the color cube")
+  }
+
+  light = channels.map(channel => colors.srgb_to_linear(F64(channel) / 255.0))
+  0.2126 * light[0] + 0.7152 * light[1] + 0.0722 * light[2]
+}
+
+fn contrast(a: tui.Color, b: tui.Color) -> F64 {
+  (max(luminance(a), luminance(b)) + 0.05) / (min(luminance(a), luminance(b)) + 0.05)
+}
+
+// The column and row of each place where the picture has this character, above the banner.
+fn places_of(glyphs: [List<Glyph>], character: Char) -> List<(Int, Int)> {
+  var places = List<(Int, Int)>()
+  for row in 0..show.rows - 1 {
+    for column, glyph in glyphs[row] {
+      if glyph.character == character { places.push((column, row)) }
+    }
+  }
+
+  places
+}
+
+test "seed 26's last painting has every number in good contrast, every initial, and Quill's star" {
+  var shown = Show.new(26)
+  while not shown.is_finished() { shown.step() }
+  glyphs = screen(shown, each(:true_color, :ansi256))
+  for digit in "123456789".chars {
+    [(column, row)] = places_of(glyphs, digit) else panic("{digit} should show once")
+    expect contrast(glyphs[row][column].style.color, glyphs[row][column].style.background) >= 3.0
+  }
+
+  for initial in "FMHGEQ".chars { expect places_of(glyphs, initial).size == 1 }
+  quill = 5
+  expect places_of(glyphs, '★') is [(column, row)] and is_just_above(shown, quill, column, 2 * row)
+}
+
+test "every ASCII still of seed 26 has all nine numbers" {
+  var shown = Show.new(26)
+  while not shown.is_finished() {
+    shown.step_to_next_remark()
+    glyphs = screen(shown, :plain)
+    for digit in "123456789".chars { expect places_of(glyphs, digit).size == 1 }
+  }
 }
