@@ -2,6 +2,8 @@ import ./flock { Build, HenId, Temperament, hen_count }
 import ./mobile { Perch, perch_count }
 import ./race { frames_per_second, sundown }
 
+pub fn with_race(evening: Evening, take race: Race) -> Evening { Evening { ..copy evening, race } }
+
 // Runs to last light, and returns all that happened.
 fn Evening.finish(edit self) -> List<Event> {
   var events = List<Event>()

@@ -1,6 +1,10 @@
 import arrays
 import colors
 import extra/tui
+import ./mobile { Loads, perch_count }
+import ./race { Stances }
+import ./show { arranged, at_last_light, depth_of, hens_near, whole, with_wash }
+import ./wash { soaked }
 
 test "in every palette, a frame exactly fills its 80 columns and 23 rows" {
   support: ColorSupport = each(:plain, :ansi16, :ansi256, :true_color)
@@ -170,4 +174,83 @@ test "every ASCII still of seed 26 has all nine numbers" {
     glyphs = screen(shown, :plain)
     for digit in "123456789".chars { expect places_of(glyphs, digit).size == 1 }
   }
+}
+
+// Each number shows once, at its perch or just under it. Every star shows too, and so does the
+// initial of each standing hen, unless another hen may be in front of her.
+fn expect_plain_numbers(shown: Show, support: ColorSupport) {
+  glyphs = screen(shown, support)
+  is_painted = support is :ansi256 | :true_color
+  now = shown.race()
+  for perch, x in now.roost.perch_xs {
+    places = places_of(glyphs, Char(u8('1' + perch)))
+    expect places.size == 1
+    (column, row) = places[0]
+    expect (column - x).abs() <= 2
+    expect 0 <= row - whole(depth_of(now.roost.mobile.height(perch)) / 2.0) <= 2
+    style = glyphs[row][column].style
+    if is_painted { expect contrast(style.color, style.background) >= 3.0 }
+  }
+
+  stars = places_of(glyphs, if is_painted { '★' } else { '*' })
+  expect stars.size == flock.ids.count(id => shown.is_starred(id))
+  for id, hen in now.flock {
+    figure = shown.figure(id)
+    if now.stances[id] is :flying(_) or hens_near(shown, figure.x, figure.y - 3) != [id] {
+      continue
+    }
+
+    expect places_of(glyphs, hen.initial()).any(((column, _)) => column == figure.x)
+  }
+}
+
+test "all evening, in every palette, the nine numbers can be read" {
+  set_time_limit(120s)
+  support: ColorSupport = each(:plain, :ansi16, :ansi256, :true_color)
+  var shown = Show.new(u64(each(7, 11, 26)))
+  while not shown.is_finished() {
+    for _ in 0..7 { shown.step() }
+    expect_plain_numbers(shown, support)
+  }
+}
+
+test "the numbers can be read through the wettest wash, at every stage of nightfall" {
+  set_time_limit(120s)
+  (support, paper) = (each(ColorSupport.ansi256, :true_color), soaked(each(:ochre, :ultramarine)))
+  var shown = at_last_light(26)
+  while not shown.is_finished() {
+    shown.step()
+    expect_plain_numbers(with_wash(shown, paper), support)
+  }
+}
+
+// Of the first 3,000 seeds, 2797 and 841 have the perches that five hens can sink the lowest.
+test "a perch that's sunk to the straw shows its number, and the initial of a hen beneath it" {
+  (seed, low) = each((u64(2797), 8), (u64(841), 6), (u64(26), 5), (u64(7), 0), (u64(11), 3))
+  start = Show.new(seed)
+  roost = start.race().roost
+  by_weight = flock.ids.sorted_by(id => -start.race().flock[id].weight)
+
+  // The heaviest hens go wherever they sink it the most, and the rest wait by the far wall.
+  var stances: Stances = [:standing(:straw(if low < 4 { 74 } else { 5 })); flock.hen_count]
+  var loads: Loads = [0; perch_count]
+  for id in by_weight[..each(1..=5)] {
+    weight = start.race().flock[id].weight
+    free = List.filled_by(perch_count, perch => perch).filter(perch => loads[perch] == 0)
+    best = free.min_by(perch => {
+      roost.mobile.resting_height(mobile.with_load(loads, perch, weight), low)
+    })
+
+    perch = best else panic("there are more perches than hens")
+    loads[perch] = weight
+    stances[id] = :standing(:perch(perch))
+  }
+
+  x = roost.perch_xs[low] + each(-1, 0, 1)
+  stances[by_weight[5]] = :standing(:straw(x))
+  shown = arranged(start, stances)
+  support: ColorSupport = each(:plain, :ansi256, :true_color)
+  expect_plain_numbers(shown, support)
+  initial = shown.race().flock[by_weight[5]].initial()
+  expect places_of(screen(shown, support), initial).any(((column, _)) => column == x)
 }

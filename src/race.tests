@@ -19,6 +19,13 @@ fn race_on(seed: Int) -> Race {
   Race.new(hens, Roost.new(edit rng))
 }
 
+// The same race with the hens put in these places, once the poles have settled.
+pub fn with_stances(start: Race, stances: Stances) -> Race {
+  var race = Race { ..copy start, stances }
+  for _ in 0..60 { race.roost.mobile = race.roost.mobile.swung(race.loads()) }
+  race
+}
+
 // Sends a hen off, and returns what happens in the next few seconds.
 fn Race.send(edit self, id: HenId, to: Place, seed: Int = 0) -> List<Event> {
   var luck = random.new(seed), wishes = no_wishes, events = List<Event>()

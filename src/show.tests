@@ -1,8 +1,14 @@
 import random
-import ./evening { model_height }
+import ./evening { model_height, with_race }
+import ./race { Stances, with_stances }
 
 // The same moment of the show, on other paper.
 pub fn with_wash(show: Show, take paper: Wash) -> Show { Show { ..copy show, wash: paper } }
+
+// The same show, with the hens put in these places.
+pub fn arranged(show: Show, stances: Stances) -> Show {
+  Show { ..copy show, evening: with_race(show.evening, with_stances(show.race(), stances)) }
+}
 
 // How far down the picture something at this height belongs, in pixels. The tests of the pictures
 // work this out for themselves, so that a slip in `rod_y` or `pixel_row` can't move both.
