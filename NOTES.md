@@ -25,6 +25,7 @@
 6. Every race ends, with every hen asleep where she stood.
 7. The same seed and the same advice give the same evening, and another seed gives a new one.
 8. The commentary never says that a hen is leading while she hasn't the star.
+9. All nine perch numbers can be read in every frame, in a window of at least 80x24.
 
 ## Other rules that a viewer would notice
 - A flock has one big hen, three middling ones and two bantams. It always has a chaser, a schemer
@@ -44,6 +45,8 @@
   second. The word about the big one, the time checks and "Sundown!" wait their turn. One that's
   still waiting when the next is due, or at the verdict, isn't said. A time check that's over two
   seconds late says "Under half a minute" or "Under ten seconds".
+- Each number is by its own perch, and in front of any hen, but never over a star or a standing
+  hen's initial. In a painting it's on a pale tag, with a contrast of at least 3 to 1.
 - A hen follows advice as soon as she's on her feet, and stays for six seconds unless she's shoved
   or flung. A hen who's sulking, or on her way down to sulk, ignores it, and the commentary says so.
   It's too late after sundown.

@@ -2,6 +2,7 @@
 // kept pale, and then the roost and the hens cover them.
 import math { pi }
 import ./flock { HenId, Pigment }
+import ./mobile { Perch, perch_count }
 import ./paint { Cell, Rgb, hue, rgb }
 import ./race { sundown }
 import ./show { Show, columns, floor_y, nightfall, pixel_row, rows }
@@ -27,6 +28,7 @@ pub fn draw(show: Show) -> List<Cell> {
 
   // The heavy hens go first, so that they never hide a small one.
   for id in flock.ids.sorted_by(id => -show.race().flock[id].weight) { canvas.draw_hen(show, id) }
+  for perch in 0..perch_count { canvas.draw_number(show, perch) }
   for id in flock.ids.filter(id => show.is_starred(id)) { canvas.draw_star(show, id) }
   canvas.write(2, rows - 1, show.banner(), sepia.mix(white, darkness(show).round() * 0.7))
   canvas.cells()
@@ -111,9 +113,6 @@ fn Canvas.write(edit self, column: Int, row: Int, text: Str, ink: Rgb) {
 
 fn Canvas.dim(edit self, light: Rgb) {
   for edit pixel in @pixels { pixel = pixel.glazed(light, 1.0) }
-  for edit letter in @letters {
-    if edit letter is some(lettering) { lettering.ink = lettering.ink.glazed(light, 1.0) }
-  }
 }
 
 fn Canvas.draw_roost(edit self, show: Show) {
@@ -137,8 +136,20 @@ fn Canvas.draw_roost(edit self, show: Show) {
   for perch, x in roost.perch_xs {
     y = pixel_row(roost.mobile.height(perch))
     for dx in -1..=1 { @blend(x + dx, y, sepia) }
-    @write(x, (y + 3) / 2, "{perch + 1}", sepia)
   }
+}
+
+// A number hangs under its perch, on a pale tag that keeps it legible over a hen or the night.
+fn Canvas.draw_number(edit self, show: Show, perch: Perch) {
+  x = show.race().roost.perch_xs[perch]
+
+  // The last row is the banner's.
+  var row = min((pixel_row(show.race().roost.mobile.height(perch)) + 3) / 2, rows - 2)
+
+  // It moves up out of the way of a hen's initial, and so doesn't seem to belong to her.
+  if show.hen_in_straw_at(x) is some(id) and initial_row(show, id) == row { row -= 1 }
+  for y in 2 * row..2 * row + 2 { @blend(x, y, light(show).mix(white, 0.7)) }
+  @write(x, row, "{perch + 1}", sepia)
 }
 
 fn Canvas.draw_hen(edit self, show: Show, id: HenId) {
@@ -163,19 +174,19 @@ fn Canvas.draw_hen(edit self, show: Show, id: HenId) {
     @letter(x, y.floor_div(2), none)
   }
 
-  // Her body is at least three pixels deep here, so it fills this row of text.
-  belly = if figure.pose is :upside_down and hen.build is not :bantam {
-    figure.y - 2
-  } else {
-    figure.y
-  }
-
-  @write(figure.x, (belly - 3).floor_div(2), "{hen.initial()}", white.glazed(glow, 1.0))
+  @write(figure.x, initial_row(show, id), "{hen.initial()}", white.glazed(glow, 1.0))
 
   overhead = row_above(top_of(show, id))
   ink = sepia.mix(white, darkness(show).round())
   if figure.pose is :sulking { @write(figure.x - 1, overhead, "hmf", ink) }
   if figure.pose is :asleep { @write(figure.x + 2, overhead, "z", ink) }
+}
+
+// Her body is at least three pixels deep here, so it fills this row of text.
+fn initial_row(show: Show, id: HenId) -> Int {
+  figure = show.figure(id)
+  is_raised = figure.pose is :upside_down and show.race().flock[id].build is not :bantam
+  (figure.y - if is_raised { 5 } else { 3 }).floor_div(2)
 }
 
 // The highest row of pixels that a hen reaches.

@@ -153,6 +153,12 @@ fn Show.pose(self, id: HenId) -> Pose {
   }
 }
 
+// Who is standing in the straw within a column of `x`. Only she can be in the way of a perch's
+// number: other standing hens, and all stars, are above it or a hen's width to the side.
+pub fn Show.hen_in_straw_at(self, x: Int) -> HenId? {
+  flock.ids.first_where(id => @race().stances[id] is :standing(:straw(at)) and (at - x).abs() <= 1)
+}
+
 // The row of pixels that's nearest to a height.
 pub fn pixel_row(height: Int) -> Int { floor_y - (height + per_pixel / 2).floor_div(per_pixel) }
 

@@ -1,5 +1,6 @@
 // Draws the show in ASCII, for a pipe or a terminal that's too plain for watercolors.
 import ./flock { Build, Pigment }
+import ./mobile { Perch, perch_count }
 import ./show { Figure, Show, columns, pixel_row, rows }
 import ./wash
 
@@ -28,6 +29,7 @@ pub fn draw(show: Show, has_color: Bool) -> List<Text> {
   sheet.write(2, rows - 1, show.banner())
   sheet.draw_roost(show)
   for id in flock.ids { sheet.draw_hen(show, id) }
+  for perch in 0..perch_count { sheet.draw_perch(show, perch) }
   for id in flock.ids.filter(id => show.is_starred(id)) { sheet.draw_star(show, id) }
 
   sheet.marks.chunks(columns).map(row => row.map(mark => mark.text(has_color)).join(""))
@@ -67,16 +69,27 @@ fn Sheet.draw_roost(edit self, show: Show) {
       @write(x, third.floor_div(3), ["~", "-", "_"][third.floor_mod(3)])
     }
   }
-
-  for perch, x in roost.perch_xs {
-    @write(x - 1, pixel_row(roost.mobile.height(perch)) / 2, "[{perch + 1}]")
-  }
 }
+
+fn Sheet.draw_perch(edit self, show: Show, perch: Perch) {
+  var x = show.race().roost.perch_xs[perch]
+  row = pixel_row(show.race().roost.mobile.height(perch)) / 2
+
+  // It moves aside for a hen's initial.
+  if show.hen_in_straw_at(x) is some(id) and body_row(show.figure(id)) == row {
+    hers = show.figure(id).x
+    x = hers + if x < hers { -2 } else { 2 }
+  }
+
+  @write(x - 1, row, "[{perch + 1}]")
+}
+
+fn body_row(figure: Figure) -> Int { figure.y.floor_div(2) - 1 }
 
 fn Sheet.draw_hen(edit self, show: Show, id: flock.HenId) {
   hen = show.race().flock[id]
   figure = show.figure(id)
-  row = figure.y.floor_div(2) - 1
+  row = body_row(figure)
   body = body_of(hen.build, hen.initial(), figure)
   above = match figure.pose {
     :wings_up => "\\ /"
@@ -93,7 +106,7 @@ fn Sheet.draw_hen(edit self, show: Show, id: flock.HenId) {
 
 fn Sheet.draw_star(edit self, show: Show, id: flock.HenId) {
   figure = show.figure(id)
-  @write(figure.x, figure.y.floor_div(2) - 2, "*", show.race().flock[id].pigment)
+  @write(figure.x, body_row(figure) - 1, "*", show.race().flock[id].pigment)
 }
 
 fn body_of(build: Build, initial: Char, figure: Figure) -> Text {
