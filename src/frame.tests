@@ -137,7 +137,7 @@ fn luminance(color: tui.Color) -> F64 {
   0.2126 * light[0] + 0.7152 * light[1] + 0.0722 * light[2]
 }
 
-fn contrast(a: tui.Color, b: tui.Color) -> F64 {
+pub fn contrast(a: tui.Color, b: tui.Color) -> F64 {
   (max(luminance(a), luminance(b)) + 0.05) / (min(luminance(a), luminance(b)) + 0.05)
 }
 

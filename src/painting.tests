@@ -1,3 +1,6 @@
+import extra/tui
+import ./frame { contrast }
+import ./paint { Depth }
 import ./show { at_last_light, depth_of, hens_near, whole, with_wash }
 import ./wash { Wash, soaked }
 
@@ -166,4 +169,40 @@ test "in the dark, every hen is painted asleep" {
   expect draw(shown).count(cell => cell.glyph == 'z') == 0
   while not shown.is_finished() { shown.step() }
   expect draw(shown).count(cell => cell.glyph == 'z') == flock.hen_count
+}
+
+// The color that a terminal shows when it's asked for this one.
+fn as_shown(color: Rgb, depth: Depth) -> tui.Color {
+  tui.Style {}.after_codes("38;{color.code(depth)}").color
+}
+
+// The least contrast between any of these pixels and the air that would otherwise be there.
+fn least_contrast(shown: Show, pixels: [(Int, Int)], depth: Depth) -> F64 {
+  cells = draw(shown)
+  var air = Canvas.backdrop(shown)
+  air.dim(light(shown))
+  ratios = pixels.filter_map(((x, y)) => {
+    if y < 4 or not hens_near(shown, x, y).is_empty() { return none }
+    contrast(as_shown(try pixel(cells, x, y), depth), as_shown(air.pixels[y * columns + x], depth))
+  })
+
+  ratios.min_by(ratio => ratio) else panic("the hens can't cover them all")
+}
+
+fn rod_pixels(shown: Show) -> List<(Int, Int)> {
+  var pixels = List<(Int, Int)>()
+  roost = shown.race().roost
+  for at, rod in roost.rods {
+    for x in rod.pivot_x - rod.left..=rod.pivot_x + rod.right {
+      pixels.push((x, whole(depth_of(roost.rod_height(at, x)))))
+    }
+  }
+
+  pixels
+}
+
+test "in 256 colors, seed 26's poles stand out from the night" {
+  var shown = at_last_light(26)
+  while not shown.is_finished() { shown.step() }
+  expect least_contrast(shown, rod_pixels(shown), :indexed) >= 3.0
 }
