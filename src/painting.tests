@@ -206,3 +206,30 @@ test "in 256 colors, seed 26's poles stand out from the night" {
   while not shown.is_finished() { shown.step() }
   expect least_contrast(shown, rod_pixels(shown), :indexed) >= 3.0
 }
+
+fn cord_pixels(shown: Show) -> List<(Int, Int)> {
+  var pixels = List<(Int, Int)>()
+  roost = shown.race().roost
+  for at, rod in roost.rods {
+    pivot_y = whole(depth_of(roost.rod_height(at, rod.pivot_x)))
+    for y in pivot_y - rod.cord..pivot_y { pixels.push((rod.pivot_x, y)) }
+  }
+
+  pixels
+}
+
+// Poles that fade from dark to pale would match the sky on the way, so this tries every frame.
+test "all through nightfall, in both palettes, the poles, perches and cords can be seen" {
+  set_time_limit(120s)
+  var shown = Show.new(u64(each(7, 26)))
+  depth = each(Depth.all)
+  while not shown.is_finished() {
+    shown.step()
+    if not shown.race().is_over { continue }
+    expect least_contrast(shown, rod_pixels(shown) + perch_pixels(shown), depth) >= 1.5
+    expect least_contrast(shown, cord_pixels(shown), depth) > 1.0
+  }
+
+  expect least_contrast(shown, rod_pixels(shown) + perch_pixels(shown), depth) >= 3.0
+  expect least_contrast(shown, cord_pixels(shown), depth) >= 2.0
+}
