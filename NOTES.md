@@ -47,6 +47,7 @@
   seconds late says "Under half a minute" or "Under ten seconds".
 - Each number is by its own perch, and in front of any hen, but never over a star or a standing
   hen's initial. In a painting it's on a pale tag, with a contrast of at least 3 to 1.
+- Partway through nightfall, the moon turns the painted poles silver, so they can still be seen.
 - A hen follows advice as soon as she's on her feet, and stays for six seconds unless she's shoved
   or flung. A hen who's sulking, or on her way down to sulk, ignores it, and the commentary says so.
   It's too late after sundown.

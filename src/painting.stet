@@ -12,10 +12,15 @@ import ./wash { Stain }
 const white = rgb(0xfffcf4)
 const sepia = rgb(0x3c2418)
 const timber = rgb(0x7c5434)
+const silver = rgb(0xb0b8e4)
+const moonlight = rgb(0xe4e8fc)
 const straw = rgb(0xe0b860)
 
 // However many hens pass through a pixel, its wash has no more than this share of a hen's strength.
 const strongest_wash = 0.3
+
+// How dark it is when the moon comes out.
+const moonrise = 0.6
 
 type Lettering { glyph: Char, ink: Rgb }
 
@@ -23,8 +28,8 @@ type Canvas { pixels: List<Rgb>, letters: List<Lettering?> = List.filled(columns
 
 pub fn draw(show: Show) -> List<Cell> {
   var canvas = Canvas.backdrop(show)
-  canvas.draw_roost(show)
   canvas.dim(light(show))
+  canvas.draw_roost(show)
 
   // The heavy hens go first, so that they never hide a small one.
   for id in flock.ids.sorted_by(id => -show.race().flock[id].weight) { canvas.draw_hen(show, id) }
@@ -116,10 +121,23 @@ fn Canvas.dim(edit self, light: Rgb) {
 }
 
 fn Canvas.draw_roost(edit self, show: Show) {
+  // The wood darkens faster than the sky, and then the moon comes out all at once. If it faded to
+  // silver, it would match the sky on the way.
+  (wood, perch_color) = if darkness(show) < moonrise {
+    (
+      timber.mix(rgb(0), darkness(show) / moonrise).glazed(light(show), 1.0),
+      sepia.glazed(light(show), 1.0),
+    )
+  } else {
+    (silver, moonlight)
+  }
+
+  // In 256 colors, a faint cord would be lost in the dusk.
+  cord_opacity = if show.race().is_over { 0.65 } else { 0.4 }
   roost = show.race().roost
   for at, rod in roost.rods {
     pivot_y = pixel_row(roost.rod_height(at, rod.pivot_x))
-    for y in pivot_y - rod.cord..pivot_y { @blend(rod.pivot_x, y, timber, 0.4) }
+    for y in pivot_y - rod.cord..pivot_y { @blend(rod.pivot_x, y, wood, cord_opacity) }
   }
 
   for at, rod in roost.rods {
@@ -128,14 +146,14 @@ fn Canvas.draw_roost(edit self, show: Show) {
       top = show.rod_y(at, x) - 0.5
       y = top.floor().to_int() else panic("a rod is in the henhouse")
       lower_share = top - top.floor()
-      @blend(x, y, timber, min(1.4 * (1.0 - lower_share), 1.0))
-      @blend(x, y + 1, timber, min(1.4 * lower_share, 1.0))
+      @blend(x, y, wood, min(1.4 * (1.0 - lower_share), 1.0))
+      @blend(x, y + 1, wood, min(1.4 * lower_share, 1.0))
     }
   }
 
   for perch, x in roost.perch_xs {
     y = pixel_row(roost.mobile.height(perch))
-    for dx in -1..=1 { @blend(x + dx, y, sepia) }
+    for dx in -1..=1 { @blend(x + dx, y, perch_color) }
   }
 }
 

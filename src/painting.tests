@@ -138,14 +138,20 @@ fn brightness(shown: Show) -> F64 {
   cells.sum(cell => cell.paper.lightness()) / F64(cells.size)
 }
 
+// Most of the picture is air, so this leaves out the moonlight on the poles.
+fn median_brightness(shown: Show) -> F64 {
+  cells = draw(with_wash(shown, Wash.new())).sorted_by(cell => cell.paper.lightness())
+  cells[cells.size / 2].paper.lightness()
+}
+
 test "it's light until last light, and then gets darker every second until it's night" {
   seed = u64(each(1, 7))
   var shown = at_last_light(seed)
   expect brightness(Show.new(seed)) > brightness(shown) > 0.6
   while not shown.is_finished() {
-    before = brightness(shown)
+    (before, air_before) = (brightness(shown), median_brightness(shown))
     for _ in 0..race.frames_per_second { shown.step() }
-    expect brightness(shown) < before - 0.05
+    expect brightness(shown) < before and median_brightness(shown) < air_before - 0.05
   }
 
   expect brightness(shown) < 0.25
