@@ -1,5 +1,6 @@
 // These tests run the real main on a simulated machine.
 import tasks
+import unix
 import extra/tui
 import server/scenarios { HostProcess, run_command, start_command }
 
@@ -97,13 +98,21 @@ test "Ctrl-C stops the show at once, with the cursor back and no winner" with sc
   })
 }
 
-test "whatever output Ctrl-C throws away, the terminal is left fit for the shell" with scenarios {
+// Ends or stops the program, in each way that it can tidy up for.
+fn interrupt(process: HostProcess) {
+  signal: unix.SignalKind = each(:int, :quit, :term, :hup, :tstp)
+  process.signal(signal)
+  expected = if signal is :tstp { none } else { Int(signal.exit_code()) }
+  expect process.wait_for_exit(200ms) == expected
+}
+
+test "whatever output a key or a signal throws away, the terminal is left fit for the shell"
+    with scenarios {
   with_tool(() => {
     process = start_command("--seed 7 --color {each("off", "full")}", has_terminal: true)
     _ = tasks.sleep(100ms)
     sent = process.terminal_output().size
-    process.signal(:int)
-    expect process.wait_for_exit(100ms) == 130
+    interrupt(process)
     output = process.terminal_output()
     for taken in 0..=sent by sent / 50 {
       var pane = tui.Pane.new(80, 24, 0)
@@ -116,6 +125,57 @@ test "whatever output Ctrl-C throws away, the terminal is left fit for the shell
       expect pane.frame(0).cursor == (1, 23)
       expect pane.frame(0).runs()[22].all(run => run.style == tui.Style {})
     }
+
+    process.signal(:kill)
+  })
+}
+
+test "with --step too, a key or a signal leaves the shell its usual colors" with scenarios {
+  with_tool(() => {
+    process = start_command("--seed 7 --step --color full", has_terminal: true)
+    _ = tasks.sleep(1s)
+    sent = process.terminal_output().size
+    interrupt(process)
+    output = process.terminal_output()
+    for taken in 0..=sent by sent / 10 {
+      var pane = tui.Pane.new(80, 24, 0)
+      _ = pane.push(concat([output.bytes[..taken], output.bytes[sent..], "\r\n$"]))
+      expect pane.frame(0)
+        .runs()
+        .flat_map(row => row)
+        .any(run => { run.text.starts_with("$") and run.style == tui.Style {} })
+    }
+
+    expect not output.contains("Top Hen:")
+    process.signal(:kill)
+  })
+}
+
+// The times are in the race, in nightfall, and in the pause before the results.
+test "however and whenever it's stopped, fg brings back the picture and the prompt as they were"
+    with scenarios {
+  with_tool(() => {
+    (options, time) = each(("", 2.3s), ("", 64.3s), ("", 68s), ("--step", 1s))
+    process = start_command("--seed 7 --color off {options}", has_terminal: true)
+    _ = tasks.sleep(time)
+    before = screen(process)
+    process.signal(each(:tstp, :stop))
+    expect process.wait_for_exit(1s) is none
+    sent = process.terminal_output().size
+    expect process.wait_for_exit(5s) is none
+    expect process.terminal_output().size == sent
+
+    // The screen has been cleared.
+    process.signal(:cont)
+    _ = tasks.sleep(200ms)
+    var pane = tui.Pane.new(80, 24, 0)
+    _ = pane.push(process.terminal_output().bytes[sent..])
+    expect pane.frame(0).text().lines()[20..].map(line => "{line}") == before[20..]
+    expect pane.frame(0).cursor == (before[23].trim_end().size + 1, 23)
+
+    process.close_input()
+    expect process.wait_for_exit(2m) == 0
+    expect screen(process).any(line => line.starts_with("2. Hetty  80.5 cm"))
   })
 }
 

@@ -140,5 +140,45 @@ def pause_and_quit():
     terminal.close()
 
 
+def pause_under_a_wrapper():
+    """The wrapper stops at once, so the shell may have the terminal back before the show stops."""
+    terminal = Terminal()
+    terminal.type("""sh -c '"$PROGRAM" --seed 7 --color full; true'\n""")
+    terminal.wait_for(lambda: terminal.seconds_left() == 59)
+    terminal.type(CTRL_Z)
+    terminal.wait(2)
+    terminal.type("clear\n")
+    terminal.wait(2)
+    assert terminal.is_fit() and terminal.text().strip() == "shell>", terminal.text()
+    terminal.type("fg\n")
+    terminal.wait_for(lambda: terminal.line(23).startswith(" Shout") and terminal.seconds_left())
+    terminal.close()
+
+
+def pause_and_kill():
+    terminal = Terminal()
+    terminal.type('"$PROGRAM" --seed 7 --color full\n')
+    terminal.interrupt(CTRL_Z)
+    terminal.type("clear; kill %1; while kill -0 %1; do sleep 0.1; done; echo $((6 * 7))\n")
+    terminal.wait_for(lambda: "\n42\n" in terminal.text())
+    assert terminal.is_fit() and terminal.seconds_left() is None, terminal.text()
+    terminal.close()
+
+
+def pause_a_still():
+    terminal = Terminal()
+    terminal.type('"$PROGRAM" --seed 7 --color full --step\n')
+    terminal.interrupt(CTRL_Z)
+    terminal.type("clear; fg\n")
+    terminal.wait_for(lambda: terminal.line(23).startswith(" Press Enter"))
+    assert terminal.seconds_left() == 60, terminal.text()
+    terminal.type("\n")
+    terminal.interrupt(CTRL_BACKSLASH)
+    terminal.close()
+
+
 signal.alarm(100)
 pause_and_quit()
+pause_under_a_wrapper()
+pause_and_kill()
+pause_a_still()
