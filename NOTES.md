@@ -55,4 +55,7 @@
 - With `--step`, a terminal shows the answer to a shout for two seconds before the next still. The
   results wait for Enter too.
 - A window that's too small gets a cropped picture.
+- Ctrl-C, Ctrl-\ and Ctrl-Z leave the shell its cursor, wrapping and usual colors. After Ctrl-Z, `fg`
+  brings back the picture and the prompt, with `--step` too, and the evening goes on from where it
+  stopped. A shout that was half typed has to be typed again.
 - A show that's interrupted prints no results, even if last light has passed.

@@ -35,10 +35,10 @@ fn Listener.end_line(edit self) {
   @partial.clear()
 }
 
-// Waits for a line, and returns none if the input has ended.
+// Waits for a line, and returns none if the input has ended or the wait is canceled.
 pub fn Listener.next_line(edit self) -> Text? {
   loop {
     line = @poll(forever)
-    if line is not none or @has_ended { return line }
+    if line is not none or @has_ended or tasks.is_canceled() { return line }
   }
 }

@@ -2,9 +2,9 @@
 // its usual line mode, and the cursor waits below the frame, where the viewer can type advice.
 import colors { ColorSupport }
 import io
-import sockets
 import tasks
 import ./frame
+import ./job
 import ./listener { Listener }
 import ./race { frames_per_second }
 import ./show { Show }
@@ -37,22 +37,17 @@ fn Window.prompt(self, shown: Show) -> Text {
   "{@clear_prompt()} {words}: "
 }
 
-// Returns false if a signal interrupted the show. The program ends by that signal once main
-// returns.
-pub fn play(edit show: Show, support: ColorSupport) -> Bool {
-  // A signal in the middle of a frame would leave the cursor hidden and the colors on.
-  (_, received) = sockets.until_signal([:int, :term, :hup], 2s, () => {
-    animate(edit show, support) catch io.Error { reason: :canceled, .. } {}
-  })
-
-  // Ctrl-C drops what the terminal hadn't yet taken, which may include the end of the last frame.
-  io.write_stdout("{restore_modes}{window().clear_prompt()}")
-  if received is some(signal) { Signals.exit_with_signal(signal) }
-  received is none
+// Returns false if a signal interrupted the show.
+pub fn play(edit show: Show, edit listener: Listener, support: ColorSupport) -> Bool {
+  // A frame that's cut short would leave the cursor hidden and the colors on.
+  job.run(
+    () => "{restore_modes}{window().clear_prompt()}",
+    () => animate(edit show, edit listener, support),
+  )
 }
 
-fn animate(edit show: Show, support: ColorSupport) {
-  var last_window: Window? = none, due = Clock.monotonic(), listener = Listener.new()
+fn animate(edit show: Show, edit listener: Listener, support: ColorSupport) {
+  var last_window: Window? = none, due = Clock.monotonic()
   loop {
     current = window()
     if current != last_window { io.write_stdout("{clear_screen}{current.prompt(show)}") }

@@ -5,6 +5,7 @@ import io
 import tasks
 import terminal
 import ./frame
+import ./job
 import ./listener { Listener }
 import ./live
 import ./show { Show }
@@ -33,13 +34,17 @@ fn color_support(color: Color) -> ColorSupport {
 fn print_lines(lines: [Text]) { io.write_stdout(lines.join("\n") + "\n") }
 
 // Prints one frame for each line of commentary, like the pages of a flip book.
-fn print_stills(edit show: Show, support: ColorSupport, is_stepping: Bool) {
-  var listener = Listener.new()
+fn print_stills(
+  edit show: Show,
+  edit listener: Listener,
+  support: ColorSupport,
+  is_stepping: Bool,
+) {
   loop {
     print_lines(frame.lines(show, support))
     if is_stepping { wait_for_viewer(edit show, edit listener) }
     print_lines([""])
-    if show.is_finished() { return }
+    if show.is_finished() or tasks.is_canceled() { return }
     show.step_to_next_remark()
   }
 }
@@ -72,14 +77,19 @@ fn run(options: Options) {
   // A short seed is easy to type again.
   var show = Show.new(options.seed else u64(Random.below(1_000_000)))
   support = color_support(options.color)
-  if can_animate() and not options.step {
-    // A show that's interrupted has no winner, even after last light.
-    if not live.play(edit show, support) { return }
+  var listener = Listener.new()
+  was_seen_through = if not can_animate() {
+    print_stills(edit show, edit listener, support, options.step)
+    true
+  } else if options.step {
+    // A still that's cut short would leave its colors on.
+    job.run(() => "\u{1b}[0m", () => print_stills(edit show, edit listener, support, true))
   } else {
-    print_stills(edit show, support, options.step)
+    live.play(edit show, edit listener, support)
   }
 
-  if show.race().is_over { print_lines(show.results()) }
+  // A show that's interrupted has no winner, even after last light.
+  if was_seen_through { print_lines(show.results()) }
 }
 
 fn main() -> u8 {

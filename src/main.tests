@@ -98,12 +98,18 @@ test "Ctrl-C stops the show at once, with the cursor back and no winner" with sc
   })
 }
 
-// Ends or stops the program, in each way that it can tidy up for.
-fn interrupt(process: HostProcess) {
+// Ends or stops the program, in each way that it can tidy up for, and returns its last words to the
+// terminal. The simulated machine resumes it at once after :tstp, so those end at `redraw`.
+fn interrupt(process: HostProcess, redraw: Str) -> Text {
+  sent = process.terminal_output().size
   signal: unix.SignalKind = each(:int, :quit, :term, :hup, :tstp)
   process.signal(signal)
   expected = if signal is :tstp { none } else { Int(signal.exit_code()) }
-  expect process.wait_for_exit(200ms) == expected
+  expect process.wait_for_exit(100ms) == expected
+  output = process.terminal_output()
+  (last_words, rest) = output[sent..].cut_text(redraw)
+  expect (rest is not none) == (signal is :tstp)
+  last_words
 }
 
 test "whatever output a key or a signal throws away, the terminal is left fit for the shell"
@@ -111,13 +117,12 @@ test "whatever output a key or a signal throws away, the terminal is left fit fo
   with_tool(() => {
     process = start_command("--seed 7 --color {each("off", "full")}", has_terminal: true)
     _ = tasks.sleep(100ms)
-    sent = process.terminal_output().size
-    interrupt(process)
     output = process.terminal_output()
-    for taken in 0..=sent by sent / 50 {
+    last_words = interrupt(process, redraw: "\u{1b}[2J")
+    for taken in 0..=output.size by output.size / 50 {
       var pane = tui.Pane.new(80, 24, 0)
       _ = pane.push(output.bytes[..taken])
-      _ = pane.push(output.bytes[sent..])
+      _ = pane.push(last_words)
       expect not pane.is_updating() and pane.frame(0).cursor == (0, 23)
 
       // What the shell prints next is plain, and wraps.
@@ -134,19 +139,18 @@ test "with --step too, a key or a signal leaves the shell its usual colors" with
   with_tool(() => {
     process = start_command("--seed 7 --step --color full", has_terminal: true)
     _ = tasks.sleep(1s)
-    sent = process.terminal_output().size
-    interrupt(process)
     output = process.terminal_output()
-    for taken in 0..=sent by sent / 10 {
+    last_words = interrupt(process, redraw: "\u{1b}[48;")
+    for taken in 0..=output.size by output.size / 10 {
       var pane = tui.Pane.new(80, 24, 0)
-      _ = pane.push(concat([output.bytes[..taken], output.bytes[sent..], "\r\n$"]))
+      _ = pane.push(concat([output.bytes[..taken], last_words, "\r\n$"]))
       expect pane.frame(0)
         .runs()
         .flat_map(row => row)
         .any(run => { run.text.starts_with("$") and run.style == tui.Style {} })
     }
 
-    expect not output.contains("Top Hen:")
+    expect not last_words.contains("Top Hen:")
     process.signal(:kill)
   })
 }
@@ -159,14 +163,18 @@ test "however and whenever it's stopped, fg brings back the picture and the prom
     process = start_command("--seed 7 --color off {options}", has_terminal: true)
     _ = tasks.sleep(time)
     before = screen(process)
-    process.signal(each(:tstp, :stop))
-    expect process.wait_for_exit(1s) is none
     sent = process.terminal_output().size
-    expect process.wait_for_exit(5s) is none
-    expect process.terminal_output().size == sent
+
+    // Only :stop keeps a simulated program stopped. test/job_control.py has a real Ctrl-Z.
+    if each(false, true) {
+      process.signal(:tstp)
+    } else {
+      process.signal(:stop)
+      expect process.wait_for_exit(5s) is none
+      process.signal(:cont)
+    }
 
     // The screen has been cleared.
-    process.signal(:cont)
     _ = tasks.sleep(200ms)
     var pane = tui.Pane.new(80, 24, 0)
     _ = pane.push(process.terminal_output().bytes[sent..])

@@ -1,0 +1,46 @@
+// Shares a terminal with the shell. Ctrl-C, Ctrl-\ and Ctrl-Z drop whatever the terminal hasn't
+// taken yet, even in the middle of a picture. So they're caught, and the terminal is tidied before
+// the shell gets it back.
+import io
+import sockets
+import tasks
+import unix { SignalKind }
+
+// Runs `work`, and then writes what `tidy` returns. Ctrl-Z cancels the work, and `fg` calls it
+// again, so it has to begin by drawing the screen, and carry on from where it was.
+//
+// Returns false if a signal interrupted it for good. The program ends by that signal once main
+// returns.
+pub fn run(tidy: fn() -> Text, work: fn() fails io.Error) -> Bool {
+  (_, received) = sockets.until_signal([:int, :quit, :term, :hup], 2s, () => {
+    while not tasks.is_canceled() and until_paused(tidy, work) is some(signal) {
+      if signal is :tstp { suspend() }
+    }
+  })
+
+  io.write_stdout(tidy())
+  if received is some(signal) { Signals.exit_with_signal(signal) }
+  received is none
+}
+
+// Returns :tstp for Ctrl-Z, :cont after a stop that couldn't be caught, or none if the work is
+// over.
+fn until_paused(tidy: fn() -> Text, work: fn() fails io.Error) -> SignalKind? {
+  sockets.receive_signals([:tstp, :cont], signals => {
+    var received: SignalKind? = none
+    tasks.cancel_when_with(edit received, work, signal => {
+      signal = signals.next()
+    }) catch io.Error { reason: :canceled, .. } {}
+
+    if received is not none { as_cleanup(() => io.write_stdout(tidy())) }
+    received
+  })
+}
+
+// Stops the program until `fg`. It stops by sending :tstp, so that mustn't be caught here.
+fn suspend() {
+  sockets.receive_signals([:cont], signals => {
+    // This fails if a parent has stopped first, and the shell already has the terminal.
+    if Terminal.set_input_mode(:stopped) is :failed(_) { _ = signals.next() }
+  })
+}
