@@ -1,5 +1,5 @@
 #!/usr/bin/env python3
-"""Runs the show from a real shell on a terminal that lags, and presses Ctrl-Z and Ctrl-\\."""
+"""Runs the show from a real shell on a terminal that lags, to type, and to press Ctrl-Z and Ctrl-\\."""
 import codecs
 import os
 import pty
@@ -177,8 +177,23 @@ def pause_a_still():
     terminal.close()
 
 
+def type_slowly(color):
+    """Each key comes at another point in a frame, and none may be echoed into the picture."""
+    terminal = Terminal()
+    terminal.type(f'"$PROGRAM" --seed 7 --color {color}\n')
+    terminal.wait_for(lambda: terminal.line(23).startswith(" Shout") and terminal.seconds_left())
+    shout = "Una, please get on to 9"
+    for key in shout:
+        terminal.type(key)
+        terminal.wait(0.05)
+    terminal.wait_for(lambda: terminal.line(23).endswith(f"and press Enter: {shout}"))
+    terminal.close()
+
+
 signal.alarm(100)
 pause_and_quit()
 pause_under_a_wrapper()
 pause_and_kill()
 pause_a_still()
+for color in ["full", "indexed", "basic", "off"]:
+    type_slowly(color)
