@@ -6,16 +6,16 @@ import tasks
 import ./frame
 import ./job
 import ./listener { Listener }
+import ./pieces
 import ./race { frames_per_second }
 import ./show { Show }
 
 const frame_time = 1s / frames_per_second
 
-// Saves and hides the cursor, turns off wrapping and goes to the top. The last part asks the
-// terminal not to show the frame until it's whole.
-const begin_frame = "\u{1b}7\u{1b}[?25l\u{1b}[?7l\u{1b}[H\u{1b}[?2026h"
+// Hides the cursor and turns off wrapping. The last part asks the terminal not to show the frame
+// until it's whole.
+const begin_frame = "\u{1b}[?25l\u{1b}[?7l\u{1b}[?2026h"
 const restore_modes = "\u{1b}[0m\u{1b}[?2026l\u{1b}[?7h\u{1b}[?25h"
-const end_frame = "{restore_modes}\u{1b}8"
 const clear_screen = "\u{1b}[2J"
 
 type Window { columns: Int, rows: Int }
@@ -52,8 +52,10 @@ fn animate(edit show: Show, edit listener: Listener, support: ColorSupport) {
     current = window()
     if current != last_window { io.write_stdout("{clear_screen}{current.prompt(show)}") }
     last_window = current
-    lines = frame.lines(show, support).last_items(current.frame_rows()).map(line => "{line}\n")
-    io.write_stdout("{begin_frame}{lines.join("")}{end_frame}")
+    lines = frame.lines(show, support)
+    io.write_stdout(begin_frame)
+    for piece in pieces.cut(lines.last_items(current.frame_rows())) { io.write_stdout(piece) }
+    io.write_stdout(restore_modes)
     if show.is_finished() { break }
 
     // After a stall the show carries on from where it was, and doesn't rush to catch up.

@@ -93,7 +93,7 @@ test "Ctrl-C stops the show at once, with the cursor back and no winner" with sc
     process.signal(:int)
     expect process.wait_for_exit(100ms) == 130
     output = process.terminal_output()
-    expect output.count("\u{1b}[?25l") + 1 == output.count("\u{1b}[?25h")
+    expect output.split_text("\u{1b}[?25").last() is some(rest) and rest.starts_with("h")
     expect not output.contains("Top Hen:")
   })
 }
