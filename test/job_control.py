@@ -165,6 +165,20 @@ def pause_and_kill():
     terminal.close()
 
 
+def pause_and_background():
+    terminal = Terminal()
+    terminal.type('"$PROGRAM" --seed 7 --color full\n')
+    terminal.interrupt(CTRL_Z)
+    terminal.type("clear; bg\n")
+    terminal.wait(1)
+    assert terminal.is_fit() and terminal.seconds_left() is None, terminal.text()
+    terminal.type("fg\n")
+    terminal.wait_for(lambda: terminal.line(23).startswith(" Shout") and terminal.seconds_left())
+    terminal.type("Una 9")
+    terminal.wait_for(lambda: terminal.line(23).endswith("and press Enter: Una 9"))
+    terminal.close()
+
+
 def pause_a_still():
     terminal = Terminal()
     terminal.type('"$PROGRAM" --seed 7 --color full --step\n')
@@ -194,6 +208,7 @@ signal.alarm(100)
 pause_and_quit()
 pause_under_a_wrapper()
 pause_and_kill()
+pause_and_background()
 pause_a_still()
 for color in ["full", "indexed", "basic", "off"]:
     type_slowly(color)
