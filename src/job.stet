@@ -39,8 +39,16 @@ fn until_paused(tidy: fn() -> Text, work: fn() fails io.Error) -> SignalKind? {
 
 // Stops the program until `fg`. It stops by sending :tstp, so that mustn't be caught here.
 fn suspend() {
-  sockets.receive_signals([:cont], signals => {
+  sockets.receive_signals([:cont, :term, :hup], signals => {
     // This fails if a parent has stopped first, and the shell already has the terminal.
-    if Terminal.set_input_mode(:stopped) is :failed(_) { _ = signals.next() }
+    is_waiting = Terminal.set_input_mode(:stopped) is :failed(_)
+    var signal = signals.next(if is_waiting { forever } else { 0s })
+    while signal is some(:cont) { signal = signals.next(0s) }
+
+    // After `bg`, changing the mode stops the program again. That mustn't hold up a `kill`.
+    if signal is none and not tasks.is_canceled() {
+      _ = Terminal.set_input_mode(:no_echo)
+      _ = Terminal.set_input_mode(:normal)
+    }
   })
 }
