@@ -233,6 +233,17 @@ test "the results of seed 7 are laid out in full" {
   ]
 }
 
+test "the results of seed 2824 show why Olive won" {
+  expect at_last_light(2824).results()[1..].map(line => "{line[..18]}") == [
+    "1. Olive  81.81 cm",
+    "2. Hetty  81.79 cm",
+    "3. Pearl  81.39 cm",
+    "4. Ida    57.90 cm",
+    "5. Sybil  42.68 cm",
+    "6. Quill   0.00 cm",
+  ]
+}
+
 // This leaves out the washes, which take most of the time and have no bearing on the results.
 pub fn at_last_light(seed: u64) -> Show {
   var show = Show.new(seed)
