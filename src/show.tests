@@ -251,6 +251,29 @@ pub fn at_last_light(seed: u64) -> Show {
   show
 }
 
+test "heights line up, and have the fewest decimals that tell the ranks apart" {
+  set_time_limit(120s)
+  var close_calls = 0
+  for seed in u64(0)..500 {
+    show = at_last_light(seed)
+    lines = show.results()[1..].map(line => "{line}")
+    ranks = Set.of(lines.map(line => "{line[..1]}")).size
+    printed = lines.map(line => "{line.words().list()[2]}")
+    expect Set.of(printed).size == ranks
+    expect Set.of(lines.map(line => line.find_bytes(" cm"))).size == 1
+
+    decimals = printed.map(height => height.cut('.').1?.size else 0)
+    expect decimals[0] >= 1 and decimals.all(count => count == decimals[0])
+    for fewer in 1..decimals[0] {
+      rounded = flock.ids.map(id => (5.0 * model_height(show.race(), id)).to_fixed(fewer))
+      expect Set.of(rounded).size < ranks
+      close_calls += 1
+    }
+  }
+
+  expect close_calls >= 3
+}
+
 test "the results give each hen's true rank, height, place and weight" (seed: u64) {
   show = at_last_light(seed)
   hens = show.race().flock
