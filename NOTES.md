@@ -37,6 +37,8 @@
   landed opposite. She clings to the nearest free spot in the rafters for two or three seconds,
   unless she's called away. Nobody can fly there.
 - Nobody takes off after sundown. Last light comes once the hens and poles have settled.
+- The results give heights to one decimal. If hens of different rank would then look level, all six
+  get the fewest decimals that tell them apart.
 - A hen's height is that of her feet, and a hen in flight can't hold the star.
 - Nobody gets a star in the straw.
 - The commentary tells a lead in the past tense, while she has the star. No two lines running

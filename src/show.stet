@@ -187,18 +187,32 @@ pub fn Show.clock(self) -> Text {
 
 pub fn Show.banner(self) -> Text { " TOP HEN AT SUNDOWN   seed {@evening.seed}   {@clock()} " }
 
-// The final order, highest first. A pixel is 5 cm.
+// These heights as a column of centimeters, with the fewest decimals that tell them apart. A pixel
+// is 5 cm, so nine decimals are exact.
+fn in_centimeters(heights: [Int]) -> List<Text> {
+  for decimals in 1..=9 {
+    column = heights.map(height => {
+      (F64(height) * 5.0 / F64(per_pixel)).to_fixed(decimals).pad_start(4 + decimals)
+    })
+
+    if Set.of(column).size == Set.of(heights).size { return column }
+  }
+
+  panic("nine decimals tell any two heights apart")
+}
+
+// The final order, highest first.
 pub fn Show.results(self) -> List<Text> {
   require @race().is_over
 
   final = @race()
   winners = final.leaders()
+  centimeters = in_centimeters(flock.ids.map(id => final.position(id).height))
   var lines: List<Text> = ["Top Hen: {commentary.names(final, winners)} (seed {@evening.seed})"]
   for id in flock.ids.sorted_by(id => -final.position(id).height) {
     hen = final.flock[id]
     height = final.position(id).height
     rank = 1 + flock.ids.count(other => final.position(other).height > height)
-    centimeters = (F64(height) * 5.0 / F64(per_pixel)).to_fixed(1).pad_start(5)
     place = match final.stances[id].place() {
       :straw(_) => "straw"
       :perch(perch) => "perch {perch + 1}"
@@ -206,7 +220,7 @@ pub fn Show.results(self) -> List<Text> {
     }
 
     lines.push(
-      "{rank}. {hen.name.pad_end(5)} {centimeters} cm  {place.pad_end(7)}  {hen.weight_text()}  "
+      "{rank}. {hen.name.pad_end(5)} {centimeters[id]} cm  {place.pad_end(7)}  {hen.weight_text()}  "
         + hen.temperament.description
     )
   }

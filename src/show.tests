@@ -274,6 +274,18 @@ test "heights line up, and have the fewest decimals that tell the ranks apart" {
   expect close_calls >= 3
 }
 
+// The first two differ at one decimal, but not at the two that the others need.
+expect in_centimeters([16_369_800_000, 16_370_200_000, 2_000_000_000, 2_002_000_000])
+  == [" 81.849", " 81.851", " 10.000", " 10.010"]
+
+type Height = Int where 0 <= it < roost.rafter_pixels * per_pixel
+
+test "the least margin shows in the results" (height: Height) {
+  expect in_centimeters([height, height + 1, height]) is [low, high, same]
+    and low != high
+    and low == same
+}
+
 test "the results give each hen's true rank, height, place and weight" (seed: u64) {
   show = at_last_light(seed)
   hens = show.race().flock
