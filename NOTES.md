@@ -26,6 +26,7 @@
 7. The same seed and the same advice give the same evening, and another seed gives a new one.
 8. The commentary never says that a hen is leading while she hasn't the star.
 9. All nine perch numbers can be read in every frame, in a window of at least 80x24.
+10. A flight's time depends only on its kind, its distance and the hen's weight.
 
 ## Other rules that a viewer would notice
 - A flock has one big hen, three middling ones and two bantams. It always has a chaser, a schemer

@@ -50,6 +50,25 @@ test "a seed, with the same advice at the same moments, ends as it always has" {
   expect digest == expected
 }
 
+// The claims on the race can't see the hens' ideas, or how long a hen hovers.
+test "a hen's name and pigment have no bearing on the race" {
+  var names = Set<Text>()
+  for seed in u64(0)..100 {
+    var named = Evening.new(seed), hens = copy named.race.flock
+    for edit hen in hens {
+      names.add(hen.name)
+      hen = flock.Hen { ..hen, name: "Hen", pigment: :ochre }
+    }
+
+    var nameless = with_race(named, Race.new(hens, named.race.roost))
+    while not named.race.is_over {
+      expect nameless.step() == named.step() and nameless.race.stances == named.race.stances
+    }
+  }
+
+  expect names.size == 24
+}
+
 test "every bit and every digit of a seed matters, to the flock and to the roost" {
   seeds = List.filled_by(64, bit => u64(1) << bit) + List.filled_by(19, digit => u64(10.pow(digit)))
   races = seeds.map(seed => Evening.new(seed).race)

@@ -4,7 +4,7 @@ import random { Rng }
 import ./ending
 import ./flock { Flock, HenId, hen_count }
 import ./levers
-import ./mobile { Loads, Perch, Pole, per_pixel, perch_count }
+import ./mobile { Loads, Perch, Pole, Weight, per_pixel, perch_count }
 import ./roost { Roost }
 
 part proofs/race
@@ -93,6 +93,16 @@ pub spec fn carried_on(stance: Stance) -> Stance {
   :flying(flight) = stance else return stance
   if flight.elapsed >= flight.frames { return stance }
   :flying(Flight { ..flight, elapsed: flight.elapsed + 1 })
+}
+
+// Whether a hen who goes from one stance to a new flight has all of it ahead of her, and needs just
+// as long for it as anyone of her weight.
+spec fn Race.is_timed_fairly(self, id: HenId, before: Stance, after: Stance) -> Bool {
+  :flying(flight) = after else return true
+  distance = flight.from.distance_to(@point_of(flight.to))
+  flight.elapsed == 0
+    and flight.frames == flight_frames(flight.motion, distance, @flock[id].weight)
+    and if before is :standing(place) { flight.from == @point_of(place) }
 }
 
 // The hens start in a row on the straw.
@@ -227,6 +237,12 @@ pub fn Race.step(edit self, wishes: Wishes, edit luck: Rng) -> Event? {
       or may_become(carried_on((old @stances)[id]), @stances[id], wishes[id], @frame < sundown)
   }
 
+  // A flight's time depends only on its kind, its distance and the hen's weight.
+  claim every id in 0..hen_count {
+    @stances[id] == carried_on((old @stances)[id])
+      or (old self).is_timed_fairly(id, (old @stances)[id], @stances[id])
+  }
+
   // Every race ends, whatever the hens wish for and however their luck runs.
   claim @is_over or ending.is_nearer_the_end(self, old self)
 
@@ -302,6 +318,7 @@ spec fn Race.follows_by(self, event: Event?, before: Race, wishes: Wishes) -> Bo
     and every id in 0..hen_count {
       @stances[id] == before.stances[id]
         or (may_become(before.stances[id], @stances[id], wishes[id], @frame < sundown)
+          and before.is_timed_fairly(id, before.stances[id], @stances[id])
           and if @stances[id] is :standing(:perch(perch)) { @is_sinking(perch) })
     }
 }
@@ -412,17 +429,25 @@ fn Race.launch(edit self, id: HenId, to: Place, motion: Motion) {
   claim @roost == old @roost and @frame == old @frame and not @is_over
   claim @stances[id] is :flying(flight) and flight.to == to and flight.motion == motion
   claim every other in 0..hen_count { other == id or @stances[other] == (old @stances)[other] }
+  claim (old self).is_timed_fairly(id, (old @stances)[id], @stances[id])
 
   from = @position(id)
-  goal = @point_of(to)
-  distance = (goal.x - from.x).abs() + (goal.height - from.height).abs() / per_pixel
-  frames = match motion {
-    :flapping => 6 + distance / 4 + @flock[id].weight / 12
+  frames = flight_frames(motion, from.distance_to(@point_of(to)), @flock[id].weight)
+  @stances[id] = :flying(Flight { from, to, motion, frames })
+}
+
+// How long a flight takes. This isn't told whose it is, so it can't favor anybody.
+fn flight_frames(motion: Motion, distance: Int, weight: Weight) -> Int {
+  match motion {
+    :flapping => 6 + distance / 4 + weight / 12
     :tumbling => 6 + distance / 4
     :flung => 6
   }
+}
 
-  @stances[id] = :flying(Flight { from, to, motion, frames })
+// In pixels, across and then up or down.
+fn Point.distance_to(self, goal: Point) -> Int {
+  (goal.x - @x).abs() + (goal.height - @height).abs() / per_pixel
 }
 
 // The patch of straw that's nearest to `x`, and that no other hen is on or bound for.

@@ -233,6 +233,11 @@ test "the results of seed 7 are laid out in full" {
   ]
 }
 
+test "with seed 11, Mabel wins from the rafters" {
+  expect at_last_light(11).results()[1..4].map(line => "{line[..26]}")
+    == ["1. Mabel 175.0 cm  rafters", "2. Fern   78.8 cm  perch 6", "3. Kitty  58.2 cm  perch 3"]
+}
+
 test "the results of seed 2824 show why Olive won" {
   expect at_last_light(2824).results()[1..].map(line => "{line[..18]}") == [
     "1. Olive  81.81 cm",
