@@ -27,6 +27,8 @@
 8. The commentary never says that a hen is leading while she hasn't the star.
 9. All nine perch numbers can be read in every frame, in a window of at least 80x24.
 10. A flight's time depends only on its kind, its distance and the hen's weight.
+11. A standing hen who wants to fly somewhere that she may go takes off at her next turn, until
+    sundown. One thing happens in a frame: a fling, or else the hens take turns to go first.
 
 ## Other rules that a viewer would notice
 - A flock has one big hen, three middling ones and two bantams. It always has a chaser, a schemer

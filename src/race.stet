@@ -105,6 +105,32 @@ spec fn Race.is_timed_fairly(self, id: HenId, before: Stance, after: Stance) -> 
     and if before is :standing(place) { flight.from == @point_of(place) }
 }
 
+// Whether she's standing, and wants to fly somewhere that she may go.
+spec fn is_eager(stance: Stance, wish: Place?, is_daylight: Bool) -> Bool {
+  is_daylight
+    and stance is :standing(place)
+    and wish is some(goal)
+    and goal != place
+    and goal is not :rafters(_)
+}
+
+// How many hens have their turn before her in this frame. Each goes first once in six frames.
+spec fn place_in_line(id: HenId, frame: Int) -> Int { (id - frame).floor_mod(hen_count) }
+
+// Whether she has taken off as she wished, or else the frame's one event came before her turn.
+spec fn Race.has_heeded(self, id: HenId, wish: Place?, event: Event?) -> Bool {
+  if @stances[id] is :flying(flight) and flight.motion is :flapping and wish == flight.to {
+    return true
+  }
+
+  match event {
+    some(:flung(_)) => true
+    some(:took_off(other, _, _) | :landed(other, _, _) | :shoved(other, _) | :bounced(other, _)) =>
+      place_in_line(other, @frame) < place_in_line(id, @frame)
+    none => false
+  }
+}
+
 // The hens start in a row on the straw.
 pub fn Race.new(take flock: Flock, take roost: Roost) -> Race {
   require roost.mobile.is_all_off_center()
@@ -243,6 +269,13 @@ pub fn Race.step(edit self, wishes: Wishes, edit luck: Rng) -> Event? {
       or (old self).is_timed_fairly(id, (old @stances)[id], @stances[id])
   }
 
+  // A hen who wants to fly somewhere that she may go takes off at her next turn, until sundown.
+  claim every id in 0..hen_count {
+    if is_eager((old @stances)[id], wishes[id], @frame < sundown) {
+      @has_heeded(id, wishes[id], result)
+    }
+  }
+
   // Every race ends, whatever the hens wish for and however their luck runs.
   claim @is_over or ending.is_nearer_the_end(self, old self)
 
@@ -338,6 +371,12 @@ fn Race.take_turns(edit self, wishes: Wishes, edit luck: Rng) -> Event? {
     every id in 0..hen_count { not @is_stuck(id) }
   }
 
+  claim every id in 0..hen_count {
+    if is_eager((old @stances)[id], wishes[id], @frame < sundown) {
+      @has_heeded(id, wishes[id], result)
+    }
+  }
+
   for turn in 0..hen_count {
     id = (@frame + turn) % hen_count
     if @act(id, wishes, edit luck) is some(event) { return event }
@@ -350,6 +389,13 @@ fn Race.act(edit self, id: HenId, wishes: Wishes, edit luck: Rng) -> Event? {
   proved require not @is_over
   claim @follows_by(result, old self, wishes)
   claim if result is none { not @is_stuck(id) }
+  claim result is none
+    or result
+        is some(:took_off(hen, _, _) | :landed(hen, _, _) | :shoved(hen, _) | :bounced(hen, _))
+      and hen == id
+  claim if is_eager((old @stances)[id], wishes[id], @frame < sundown) {
+    @has_heeded(id, wishes[id], result)
+  }
 
   match copy @stances[id] {
     :standing(place) => {
@@ -411,6 +457,7 @@ const fling_lurch = per_pixel * 28 / 100
 fn Race.fling_somebody(edit self) -> Event? {
   proved require not @is_over
   claim @follows_by(result, old self, [none; hen_count])
+  claim result is none | some(:flung(_))
 
   for id in 0..hen_count {
     :standing(:perch(perch)) = @stances[id] else continue
