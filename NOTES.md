@@ -1,20 +1,7 @@
 # Notes
 
 ## Open questions
-- Should the hens hear the advice that viewers shout? The spec only says that viewers can shout it.
-  Here a typed line reaches the hen, and a race needs no input.
-- Does a hen who is still in the rafters at last light win? Here she does, as she's truly highest.
-  That decides nearly one evening in four, and helps the two bantams to win three in five.
-- Who wins an exact tie, such as two hens in the rafters? Here they share the win. If the crowd
-  keeps all six in the straw, they all win, with no star.
-- Should darkness fall in the ASCII picture too? Here only the watercolor has a sun and goes dark.
-  In ASCII, night shows in the sleeping hens and the commentary.
-- Must hens and perches always be in plain view? Here a hen can pass in front of another, and a hen
-  in the straw can cover a low perch. Only the star is always drawn on top.
-- Should the big one's hop always fling the bantam beside her? Here it goes by weight, and in about
-  one flock in twenty the big one is too light, or the bantam too heavy.
-- Should a win by less than a millimeter count? Here heights are compared exactly, so in about one
-  evening in 500 the winner's height prints the same as the runner-up's.
+None.
 
 ## Rules that must always hold
 1. The poles tip only as the weights and positions of the hens on them say.
@@ -37,8 +24,12 @@
 - A hen who flies at a taken perch fights for it. The odds go by weight, a bully's counts double, and
   the loser sulks in the straw. Nobody sulks anywhere else.
 - A hen is flung when her perch lurches up far enough for her weight, whether somebody hopped off or
-  landed opposite. She clings to the nearest free spot in the rafters for two or three seconds,
-  unless she's called away. Nobody can fly there.
+  landed opposite, so a heavy bantam may hold on. She clings to the nearest free spot in the rafters
+  for two or three seconds, unless she's called away. Nobody can fly there.
+- A hen who's in the rafters at last light can win. Any margin wins, however small. An exact tie is
+  shared, even by six hens in the straw, who have no star but are all named in the verdict.
+- A hen may pass in front of another hen, or of a perch.
+- Only the watercolor goes dark. In ASCII, night shows in the sleeping hens and the commentary.
 - Nobody takes off after sundown. Last light comes once the hens and poles have settled.
 - The results give heights to one decimal. If hens of different rank would then look level, all six
   get the fewest decimals that tell them apart.
@@ -53,9 +44,9 @@
 - Each number is by its own perch, and in front of any hen, but never over a star or a standing
   hen's initial. In a painting it's on a pale tag, with a contrast of at least 3 to 1.
 - Partway through nightfall, the moon turns the painted poles silver, so they can still be seen.
-- A hen follows advice as soon as she's on her feet, and stays for six seconds unless she's shoved
-  or flung. A hen who's sulking, or on her way down to sulk, ignores it, and the commentary says so.
-  It's too late after sundown.
+- Hens hear typed advice, though a race needs none. A hen follows it as soon as she's on her feet,
+  and stays for six seconds unless she's shoved or flung. A hen who's sulking, or on her way down to
+  sulk, ignores it, and the commentary says so. It's too late after sundown.
 - Stills read no input without `--step`. When the input ends, the show runs on by itself.
 - With `--step`, a terminal shows the answer to a shout for two seconds before the next still. The
   results wait for Enter too.
