@@ -12,7 +12,7 @@ the rafters, and whoever is highest at last light wins. Each seed brings a new f
     tmp/main --seed 7 > evening.txt   # a still for each line of commentary, with no waiting
 
 It needs a window of 80x24, and looks best in 24-bit color. With fewer than 256 colors, or with
-`NO_COLOR` set, it draws in ASCII. Ctrl-C leaves early.
+`NO_COLOR` set, it draws in ASCII. Ctrl-C leaves early, and Ctrl-Z pauses until `fg`.
 
 Each hen wears her initial, the perches are numbered, and a star marks the leader. You can just
 watch, or type advice and press Enter: `Una 9`, `u9` or `Una down`. A heavy hen on one side lifts
@@ -21,7 +21,7 @@ bantam, sit her on the same arm as the big one, and call the big one down. That 
 works, but a heavy bantam may hold on.
 
 ## What's proved
-The proofs cover any flock, any luck and any advice. They stop at the race's own numbers, so all
+The proofs cover any flock, any luck and any advice. They stop at the program's own numbers, so all
 that's drawn or printed is only tested. They don't rule out a crash.
 
 - **The poles.** In every frame, each pole moves toward its balance, and never past it. At that
@@ -37,6 +37,12 @@ that's drawn or printed is only tested. They don't rule out a crash.
   itself. A hen gets nowhere without flying there, and reaches the rafters only by being flung from
   a perch. Nobody takes off after sundown. Who gets flung or shoved, and when, is only tested, so
   it isn't proved that the race is fair.
+- **Every hen flies by the same rules.** The time that a flight needs is set by its kind, its
+  distance and her weight alone, and a takeoff starts from where she stands. How long she then
+  hovers before she lands is only tested.
+- **No hen's wish is ignored.** Until sundown, a standing hen who wants to fly somewhere that she
+  may go takes off, unless that frame has a fling, or the move of a hen whose turn comes before
+  hers. Each hen goes first once in six frames. What she wishes for is only tested.
 - **No two hens stand on the same perch.**
 - **Every race ends.** Each frame brings last light nearer, so no hen can hover or scuffle forever.
   How soon it comes is only tested.
@@ -59,8 +65,16 @@ but the seed's.
   it. Hens keep a hen's width apart in the straw and the rafters.
 - In both the watercolor and the ASCII, the rods, perches and hens are drawn where the physics has
   them, the legend gives the true weights, and the star is on the leader.
-- The results give each hen's true rank, height, place and weight, and the verdict names the
-  winners.
+- All nine numbers show by their perches, clear of the stars and the standing hens' initials, and
+  in a painting at a contrast of 3 to 1. The poles can be seen all through nightfall.
+- The results give each hen's true rank, height, place and weight, with enough decimals to tell the
+  ranks apart, and the verdict names the winners.
+- The commentary never says that a hen is leading while she hasn't the star, or announces one leader
+  twice running. Only a fling, an answer or the verdict replaces a line within a second. (That's
+  proved of the commentator's own count of frames, but only tested of what's shown.)
+- A hen's name and pigment have no bearing on the race.
+- On a terminal that lags, what's typed shows at the prompt, and Ctrl-C, Ctrl-\ and Ctrl-Z leave the
+  shell as they found it. The typing relies on how Linux buffers a terminal's output.
 - The washes show, mingle and leave most of the air clear. The wettest wash covers no hen or perch,
   and can't be mistaken for one.
 - The sun sets, darkness falls, and every hen is drawn asleep where she stood.
@@ -73,7 +87,8 @@ but the seed's.
 ## The code
 In src/, `mobile` is the physics, `roost` and `flock` deal from the seed, `race` has the rules,
 `tactics` has the hens' ideas, and `evening` runs them together. `show` adds the `wash` and the
-`commentary`, `painting` or `sketch` draws it, and `live` animates it.
+`commentary`, `painting` or `sketch` draws it, and `live` animates it, in short `pieces`. `job` hands
+the terminal back to the shell.
 
 `levers` and `ending` never run. They define the law of levers and the measure of what's left of a
 race, for the claims to use. The longer proofs are in src/proofs/.

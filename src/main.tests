@@ -158,6 +158,7 @@ test "with --step too, a key or a signal leaves the shell its usual colors" with
 // The times are in the race, in nightfall, and in the pause before the results.
 test "however and whenever it's stopped, fg brings back the picture and the prompt as they were"
     with scenarios {
+  set_time_limit(120s)
   with_tool(() => {
     (options, time) = each(("", 2.3s), ("", 64.3s), ("", 68s), ("--step", 1s))
     process = start_command("--seed 7 --color off {options}", has_terminal: true)
