@@ -1,4 +1,3 @@
-import arrays
 import colors
 import extra/tui
 import ./mobile { Loads, perch_count }
@@ -120,15 +119,11 @@ fn is_just_above(shown: Show, id: HenId, x: Int, y: Int) -> Bool {
 
 // The amount of light in a color, as WCAG measures it.
 fn luminance(color: tui.Color) -> F64 {
-  channels = match color {
+  channels: List<Int> = match color {
     :rgb(red, green, blue) => [Int(red), Int(green), Int(blue)]
     :numbered(index) if 16 <= index < 232 => {
       at = Int(index) - 16
-      arrays.map([at / 36, at / 6 % 6, at % 6], level => if level == 0 {
-        0
-      } else {
-        55 + 40 * level
-      })
+      [at / 36, at / 6 % 6, at % 6].map(level => [0, 95, 135, 175, 215, 255][level])
     }
     else => panic("the painting uses only full colors and the color cube")
   }
