@@ -51,8 +51,8 @@ None.
 - With `--step`, a terminal shows the answer to a shout for two seconds before the next still. The
   results wait for Enter too.
 - A window that's too small gets a cropped picture.
-- Ctrl-C, Ctrl-\ and Ctrl-Z leave the shell its cursor, wrapping and usual colors. After Ctrl-Z, `fg`
-  brings back the picture and the prompt, with `--step` too, and the evening goes on from where it
-  stopped. A shout that was half typed has to be typed again. After `bg` it stays stopped, unless
+- Ctrl-C, Ctrl-\ and Ctrl-Z leave the shell its cursor, wrapping and usual colors. After Ctrl-Z,
+  `fg` brings back the picture and the prompt, with `--step` too, and the evening goes on from where
+  it stopped. A shout that was half typed has to be typed again. After `bg` it stays stopped, unless
   its input is redirected.
 - A show that's interrupted prints no results, even if last light has passed.

@@ -87,8 +87,8 @@ but the seed's.
 ## The code
 In src/, `mobile` is the physics, `roost` and `flock` deal from the seed, `race` has the rules,
 `tactics` has the hens' ideas, and `evening` runs them together. `show` adds the `wash` and the
-`commentary`, `painting` or `sketch` draws it, and `live` animates it, in short `pieces`. `job` hands
-the terminal back to the shell.
+`commentary`, `painting` or `sketch` draws it, and `live` animates it, in short `pieces`.
+`job` hands the terminal back to the shell.
 
 `levers` and `ending` never run. They define the law of levers and the measure of what's left of a
 race, for the claims to use. The longer proofs are in src/proofs/.
