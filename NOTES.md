@@ -16,6 +16,11 @@ None.
 10. A flight's time depends only on its kind, its distance and the hen's weight.
 11. A standing hen who wants to fly somewhere that she may go takes off at her next turn, until
     sundown. One thing happens in a frame: a fling, or else the hens take turns to go first.
+12. Par is exactly what the coached hen earns with no shouts, so a coach who is never heard scores 0.
+13. No two shouts are heard less than three seconds apart while the viewer is coaching.
+14. Picking a hen does her no favor. A coached evening ends just as a plain one does, with the same
+    seed and the same shouts heard at the same moments.
+15. Nothing gives away par before last light, and points never decide who is Top Hen.
 
 ## Other rules that a viewer would notice
 - A flock has one big hen, three middling ones and two bantams. It always has a chaser, a schemer
@@ -43,11 +48,13 @@ None.
   seconds late says "Under half a minute" or "Under ten seconds".
 - Each number is by its own perch, and in front of any hen, but never over a star or a standing
   hen's initial. In a painting it's on a pale tag, with a contrast of at least 3 to 1.
+- In 256 colors, the sky and the washes are never gray or white, but take the nearest tint.
 - Partway through nightfall, the moon turns the painted poles silver, so they can still be seen.
 - Hens hear typed advice, though a race needs none. A hen follows it as soon as she's on her feet,
   and stays for six seconds unless she's shoved or flung. A hen who's sulking, or on her way down to
   sulk, ignores it, and the commentary says so. It's too late after sundown.
-- Stills read no input without `--step`. When the input ends, the show runs on by itself.
+- Without `--step`, stills read only a coach's picks. When the input ends, the evening runs on by
+  itself, and no other starts.
 - With `--step`, a terminal shows the answer to a shout for two seconds before the next still. The
   results wait for Enter too.
 - A window that's too small gets a cropped picture.
@@ -56,3 +63,17 @@ None.
   it stopped. A shout that was half typed has to be typed again. After `bg` it stays stopped, unless
   its input is redirected.
 - A show that's interrupted prints no results, even if last light has passed.
+
+## Other rules that a coach would notice
+- The coached hen wears an `@` before her initial, and before her name in the legend. In the picture
+  it moves to the nearest free spot, rather than hide a number, a star or an initial.
+- The banner says "can shout", "out of breath" or, after sundown, "too late". Its points include the
+  win from last light on. With a long seed, its title is cut to "TOP HEN".
+- A shout is bare if it's only a number or `down`, apart from capitals and punctuation.
+- A coach who's out of breath is told so even if the hen is sulking.
+- Each evening starts with full breath.
+- Six hens who tie in the straw each earn the 15 points for the win.
+- A pick is only a name or its start, so `Dot!` asks again. A terminal then gets the last results
+  and the card again, as it does after `fg`, and a pipe gets only the question.
+- No card is shown once the input is known to have ended.
+- A score of 0 has no sign.
