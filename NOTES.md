@@ -48,7 +48,7 @@ None.
   seconds late says "Under half a minute" or "Under ten seconds".
 - Each number is by its own perch, and in front of any hen, but never over a star or a standing
   hen's initial. In a painting it's on a pale tag, with a contrast of at least 3 to 1.
-- In 256 colors, the sky and the washes are never gray or white, but take the nearest tint.
+- In 256 colors, a tint that would come out gray or white takes the nearest color that isn't.
 - Partway through nightfall, the moon turns the painted poles silver, so they can still be seen.
 - Hens hear typed advice, though a race needs none. A hen follows it as soon as she's on her feet,
   and stays for six seconds unless she's shoved or flung. A hen who's sulking, or on her way down to

@@ -117,9 +117,9 @@ fn is_just_above(shown: Show, id: HenId, x: Int, y: Int) -> Bool {
   x - shown.figure(id).x is 0 | 3 and 0 < shown.figure(id).y - y <= 12
 }
 
-// The amount of light in a color, as WCAG measures it.
-fn luminance(color: tui.Color) -> F64 {
-  channels: List<Int> = match color {
+// Red, green and blue, from 0 to 255.
+pub fn channels_of(color: tui.Color) -> List<Int> {
+  match color {
     :rgb(red, green, blue) => [Int(red), Int(green), Int(blue)]
     :numbered(index) if 16 <= index < 232 => {
       at = Int(index) - 16
@@ -127,8 +127,11 @@ fn luminance(color: tui.Color) -> F64 {
     }
     else => panic("the painting uses only full colors and the color cube")
   }
+}
 
-  light = channels.map(channel => colors.srgb_to_linear(F64(channel) / 255.0))
+// The amount of light in a color, as WCAG measures it.
+fn luminance(color: tui.Color) -> F64 {
+  light = channels_of(color).map(channel => colors.srgb_to_linear(F64(channel) / 255.0))
   0.2126 * light[0] + 0.7152 * light[1] + 0.0722 * light[2]
 }
 
@@ -248,4 +251,18 @@ test "a perch that's sunk to the straw shows its number, and the initial of a he
   expect_plain_numbers(shown, support)
   initial = shown.race().flock[by_weight[5]].initial()
   expect places_of(screen(shown, support), initial).any(((column, _)) => column == x)
+}
+
+// White counts as a gray here.
+test "in 256 colors, no more than a twentieth of a still is gray" {
+  var shown = Show.new(u64(each(7, 11)))
+  while not shown.is_finished() {
+    pixels = screen(shown, :ansi256)[..show.rows - 1].flat_map(row => row).flat_map(glyph => {
+      paper = glyph.style.background
+      [if glyph.character == '▀' { glyph.style.color } else { paper }, paper]
+    })
+
+    expect pixels.count(color => Set.of(channels_of(color)).size == 1) <= pixels.size / 20
+    shown.step_to_next_remark()
+  }
 }

@@ -61,9 +61,31 @@ fn nearest_level(channel: Int) -> Int {
   cube_levels.find_min_by(level => (level - channel).abs()) else panic("there are six levels")
 }
 
-// Only the color cube is used, since the gray ramp would turn pale washes to mud.
+// Only the color cube is used, since the gray ramp would turn pale washes to mud. So would the
+// cube's own grays, which give way to the nearest tint. Black is kept for the captions.
 fn nearest_index(red: Int, green: Int, blue: Int) -> Int {
-  16 + 36 * nearest_level(red) + 6 * nearest_level(green) + nearest_level(blue)
+  var levels = [nearest_level(red), nearest_level(green), nearest_level(blue)]
+  if levels[0] > 0 and levels[0] == levels[1] == levels[2] and not (red == green == blue) {
+    levels = nearest_tint([red, green, blue], levels[0])
+  }
+
+  16 + 36 * levels[0] + 6 * levels[1] + levels[2]
+}
+
+// Moves one channel a level away from this gray: the strongest up, or the weakest down.
+fn nearest_tint(channels: [Int; 3], gray: Int) -> [Int; 3] {
+  by_strength = [0, 1, 2].sorted_by(at => channels[at])
+  (weakest, strongest) = (by_strength[0], by_strength[2])
+  var darker = [gray; 3], lighter = [gray; 3]
+  darker[weakest] -= 1
+  if gray == cube_levels.size - 1 { return darker }
+  lighter[strongest] += 1
+  if miss(lighter, channels) < miss(darker, channels) { lighter } else { darker }
+}
+
+// The square of the distance from a color of the cube to the one that's wanted.
+fn miss(levels: [Int; 3], channels: [Int; 3]) -> Int {
+  [0, 1, 2].sum(at => (cube_levels[levels[at]] - channels[at]).pow(2))
 }
 
 // One character on the screen.
@@ -98,6 +120,11 @@ pub fn encode(cells: [Cell], depth: Depth) -> Text {
 
 expect rgb(0xff8700).code(:full) == "2;255;135;0"
 expect rgb(0xff8700).code(:indexed) == "5;208"
+
+// A dusky pink, a greenish wash and the palest sky keep their tints, and a caption's slate is
+// black.
+expect [0xe6d0dc, 0xb0beac, 0xf4f6f0, 0x201820].map(hex => rgb(hex).code(:indexed))
+  == ["5;224", "5;151", "5;230", "5;16"]
 
 test "a color that doesn't change isn't sent again" {
   cell = Cell { glyph: 'x', ink: rgb(0), paper: rgb(0xffffff) }

@@ -1,5 +1,5 @@
 import extra/tui
-import ./frame { contrast }
+import ./frame { channels_of, contrast }
 import ./paint { Depth }
 import ./show { at_last_light, depth_of, hens_near, whole, with_wash }
 import ./wash { Wash, soaked }
@@ -180,6 +180,18 @@ test "in the dark, every hen is painted asleep" {
 // The color that a terminal shows when it's asked for this one.
 fn as_shown(color: Rgb, depth: Depth) -> tui.Color {
   tui.Style {}.after_codes("38;{color.code(depth)}").color
+}
+
+fn in_256_colors(color: Rgb) -> Rgb {
+  channels = channels_of(as_shown(color, :indexed))
+  rgb(channels[0] * 0x10000 + channels[1] * 0x100 + channels[2])
+}
+
+test "in 256 colors too, no wash can be mistaken for a hen" (stain: Stain, pigment: Pigment) {
+  (late, dusk) = each((0.0, rgb(0xffffff)), (0.8, rgb(0xfaf6f9)), (1.0, rgb(0xf4e8f0)))
+  washed = stained(bare_paper(40, each(4, 20, floor_y - 1), late), stain, 1.0).glazed(dusk, 1.0)
+  palest_body = part_color(pigment, Dot { dx: 0, dy: -7, part: :body }, 0.0)
+  expect distance(in_256_colors(washed), in_256_colors(palest_body)) > 0.15
 }
 
 // The least contrast between any of these pixels and the air that would otherwise be there.
