@@ -343,6 +343,14 @@ pub fn Race.sole_leader(self) -> HenId? {
   if @leaders() is [id] { id } else { none }
 }
 
+// Nobody leads from the straw.
+pub fn Race.is_starred(self, id: HenId) -> Bool { @leaders().has(id) and @position(id).height > 0 }
+
+// Hens who are level share a rank.
+pub fn Race.rank(self, id: HenId) -> Int {
+  1 + flock.ids.count(other => @position(other).height > @position(id).height)
+}
+
 // All that an event, or the lack of one, may do to the race, before the poles swing.
 spec fn Race.follows_by(self, event: Event?, before: Race, wishes: Wishes) -> Bool {
   identical(self, Race { ..before, stances: @stances })

@@ -1,5 +1,6 @@
 // Everything that a viewer sees: the evening, its washes, its commentary and the fall of night.
 import ./advice
+import ./coach { Coach, Outcome }
 import ./commentary { Commentator }
 import ./ending
 import ./evening { Evening }
@@ -28,14 +29,20 @@ pub type Show {
   pub readonly evening: Evening,
   pub readonly wash: Wash,
   pub readonly night: Int = 0,  // Frames since last light.
+  pub readonly coach: Coach?,
   commentator: Commentator,
   faces_left: [Bool; hen_count] = [false; hen_count],
 }
   // Staging the race never changes its hens, its roost or, after last light, its result.
   claim every method { @evening.race.continues(old @evening.race) }
 
-pub fn Show.new(seed: u64) -> Show uses nothing {
-  Show { evening: Evening.new(seed), wash: Wash.new(), commentator: Commentator.new(seed) }
+pub fn Show.new(seed: u64, coached: HenId? = none) -> Show uses nothing {
+  Show {
+    evening: Evening.new(seed),
+    wash: Wash.new(),
+    coach: coached.map(hen => Coach.new(hen)),
+    commentator: Commentator.new(seed),
+  }
 }
 
 pub fn Show.race(self) -> read Race { @evening.race }
@@ -58,6 +65,7 @@ pub fn Show.step(edit self) uses nothing {
   } else {
     event = @evening.step()
     @commentator.watch(@evening, event)
+    if edit @coach is some(coach) { coach.watch(@evening.race) }
   }
 
   @wash.dry()
@@ -167,7 +175,7 @@ pub fn Show.rod_y(self, rod_index: Size, x: Int) -> F64 {
   F64(floor_y) + 0.5 - F64(@race().roost.rod_height(rod_index, x)) / F64(per_pixel)
 }
 
-// Whether to mark her as a leader. Nobody leads from the straw.
+// Whether to mark her as a leader.
 pub fn Show.is_starred(self, id: HenId) -> Bool {
   // At last light the star is on the true winners.
   claim if @race().is_over {
@@ -176,7 +184,7 @@ pub fn Show.is_starred(self, id: HenId) -> Bool {
         and every other in 0..hen_count { @race().true_height(other) <= @race().true_height(id) })
   }
 
-  @race().leaders().has(id) and @race().position(id).height > 0
+  @race().is_starred(id)
 }
 
 // The seconds until sundown, as in "0:42".
@@ -211,8 +219,7 @@ pub fn Show.results(self) -> List<Text> {
   var lines: List<Text> = ["Top Hen: {commentary.names(final, winners)} (seed {@evening.seed})"]
   for id in flock.ids.sorted_by(id => -final.position(id).height) {
     hen = final.flock[id]
-    height = final.position(id).height
-    rank = 1 + flock.ids.count(other => final.position(other).height > height)
+    rank = final.rank(id)
     place = match final.stances[id].place() {
       :straw(_) => "straw"
       :perch(perch) => "perch {perch + 1}"
@@ -226,4 +233,11 @@ pub fn Show.results(self) -> List<Text> {
   }
 
   lines
+}
+
+// How the coach did, if there was one.
+pub fn Show.outcome(self) -> Outcome? {
+  require @race().is_over
+
+  @coach.map(coach => coach.outcome(@evening))
 }

@@ -1,0 +1,43 @@
+// The game that a viewer can play on top of the race: one hen's points, and how they compare with
+// what she'd have earned alone.
+import ./evening { Evening }
+import ./flock { HenId }
+import ./race { Race, frames_per_second, sundown }
+
+const points_for_winning = 15
+
+pub type Coach { pub readonly hen: HenId, pub readonly points: Int = 0 }
+
+pub fn Coach.new(hen: HenId) -> Coach { Coach { hen } }
+
+// Call this once after each frame of the race, up to and including last light.
+pub fn Coach.watch(edit self, race: Race) {
+  is_tick = race.frame <= sundown and race.frame % frames_per_second == 0
+  if is_tick and race.is_starred(@hen) { @points += 1 }
+  if race.is_over and race.leaders().has(@hen) { @points += points_for_winning }
+}
+
+// How a coached evening went.
+pub data Outcome { seed: u64, name: Text, rank: Int, points: Int, par: Int, rank_alone: Int }
+
+// Par is worked out here and nowhere else, so nothing can give it away before last light.
+pub fn Coach.outcome(self, evening: Evening) -> Outcome uses nothing {
+  require evening.race.is_over
+
+  var alone = Evening.new(evening.seed), onlooker = Coach.new(@hen)
+  while not alone.race.is_over {
+    _ = alone.step()
+    onlooker.watch(alone.race)
+  }
+
+  Outcome {
+    seed: evening.seed,
+    name: evening.race.flock[@hen].name,
+    rank: evening.race.rank(@hen),
+    points: @points,
+    par: onlooker.points,
+    rank_alone: alone.race.rank(@hen),
+  }
+}
+
+pub fn Outcome.score(self) -> Int { @points - @par }
