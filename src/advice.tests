@@ -22,3 +22,17 @@ test "anything else is just noise" {
 }
 
 test "no shout is a crash" (name: Text, place: Text) { _ = parse("u{name} {place}", hens()) }
+
+test "a bare perch or down is for the coached hen, and a name still calls any other" {
+  for line in ["9", " 9! "] {
+    expect parse(line, hens(), 5) == Advice { hen: 5, target: :perch(8) }
+  }
+
+  for line in ["down", "DOWN!"] {
+    expect parse(line, hens(), 5) == Advice { hen: 5, target: :down }
+  }
+
+  expect parse("d 9", hens(), 5) == Advice { hen: 4, target: :perch(8) }
+  for line in ["", "0", "10", "d", "3 4", "Mabel 3"] { expect parse(line, hens(), 5) is none }
+  expect parse("down", hens()) is none
+}

@@ -1,14 +1,34 @@
-// The game that a viewer can play on top of the race: one hen's points, and how they compare with
-// what she'd have earned alone.
+// The game that a viewer can play on top of the race: the coach's breath, one hen's points, and how
+// they compare with what she'd have earned alone.
+import ./advice { Advice }
 import ./evening { Evening }
 import ./flock { HenId }
 import ./race { Race, frames_per_second, sundown }
 
 const points_for_winning = 15
+const breathing_time = 3 * frames_per_second
 
-pub type Coach { pub readonly hen: HenId, pub readonly points: Int = 0 }
+pub type Coach {
+  pub readonly hen: HenId,
+  pub readonly points: Int = 0,
+  pub readonly heard_at: List<Int> = [],  // The frame of each shout that was heard.
+}
 
 pub fn Coach.new(hen: HenId) -> Coach { Coach { hen } }
+
+pub fn Coach.has_breath(self, frame: Int) -> Bool {
+  last = @heard_at.last() else return true
+  frame >= last + breathing_time
+}
+
+// Returns false if she won't listen, which costs no breath.
+pub fn Coach.advise(edit self, edit evening: Evening, advice: Advice) -> Bool {
+  proved require @has_breath(evening.race.frame)
+
+  is_heard = evening.advise(advice)
+  if is_heard { @heard_at.push(evening.race.frame) }
+  is_heard
+}
 
 // Call this once after each frame of the race, up to and including last light.
 pub fn Coach.watch(edit self, race: Race) {
@@ -18,7 +38,15 @@ pub fn Coach.watch(edit self, race: Race) {
 }
 
 // How a coached evening went.
-pub data Outcome { seed: u64, name: Text, rank: Int, points: Int, par: Int, rank_alone: Int }
+pub data Outcome {
+  seed: u64,
+  name: Text,
+  rank: Int,
+  shouts: Int,
+  points: Int,
+  par: Int,
+  rank_alone: Int,
+}
 
 // Par is worked out here and nowhere else, so nothing can give it away before last light.
 pub fn Coach.outcome(self, evening: Evening) -> Outcome uses nothing {
@@ -34,6 +62,7 @@ pub fn Coach.outcome(self, evening: Evening) -> Outcome uses nothing {
     seed: evening.seed,
     name: evening.race.flock[@hen].name,
     rank: evening.race.rank(@hen),
+    shouts: @heard_at.size,
     points: @points,
     par: onlooker.points,
     rank_alone: alone.race.rank(@hen),

@@ -1,6 +1,6 @@
+import random
 import ./flock { hen_count }
 import ./show { Show }
-import ./advice
 
 pub fn hen_named(seed: u64, name: Str) -> HenId {
   hens = Evening.new(seed).race.flock
@@ -34,7 +34,7 @@ test "a hen earns a point for each tick with a star, and 15 for a win, even if i
   )
 
   expect outcome_of(played(seed, hen_named(seed, name)))
-    == Outcome { seed, name, rank, points, par: points, rank_alone: rank }
+    == Outcome { seed, name, rank, shouts: 0, points, par: points, rank_alone: rank }
 }
 
 test "the score is her points less her par, whoever was shouted at" {
@@ -74,11 +74,92 @@ test "with any hen, par is what a viewer would count, and a silent coach scores 
 test "six hens who tie in the straw each get the win, though they have no star" {
   var evening = Evening.new(7)
   while not evening.race.is_over {
-    for hen in flock.ids { _ = evening.advise(advice.Advice { hen, target: :down }) }
+    for hen in flock.ids { _ = evening.advise(Advice { hen, target: :down }) }
     _ = evening.step()
   }
 
   var coach = Coach.new(each(flock.ids))
   coach.watch(evening.race)
   expect coach.points == 15
+}
+
+// Runs on to this frame, shouts, and returns the answer.
+fn shout_at(edit shown: Show, frame: Int, line: Str) -> Text {
+  while shown.race().frame < frame { shown.step() }
+  shown.shout(line)
+  "{shown.commentary()}"
+}
+
+test "after a shout at frame 100, the next is heard at 145, however many were refused" {
+  var shown = Show.new(7, hen_named(7, "Una"))
+  expect shout_at(edit shown, 100, "9").starts_with(`"Una! Perch 9!"`)
+  for frame in 100..145 {
+    expect shout_at(edit shown, frame, "Hetty 1").contains("out of breath")
+  }
+
+  expect shout_at(edit shown, 145, "down").starts_with(`"Una! Get down!"`)
+  expect shown.coach?.heard_at == [100, 145]
+}
+
+test "a shout that's too late or isn't understood gets its usual answer, and costs no breath" {
+  var shown = Show.new(7, hen_named(7, "Una"))
+  blank = `The hens look blank. Try "Quill 3" or "Hetty down".`
+  expect shout_at(edit shown, 0, "cluck") == blank
+  expect shout_at(edit shown, 0, "9").contains("yells the crowd")
+  expect shout_at(edit shown, 1, "cluck") == blank
+  expect shout_at(edit shown, 899, "9").contains("yells the crowd")
+  expect shout_at(edit shown, 900, "9").starts_with("Too late")
+  expect shown.coach?.heard_at == [0, 899]
+}
+
+test "a shout that a sulking hen ignores costs no breath" {
+  dot = hen_named(7, "Dot")
+  var shown = Show.new(7, dot)
+  while not shown.evening.minds.of[dot].is_sulking { shown.step() }
+  frame = shown.race().frame
+  expect shout_at(edit shown, frame, "3") == "Dot is sulking, and pretends not to hear."
+  expect shout_at(edit shown, frame, "Una 3").contains("yells the crowd")
+  expect shout_at(edit shown, frame, "3").contains("out of breath")
+  expect shown.coach?.heard_at == [frame]
+}
+
+test "a refusal holds the commentary for just as long as any other answer" {
+  var refused = Show.new(7, 0), puzzled = Show.new(7)
+  expect shout_at(edit refused, 20, "Una 9") == shout_at(edit puzzled, 20, "Una 9")
+  refusal = shout_at(edit refused, 40, "Dot 1")
+  blank = shout_at(edit puzzled, 40, "cluck")
+  while not refused.is_finished() {
+    refused.step()
+    puzzled.step()
+    expect refused.commentary() == puzzled.commentary().replace(blank, refusal)
+  }
+}
+
+// This tells which shouts were heard from the commentary alone.
+test "however the coach shouts, the evening is the plain one that gets the shouts that were heard" {
+  set_time_limit(120s)
+  seed = u64(each(0..12))
+  var crowd = random.new(seed)
+  hen = crowd.below(hen_count)
+  var coached = Show.new(seed, hen), plain = Show.new(seed), heard_at = List<Int>()
+  hens = copy plain.race().flock
+  while not coached.race().is_over {
+    while crowd.chance(0.1) {
+      (id, perch) = (crowd.below(hen_count), crowd.below(11))
+      target = if perch == 10 { "down" } else { "{perch}" }
+      coached.shout(if id == hen { target } else { "{hens[id].name} {target}" })
+      if not coached.commentary().contains("yells the crowd") { continue }
+      plain.shout("{hens[id].name} {target}")
+      heard_at.push(plain.race().frame)
+    }
+
+    coached.step()
+    plain.step()
+    expect coached.race().stances == plain.race().stances
+  }
+
+  expect coached.results() == plain.results()
+  expect outcome_of(coached).shouts == heard_at.size and heard_at.size > 10
+  for at in 1..heard_at.size { expect heard_at[at] - heard_at[at - 1] >= 45 }
+  expect outcome_of(coached).par == points_seen(seed)[hen]
 }

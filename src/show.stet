@@ -86,11 +86,22 @@ pub fn Show.shout(edit self, line: Str) uses nothing {
 
 fn Show.reply_to(edit self, line: Str) -> Text {
   if @race().frame >= race.sundown { return "Too late for advice. It's too dark to fly." }
-  heard =
-    advice.parse(line, @race().flock) else return "The hens look blank. Try {@example_shouts()}."
+  heard = advice.parse(line, @race().flock, @coach?.hen)
+    else return "The hens look blank. Try {@example_shouts()}."
+
+  var is_heard = false
+  if edit @coach is some(coach) {
+    if not coach.has_breath(@evening.race.frame) {
+      return "You're out of breath, and nobody hears the wheeze."
+    }
+
+    is_heard = coach.advise(edit @evening, heard)
+  } else {
+    is_heard = @evening.advise(heard)
+  }
 
   name = @race().flock[heard.hen].name
-  if not @evening.advise(heard) { return "{name} is sulking, and pretends not to hear." }
+  if not is_heard { return "{name} is sulking, and pretends not to hear." }
   match heard.target {
     :perch(perch) => "\"{name}! Perch {perch + 1}!\" yells the crowd, and {name} cocks her head."
     :down => "\"{name}! Get down!\" yells the crowd, and {name} eyes the straw."
