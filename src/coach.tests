@@ -7,6 +7,8 @@ pub fn hen_named(seed: u64, name: Str) -> HenId {
   flock.ids.first_where(id => hens[id].name == name) else panic("she isn't in this flock")
 }
 
+pub fn holding(coach: Coach, points: Int) -> Coach { Coach { ..copy coach, points } }
+
 // Plays an evening in which each line is shouted at its frame.
 pub fn played(seed: u64, hen: HenId?, shouts: [(Int, Str)] = []) -> Show {
   var shown = Show.new(seed, hen)
@@ -162,4 +164,26 @@ test "however the coach shouts, the evening is the plain one that gets the shout
   expect outcome_of(coached).shouts == heard_at.size and heard_at.size > 10
   for at in 1..heard_at.size { expect heard_at[at] - heard_at[at - 1] >= 45 }
   expect outcome_of(coached).par == points_seen(seed)[hen]
+}
+
+test "the banner keeps up with her points, and says whether a shout would be heard" {
+  var shown = Show.new(7, hen_named(7, "Zelda"))
+  expect shown.banner() == " TOP HEN AT SUNDOWN   seed 7   1:00   Zelda 0 points   can shout "
+  shown.shout("5")
+  while not shown.race().is_over {
+    frame = shown.race().frame
+    breath = if frame < 45 {
+      "out of breath"
+    } else if frame < 900 {
+      "can shout"
+    } else {
+      "too late"
+    }
+
+    expect shown.banner().ends_with("   {breath} ")
+    if frame == 900 { expect shown.banner().contains("0:00   Zelda 17 points") }
+    shown.step()
+  }
+
+  expect shown.banner().ends_with("0:00   Zelda 32 points   too late ")
 }

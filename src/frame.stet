@@ -3,7 +3,7 @@ import colors { ColorSupport }
 import ./flock { HenId }
 import ./paint { Cell, Depth, Rgb, rgb }
 import ./painting
-import ./show { Show, columns }
+import ./show { Show, coach_mark, columns }
 import ./sketch
 
 pub const line_count = show.rows + 2
@@ -24,7 +24,8 @@ fn sketched(show: Show, has_color: Bool) -> List<Text> {
     if has_color { sketch.tinted(entry, show.race().flock[id].pigment) } else { entry }
   })
 
-  sketch.draw(show, has_color) + [legend.join("") + "  ", commentary(show)]
+  padding = if show.coach is none { "  " } else { " " }
+  sketch.draw(show, has_color) + [legend.join("") + padding, commentary(show)]
 }
 
 const slate = rgb(0x201820)
@@ -47,8 +48,12 @@ fn caption(text: Str, ink: Rgb) -> List<Cell> {
   text.char_list().map(glyph => Cell { glyph, ink, paper: slate })
 }
 
-// A hen's name and weight, with a star if she's leading. Six of these fill a line.
+// A hen's name and weight, with a star if she's leading. Six of these fill a line, with room for
+// the coach's mark.
 fn legend_entry(show: Show, id: HenId, star: Str) -> Text {
   hen = show.race().flock[id]
-  (if show.is_starred(id) { "{star}" } else { " " }) + "{hen.name} {hen.weight_text()}".pad_end(12)
+  mark = if show.is_coached(id) { "{coach_mark}" } else { "" }
+  (if show.is_starred(id) { "{star}" } else { " " })
+    + mark
+    + "{hen.name} {hen.weight_text()}".pad_end(12)
 }

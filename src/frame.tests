@@ -2,7 +2,7 @@ import colors
 import extra/tui
 import ./mobile { Loads, perch_count }
 import ./race { Stances }
-import ./show { arranged, at_last_light, depth_of, hens_near, whole, with_wash }
+import ./show { arranged, at_last_light, depth_of, hens_near, whole, with_points, with_wash }
 import ./wash { soaked }
 
 test "in every palette, a frame exactly fills its 80 columns and 23 rows" {
@@ -265,4 +265,69 @@ test "in 256 colors, no more than a twentieth of a still is gray" {
     expect pixels.count(color => Set.of(channels_of(color)).size == 1) <= pixels.size / 20
     shown.step_to_next_remark()
   }
+}
+
+test "the legend marks the coached hen, beside any star" {
+  (support, star) =
+    each((ColorSupport.plain, "*"), (:ansi16, "*"), (:ansi256, "★"), (:true_color, "★"))
+  var shown = Show.new(7, 5)
+  while not shown.race().is_over { shown.step() }
+  expect text_of(screen(shown, support)[21]).trim_end()
+    == " Quill 2.0kg  Hetty 2.5kg  Una 4.1kg    Zelda 1.7kg  Dot 0.9kg   {star}@Vera 0.7kg"
+}
+
+// She has the only mark, by her initial or as near as the picture goes, and it hides nothing that
+// the same moment shows without a coach.
+fn expect_marked(shown: Show, plain: Show, id: HenId, support: ColorSupport) {
+  for line in lines(shown, support) { expect visible_width(line) == 80 }
+  (glyphs, plain_glyphs) = (screen(shown, support), screen(plain, support))
+  [(column, row)] = places_of(glyphs, '@') else panic("the mark should show once")
+  figure = shown.figure(id)
+  expect (column - figure.x).abs() <= 3 and (row - max((figure.y - 3) / 2, 0)).abs() <= 1
+  for character in "123456789*★".chars {
+    expect places_of(glyphs, character) == places_of(plain_glyphs, character)
+  }
+
+  expect plain_glyphs[row][column].character is not 'A'..='Z'
+  style = glyphs[row][column].style
+  if support is :ansi256 | :true_color { expect contrast(style.color, style.background) >= 7.0 }
+}
+
+// Dot leads and sulks, Una is the big one, and Vera is flung.
+test "all evening, in every palette, the coached hen is marked" {
+  set_time_limit(120s)
+  (id, support, frames_apart) = each(
+    (4, ColorSupport.true_color, 3),
+    (5, :ansi256, 7),
+    (2, :ansi16, 3),
+    (4, :plain, 1),
+    (5, :plain, 1),
+  )
+
+  var shown = Show.new(7, id), plain = Show.new(7)
+  while not shown.is_finished() {
+    expect_marked(shown, plain, id, support)
+    for _ in 0..frames_apart {
+      shown.step()
+      plain.step()
+    }
+  }
+}
+
+test "in every palette, the banner has the longest seed, the clock, her points and my breath" {
+  support: ColorSupport = each(:plain, :ansi16, :ansi256, :true_color)
+  (seed, start) = each(
+    (u64.max_value(), " TOP HEN   seed 18446744073709551615"),
+    (999_999_999, " TOP HEN AT SUNDOWN   seed 999999999"),
+  )
+
+  var shown = Show.new(seed)
+  id = flock.ids.max_by(each => shown.race().flock[each].name.size) else panic("there are six hens")
+  name = "{shown.race().flock[id].name}"
+  shown = with_points(Show.new(seed, id), 59)
+  expect name.size == 5
+  expect text_of(screen(shown, support)[20])
+    .contains("{start}   1:00   {name} 59 points   can shout")
+  shown.shout("3")
+  expect text_of(screen(shown, support)[20]).contains("1:00   {name} 59 points   out of breath")
 }

@@ -5,7 +5,7 @@ import ./flock { HenId, Pigment }
 import ./mobile { Perch, perch_count }
 import ./paint { Cell, Rgb, hue, rgb }
 import ./race { sundown }
-import ./show { Show, columns, floor_y, nightfall, pixel_row, rows }
+import ./show { Show, coach_mark, columns, floor_y, mark_cell, nightfall, pixel_row, rows }
 import ./sprites { Dot }
 import ./wash { Stain }
 
@@ -35,6 +35,7 @@ pub fn draw(show: Show) -> List<Cell> {
   for id in flock.ids.sorted_by(id => -show.race().flock[id].weight) { canvas.draw_hen(show, id) }
   for perch in 0..perch_count { canvas.draw_number(show, perch) }
   for id in flock.ids.filter(id => show.is_starred(id)) { canvas.draw_star(show, id) }
+  if show.coach is some(coach) { canvas.draw_mark(show, coach.hen) }
   canvas.write(2, rows - 1, show.banner(), sepia.mix(white, darkness(show).round() * 0.7))
   canvas.cells()
 }
@@ -227,6 +228,16 @@ fn Canvas.draw_star(edit self, show: Show, id: HenId) {
   // It's gold against a rafter, the night or a passing hen, and red against the sky.
   is_on_dark = @paper_at(column, row).lightness() < 0.6
   @write(column, row, "★", rgb(if is_on_dark { 0xffe060 } else { 0xc02010 }))
+}
+
+// It's white on a black tag, so it looks like neither a star nor a number.
+fn Canvas.draw_mark(edit self, show: Show, id: HenId) {
+  (column, row) = mark_cell(show.figure(id).x, initial_row(show, id), (x, y) => {
+    @letters[y * columns + x] is none
+  })
+
+  for y in 2 * row..2 * row + 2 { @blend(column, y, rgb(0)) }
+  @write(column, row, "{coach_mark}", rgb(0xffffff))
 }
 
 fn part_color(pigment: Pigment, dot: Dot, tooth: F64) -> Rgb {

@@ -20,6 +20,9 @@ pub const rows = wash.height / 2
 // The row of pixels where the floor starts.
 pub const floor_y = wash.height - 2
 
+// What the coached hen wears, in every palette.
+pub const coach_mark = '@'
+
 pub type Pose = upright | wings_up | wings_down | upside_down | sulking | asleep
 
 // How to draw a hen. Her feet are on top of the pixel at (x, y), and y runs down the picture.
@@ -198,13 +201,41 @@ pub fn Show.is_starred(self, id: HenId) -> Bool {
   @race().is_starred(id)
 }
 
+pub fn Show.is_coached(self, id: HenId) -> Bool { @coach?.hen == id }
+
+// The column and row for the coach's mark, which belongs just before the initial at (x, row). If
+// that's taken, or she has flown out of the picture, it's the nearest free cell above the banner.
+pub fn mark_cell(x: Int, row: Int, is_free: fn(Int, Int) -> Bool) -> (Int, Int) {
+  cells = List.filled_by(columns * (rows - 1), at => (at % columns, at / columns))
+  nearest = cells
+    .filter(cell => is_free(cell.0, cell.1))
+    .min_by(cell => (cell.0 - x).pow(2) + (2 * (cell.1 - row)).pow(2))
+
+  nearest else panic("most of the picture is air")
+}
+
 // The seconds until sundown, as in "0:42".
 pub fn Show.clock(self) -> Text {
   seconds = max(race.sundown - @race().frame, 0).ceil_div(frames_per_second)
   "{seconds / 60}:{(seconds % 60).zero_pad(2)}"
 }
 
-pub fn Show.banner(self) -> Text { " TOP HEN AT SUNDOWN   seed {@evening.seed}   {@clock()} " }
+pub fn Show.banner(self) -> Text {
+  timing = "seed {@evening.seed}   {@clock()}"
+  coach = @coach else return " TOP HEN AT SUNDOWN   {timing} "
+  breath = if @race().frame >= race.sundown {
+    "too late"
+  } else if coach.has_breath(@race().frame) {
+    "can shout"
+  } else {
+    "out of breath"
+  }
+
+  // There's room for the whole title beside a seed of up to nine digits.
+  title = if @evening.seed < 1_000_000_000 { "TOP HEN AT SUNDOWN" } else { "TOP HEN" }
+  name = @race().flock[coach.hen].name
+  " {title}   {timing}   {name} {coach.points.with_noun("point", "points")}   {breath} "
+}
 
 // These heights as a column of centimeters, with the fewest decimals that tell them apart. A pixel
 // is 5 cm, so nine decimals are exact.

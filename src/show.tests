@@ -1,9 +1,14 @@
 import random
+import ./coach { holding }
 import ./evening { model_height, with_race }
 import ./race { Stances, with_stances }
 
 // The same moment of the show, on other paper.
 pub fn with_wash(show: Show, take paper: Wash) -> Show { Show { ..copy show, wash: paper } }
+
+pub fn with_points(show: Show, points: Int) -> Show {
+  Show { ..copy show, coach: show.coach.map(each => holding(each, points)) }
+}
 
 // The same show, with the hens put in these places.
 pub fn arranged(show: Show, stances: Stances) -> Show {

@@ -1,7 +1,7 @@
 // Draws the show in ASCII, for a pipe or a terminal that's too plain for watercolors.
 import ./flock { Build, Pigment }
 import ./mobile { Perch, perch_count }
-import ./show { Figure, Show, columns, pixel_row, rows }
+import ./show { Figure, Show, coach_mark, columns, mark_cell, pixel_row, rows }
 import ./wash
 
 type Mark { glyph: Char = ' ', pigment: Pigment? = none }
@@ -31,6 +31,7 @@ pub fn draw(show: Show, has_color: Bool) -> List<Text> {
   for id in flock.ids { sheet.draw_hen(show, id) }
   for perch in 0..perch_count { sheet.draw_perch(show, perch) }
   for id in flock.ids.filter(id => show.is_starred(id)) { sheet.draw_star(show, id) }
+  if show.coach is some(coach) { sheet.draw_mark(show, coach.hen) }
 
   sheet.marks.chunks(columns).map(row => row.map(mark => mark.text(has_color)).join(""))
 }
@@ -90,7 +91,7 @@ fn Sheet.draw_hen(edit self, show: Show, id: flock.HenId) {
   hen = show.race().flock[id]
   figure = show.figure(id)
   row = body_row(figure)
-  body = body_of(hen.build, hen.initial(), figure)
+  body = body_of(hen.build, hen.initial(), figure, show.is_coached(id))
   above = match figure.pose {
     :wings_up => "\\ /"
     :wings_down => "/ \\"
@@ -109,11 +110,23 @@ fn Sheet.draw_star(edit self, show: Show, id: flock.HenId) {
   @write(figure.x, body_row(figure) - 1, "*", show.race().flock[id].pigment)
 }
 
-fn body_of(build: Build, initial: Char, figure: Figure) -> Text {
+// It covers no letter or star, and no part of a perch.
+fn Sheet.draw_mark(edit self, show: Show, id: flock.HenId) {
+  figure = show.figure(id)
+  (column, row) = mark_cell(figure.x, body_row(figure), (x, y) => {
+    @marks[y * columns + x].glyph is not 'A'..='Z' | 'a'..='z' | '*' | '[' | '1'..='9' | ']'
+  })
+
+  @write(column, row, "{coach_mark}")
+}
+
+// A coached hen has a gap for her mark.
+fn body_of(build: Build, initial: Char, figure: Figure, is_coached: Bool = false) -> Text {
+  middle = if is_coached { " {initial}" } else { "{initial}" }
   plump = match build {
-    :bantam => "{initial}"
-    :middling => "({initial})"
-    :big => "(({initial}))"
+    :bantam => middle
+    :middling => "({middle})"
+    :big => "(({middle}))"
   }
 
   if figure.faces_left { "<{plump}/" } else { "\\{plump}>" }
