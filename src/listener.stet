@@ -30,6 +30,9 @@ pub fn Listener.poll(edit self, patience: Duration) -> Text? {
   @lines.pop_front()
 }
 
+// Whether it's already known that no line will come.
+pub fn Listener.is_spent(self) -> Bool { @has_ended and @lines.is_empty() }
+
 fn Listener.end_line(edit self) {
   @lines.push_back("{@partial.utf8_lossy().trim()}")
   @partial.clear()

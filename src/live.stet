@@ -33,7 +33,7 @@ fn Window.clear_prompt(self) -> Text { "\u{1b}[{@frame_rows() + 1};1H\u{1b}[J" }
 
 fn Window.prompt(self, shown: Show) -> Text {
   fits = @columns >= show.columns and @rows > frame.line_count
-  words = if fits { "Shout {shown.example_shouts()}, and press Enter" } else { "Needs 80x24" }
+  words = if fits { "Shout {shown.suggested_shouts()}, and press Enter" } else { "Needs 80x24" }
   "{@clear_prompt()} {words}: "
 }
 

@@ -4,20 +4,35 @@ import colors { ColorSupport }
 import io
 import tasks
 import terminal
+import ./advice
+import ./card
+import ./coach { Outcome }
+import ./flock { Flock, HenId }
 import ./frame
 import ./job
 import ./listener { Listener }
 import ./live
+import ./scorecard
 import ./show { Show }
 
 // Six watercolor hens race to be highest on a hanging roost when the sun goes down.
+//
+// With --coach, you pick a hen before each evening, and she wears an @. Shout "9"
+// or "down" at her, or call any hen by name. Once you're heard, you need three
+// seconds to get your breath back. She earns a point at each tick of the clock
+// while she has the star, and 15 for being Top Hen. Your score is her points less
+// her par, which is what she'd have earned with no shouts at all.
+//
 data Options {
   seed: u64?,            // replay the evening that has this number
+  coach: Evenings?,      // coach a hen for N evenings
   step: Bool,            // print stills, and wait after each for Enter or a shout such as "Mabel 3"
   color: Color = :auto,  // off and basic draw in ASCII; indexed (256 colors) and full paint
 }
 
 Options is cli.Cli { seed as "-s --seed", color as "--color" }
+
+type Evenings = Int where 1 <= it <= 9
 
 type Color = auto | off | basic | indexed | full
 
@@ -32,6 +47,15 @@ fn color_support(color: Color) -> ColorSupport {
 }
 
 fn print_lines(lines: [Text]) { io.write_stdout(lines.join("\n") + "\n") }
+
+fn is_in_window() -> Bool {
+  Terminal.is_terminal(:input) and Terminal.is_terminal(:output)
+}
+
+// A still and its prompt fill 24 rows, so in a window the viewer's Enter has to end the line.
+fn print_prompt(prompt: Str) {
+  io.write_stdout(prompt + if is_in_window() { " " } else { "\n" })
+}
 
 // Prints one frame for each line of commentary, like the pages of a flip book.
 fn print_stills(
@@ -52,14 +76,12 @@ fn print_stills(
 fn wait_for_viewer(edit show: Show, edit listener: Listener) {
   can_shout = not show.race().is_over
   prompt = if can_shout {
-    " Press Enter to go on, or first shout {show.example_shouts()}."
+    " Press Enter to go on, or first shout {show.suggested_shouts()}."
   } else {
     " Press Enter to go on."
   }
 
-  // A still and its prompt fill 24 rows, so in a window the viewer's Enter has to end the line.
-  is_in_window = Terminal.is_terminal(:input) and Terminal.is_terminal(:output)
-  io.write_stdout(prompt + if is_in_window { " " } else { "\n" })
+  print_prompt(prompt)
   line = listener.next_line() else return
   if line.is_blank() or not can_shout { return }
   show.shout(line)
@@ -68,28 +90,114 @@ fn wait_for_viewer(edit show: Show, edit listener: Listener) {
   print_lines(["", " {show.commentary()}"])
 
   // The next still will scroll the answer away.
-  if is_in_window { _ = tasks.sleep(2s) }
+  if is_in_window() { _ = tasks.sleep(2s) }
 }
 
 fn can_animate() -> Bool { Terminal.is_terminal(:output) and Env.get("TERM") != "dumb" }
 
-fn run(options: Options) {
-  // A short seed is easy to type again.
-  var show = Show.new(options.seed else u64(Random.below(1_000_000)))
-  support = color_support(options.color)
-  var listener = Listener.new()
-  was_seen_through = if not can_animate() {
-    print_stills(edit show, edit listener, support, options.step)
+// Plays one evening, and returns false if a signal interrupted it.
+fn play(
+  edit show: Show,
+  edit listener: Listener,
+  support: ColorSupport,
+  is_stepping: Bool,
+) -> Bool {
+  if not can_animate() {
+    print_stills(edit show, edit listener, support, is_stepping)
     true
-  } else if options.step {
+  } else if is_stepping {
     // A still that's cut short would leave its colors on.
     job.run(() => "\u{1b}[0m", () => print_stills(edit show, edit listener, support, true))
   } else {
     live.play(edit show, edit listener, support)
   }
+}
+
+// A narrow window crops the card, as it does the race.
+fn print_card(lines: [Text]) {
+  if can_animate() { io.write_stdout("\u{1b}[?7l") }
+  print_lines(lines)
+  if can_animate() { io.write_stdout("\u{1b}[?7h") }
+}
+
+// Asks until a line names a hen, or there are no more lines. Each try scrolls a terminal, so that
+// gets the `whole_screen` again.
+fn ask_for_hen(edit listener: Listener, hens: Flock, whole_screen: [Text]) -> HenId? {
+  question = "Which hen will you coach? Type her name:"
+  print_prompt(" {question}")
+  loop {
+    line = try listener.next_line()
+    if advice.hen_called(line, hens) is some(hen) { return hen }
+    if Terminal.is_terminal(:output) { print_card(whole_screen) }
+    print_prompt(" That's not one of them. {question}")
+  }
+}
+
+type Pick = hen(HenId) | input_ended | interrupted
+
+// Shows a card under the last evening's `results`, which have just been printed, and waits for a
+// pick.
+fn pick_hen(edit listener: Listener, hens: Flock, results: [Text], card_lines: [Text]) -> Pick {
+  var whole_screen: List<Text> = [""]
+  whole_screen.extend(results)
+  whole_screen.extend(card_lines)
+  var picked: HenId? = none
+  if not can_animate() {
+    print_card(card_lines)
+    picked = ask_for_hen(edit listener, hens, whole_screen)
+  } else {
+    var is_resumed = false
+    was_seen_through = job.run(
+      () => "\u{1b}[0m\u{1b}[?7h\r\u{1b}[K",
+      () => {
+        if picked is not none { return }
+        print_card(if replace(edit is_resumed, true) { whole_screen[..] } else { card_lines })
+        picked = ask_for_hen(edit listener, hens, whole_screen)
+      },
+    )
+
+    if not was_seen_through { return :interrupted }
+  }
+
+  if picked is some(hen) { :hen(hen) } else { :input_ended }
+}
+
+fn coach_evenings(first_seed: u64, count: Evenings, support: ColorSupport, is_stepping: Bool) {
+  var listener = Listener.new(), outcomes = List<Outcome>(), results = List<Text>()
+  while outcomes.size < count and not listener.is_spent() {
+    seed = first_seed +% u64(outcomes.size)
+    opening = Show.new(seed)
+    card_lines = card.lines(opening, support, outcomes.size + 1, count)
+    hen = match pick_hen(edit listener, opening.race().flock, results, card_lines) {
+      :hen(id) => id
+      :input_ended => {
+        print_lines([""])
+        break
+      }
+      :interrupted => return
+    }
+
+    print_lines([""])
+    var show = Show.new(seed, hen)
+    if not play(edit show, edit listener, support, is_stepping) { return }
+    outcome = show.outcome() else panic("a hen was coached")
+    results = show.results() + scorecard.report(outcome) + [""]
+    outcomes.push(outcome)
+    print_lines(results)
+  }
+
+  print_lines(scorecard.lines(outcomes))
+}
+
+fn run(options: Options) {
+  // A short seed is easy to type again.
+  seed = options.seed else u64(Random.below(1_000_000))
+  support = color_support(options.color)
+  if options.coach is some(count) { return coach_evenings(seed, count, support, options.step) }
+  var show = Show.new(seed), listener = Listener.new()
 
   // A show that's interrupted has no winner, even after last light.
-  if was_seen_through { print_lines(show.results()) }
+  if play(edit show, edit listener, support, options.step) { print_lines(show.results()) }
 }
 
 fn main() -> u8 {

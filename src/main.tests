@@ -285,3 +285,168 @@ test "bytes that aren't text are just noise" with scenarios {
     expect ran.exit_code == 0 and ran.stdout.contains("The hens look blank.")
   })
 }
+
+// The lines from the scorecard's first row on, with single spaces.
+fn scorecard_of(output: Str) -> List<Text> {
+  (_, some(rest)) = output.cut_text("Scorecard\n") else panic("no scorecard was printed")
+  rest.lines()[1..].map(line => line.words().list().join(" "))
+}
+
+test "each coached evening has the next seed, and ends as it does without a coach" with scenarios {
+  with_tool(() => {
+    ran = run_command("--seed 7 --coach 3", input: "Dot\no\nEDNA\n")
+    expect ran.exit_code == 0 and ran.stderr == "" and ran.stdout.is_ascii()
+    expect ran.stdout.starts_with(card.lines(Show.new(7), :plain, 1, 3).join("\n"))
+    for (seed, name) in [(7, "Dot"), (8, "Olive"), (9, "Edna")] {
+      results = run_command("--seed {seed}").stdout.lines().last_items(7).join("\n")
+      expect ran.stdout.contains("{results}\n{name} earned ")
+    }
+
+    expect scorecard_of(ran.stdout)
+      == ["7 Dot 5 0 26 26 0", "8 Olive 1 0 26 26 0", "9 Edna 3 0 0 0 0", "Total score: 0"]
+  })
+}
+
+test "with --step, a coach's shouts are scored against par" with scenarios {
+  with_tool(() => {
+    (input, results, row, refusals) = each(
+      ("Zelda\n5\n", "1. Zelda  93.3 cm  perch 1|she'd have been third", "7 Zelda 1 1 32 6 +26", 0),
+      ("Dot\nZelda 5\n", "1. Zelda  93.3 cm|Dot     0.0 cm  straw", "7 Dot 5 1 17 26 -9", 0),
+      ("Una\n9\nHetty 1\n", "1. Dot    93.5 cm|3. Una    60.1 cm", "7 Una 3 1 9 3 +6", 1),
+      ("Una\n9\nHetty 1\nHetty 1\n", "1. Dot    80.7 cm|2. Hetty  60.4 cm", "7 Una 3 2 6 3 +3", 1),
+    )
+
+    output = run_command("--seed 7 --coach 1 --step", input: input).stdout
+    for result in results.split('|') { expect output.contains(result) }
+    expect output.count("You're out of breath") == refusals
+    expect scorecard_of(output) == [row, "Total score: {row.cut_last(' ').1 else ""}"]
+  })
+}
+
+test "without --coach, shouts need no breath, and a bare one isn't understood" with scenarios {
+  with_tool(() => {
+    output = run_command("--seed 7 --step", input: "Una 9\nHetty 1\n9\n").stdout
+    expect output.count("yells the crowd") == 2 and output.count("The hens look blank") == 1
+    expect not output.contains("@") and not output.contains("Scorecard")
+    expect run_command("--seed 7 --step", input: "Una 9\nHetty 1\n").stdout
+      .contains("1. Dot    82.8")
+  })
+}
+
+test "a card asks until it gets a name, and no evening starts once the input has ended"
+    with scenarios {
+  with_tool(() => {
+    ran = run_command("--seed 86 --coach 3", input: "\nKitty 9\nMabel\nk{each("\n", "")}")
+    expect ran.exit_code == 0 and ran.stdout.count("That's not one of them.") == 3
+    expect ran.stdout.count("Top Hen: ") == 1 and ran.stdout.contains("Top Hen: Kitty & Dot")
+    expect scorecard_of(ran.stdout) == ["86 Kitty 1 0 32 32 0", "Total score: 0"]
+  })
+}
+
+test "with no pick, it says that no evening was played" with scenarios {
+  with_tool(() => {
+    ran = run_command("--seed 86 --coach 3", input: each("", "Kittycat\n"))
+    expect ran.exit_code == 0 and ran.stdout.ends_with("\nNo evening was played.\n")
+    expect not ran.stdout.contains("TOP HEN") and not ran.stdout.contains("Scorecard")
+  })
+}
+
+test "--coach takes only 1 to 9" with scenarios {
+  with_tool(() => {
+    ran = run_command("--coach {each("0", "10", "x", "-1")}")
+    expect ran.exit_code == 2 and ran.stdout == "" and ran.stderr.lines().size == 1
+  })
+}
+
+test "the largest seed is followed by 0, and every line fits" with scenarios {
+  with_tool(() => {
+    output = run_command("--seed 18446744073709551615 --coach 2", input: "Beryl\nBeryl\n").stdout
+    expect scorecard_of(output)
+      == ["18446744073709551615 Beryl 1 0 39 39 0", "0 Beryl 1 0 28 28 0", "Total score: 0"]
+
+    expect output.lines().all(line => line.size <= 80)
+    for banner in output.lines().filter(line => line.contains("TOP HEN")) {
+      expect banner.contains("seed 18446744073709551615   ") or banner.contains("seed 0   ")
+      expect banner.contains("   Beryl ") and banner.contains(" point")
+      expect banner.contains(" can shout ") or banner.contains(" too late ")
+    }
+  })
+}
+
+// Seed 7's results and Dot's score, above the whole of seed 8's card.
+fn expect_second_card(lines: [Text]) {
+  expect lines[1] == "Top Hen: Vera (seed 7)" and lines[7].starts_with("5. Dot ")
+  expect lines[8] == "Dot earned 26 points against a par of 26, so your score is 0."
+  expect lines[11] == " Evening 2 of 2, seed 8" and lines[23].trim_end().ends_with("Type her name:")
+}
+
+test "on a terminal, the next card leaves the results in view, however often it has to ask"
+    with scenarios {
+  set_time_limit(120s)
+  with_tool(() => {
+    options = each("--color off", "--color off --step", "--color full --step")
+    process = start_command("--seed 7 --coach 2 {options}", has_terminal: true)
+    expect process.wait_for_exit(1h) is none and not process.terminal_output().contains("TOP HEN")
+    process.type_text("Dot\n")
+    while not process.terminal_output().contains("Top Hen: Vera") {
+      expect not process.terminal_output().contains(" par ")
+      if options.contains("--step") { process.type_text("\n") }
+      expect process.wait_for_exit(5s) is none
+    }
+
+    expect_second_card(screen(process))
+    for line in ["", "Dot 3", "down"] {
+      process.type_text("{line}\n")
+      expect process.wait_for_exit(1m) is none
+      expect_second_card(screen(process))
+      expect screen(process)[23].starts_with(" That's not one of them.")
+    }
+
+    process.close_input()
+    expect process.wait_for_exit(1s) == 0
+    expect scorecard_of(screen(process).join("\n"))[..2] == ["7 Dot 5 0 26 26 0", "Total score: 0"]
+  })
+}
+
+test "live, a coach is heard, and then has to wait" with scenarios {
+  with_tool(() => {
+    process = start_command("--seed 7 --coach 1 --color off", has_terminal: true)
+    for (line, wait, answer, breath) in [
+      ("Una", 1s, "Good evening!", "can shout"),
+      ("9", 2s, `"Una! Perch 9!"`, "out of breath"),
+      ("down", 0.5s, "You're out of breath", "out of breath"),
+    ] {
+      process.type_text("{line}\n")
+      _ = tasks.sleep(200ms)
+      expect screen(process)[22].contains(answer) and screen(process)[20].contains(breath)
+      _ = tasks.sleep(wait)
+    }
+
+    _ = tasks.sleep(300ms)
+    expect screen(process)[20].contains("can shout")
+    expect screen(process)[23].trim() == `Shout "3", "down" or "Zelda 3", and press Enter:`
+    process.signal(:int)
+    expect process.wait_for_exit(100ms) == 130
+    expect not process.terminal_output().contains("Scorecard")
+    expect not process.terminal_output().contains("No evening")
+  })
+}
+
+test "at a card too, a key or a signal leaves the terminal fit for the shell, with no scorecard"
+    with scenarios {
+  with_tool(() => {
+    process = start_command("--seed 7 --coach 1 --color full", has_terminal: true)
+    _ = tasks.sleep(1s)
+    output = process.terminal_output()
+    last_words = interrupt(process, redraw: "\u{1b}[?7l")
+    for taken in 0..=output.size by output.size / 10 {
+      var pane = tui.Pane.new(80, 24, 0)
+      _ = pane.push(concat([output.bytes[..taken], last_words, "$".repeat(81)]))
+      (column, row) = pane.frame(0).cursor else panic("the cursor should show")
+      expect column == 1 and pane.frame(0).runs()[row - 1].all(run => run.style == tui.Style {})
+    }
+
+    expect not last_words.contains("evening")
+    process.signal(:kill)
+  })
+}

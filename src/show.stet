@@ -111,8 +111,14 @@ fn Show.reply_to(edit self, line: Str) -> Text {
   }
 }
 
-pub fn Show.example_shouts(self) -> Text {
+fn Show.example_shouts(self) -> Text {
   "\"{@race().flock[0].name} 3\" or \"{@race().flock[1].name} down\""
+}
+
+// What a prompt suggests.
+pub fn Show.suggested_shouts(self) -> Text {
+  coach = @coach else return @example_shouts()
+  "\"3\", \"down\" or \"{@race().flock[(coach.hen + 1) % hen_count].name} 3\""
 }
 
 // Runs on until there's a new line of commentary, or the show ends. A fling is seen through,
