@@ -10,7 +10,7 @@ import termios
 import time
 
 BYTES_PER_SECOND = 200_000
-CTRL_Z, CTRL_BACKSLASH = "\x1a", "\x1c"
+CTRL_C, CTRL_Z, CTRL_BACKSLASH = "\x03", "\x1a", "\x1c"
 
 # An escape that's cut short is abandoned at the next one, as on a real terminal.
 TOKEN = re.compile(r"\x1b\[([?\d;]*)([@-~])|\x1b([78])|\x1b[\[?\d;]*(?=[^\[?\d;])|([^\x1b])", re.S)
@@ -97,6 +97,8 @@ class Terminal:
         elif command == "J" and numbers in ("", "2"):
             for row in range(0 if numbers else self.row, 24):
                 self.cells[row] = [" "] * 80
+        elif command == "K":
+            self.cells[self.row][self.column :] = [" "] * (80 - self.column)
 
     def put(self, character):
         if character == "\n" or character >= " " and self.column == 80 and self.modes["?7"]:
@@ -191,6 +193,39 @@ def pause_a_still():
     terminal.close()
 
 
+def pause_a_card():
+    """The second card comes back with the first evening's results. --step gets there quickly."""
+    terminal = Terminal()
+    terminal.type('"$PROGRAM" --seed 7 --coach 2 --color indexed --step\n')
+    terminal.wait_for(lambda: "Type her name:" in terminal.text())
+    terminal.type("Dot\n" + "\n" * 35)
+    wanted = ["Top Hen: Vera (seed 7)", "your score is 0.", "Evening 2 of 2, seed 8"]
+    terminal.wait_for(lambda: "seed 8" in terminal.text())
+    for key, then in [(CTRL_Z, "clear; fg\n"), (CTRL_C, "echo status $?\n")]:
+        terminal.wait_for(lambda: terminal.line(23).endswith("Type her name:"))
+        assert all(words in terminal.text() for words in wanted), terminal.text()
+        terminal.type(key)
+        terminal.wait_for(terminal.is_at_shell)
+        assert terminal.is_fit(), (key, terminal.modes)
+        terminal.type(then)
+    terminal.wait_for(lambda: "status 130" in terminal.text())
+    assert "Scorecard" not in terminal.text(), terminal.text()
+    terminal.close()
+
+
+def pause_after_a_card():
+    terminal = Terminal()
+    terminal.type('"$PROGRAM" --seed 7 --coach 2 --color full\n')
+    terminal.wait_for(lambda: "Type her name:" in terminal.text())
+    terminal.type("Dot\n")
+    terminal.wait_for(lambda: terminal.seconds_left() == 60)
+    terminal.interrupt(CTRL_Z)
+    terminal.type("clear; fg\n")
+    terminal.wait_for(lambda: "Dot 0 points   can shout" in terminal.line(20))
+    terminal.interrupt(CTRL_BACKSLASH)
+    terminal.close()
+
+
 def type_slowly(color):
     """Each key comes at another point in a frame, and none may be echoed into the picture."""
     terminal = Terminal()
@@ -210,5 +245,7 @@ pause_under_a_wrapper()
 pause_and_kill()
 pause_and_background()
 pause_a_still()
+pause_a_card()
+pause_after_a_card()
 for color in ["full", "indexed", "basic", "off"]:
     type_slowly(color)

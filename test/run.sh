@@ -15,6 +15,13 @@ grep -q '^Top Hen: .* (seed 18446744073709551615)$' largest
 yes 'Una 9' | "$PROGRAM" --seed 7 --step > heckled
 grep -q '^Top Hen: ' heckled
 
+# The longest game, with endless advice. Each card skips the shouts, until a letter picks a hen.
+"$PROGRAM" --help | grep -q -- --coach
+yes "$(printf '%s\n9\n' a b c d e f g h i j k l m n o p q r s t u v w z)" |
+  "$PROGRAM" --seed 18446744073709551611 --coach 9 --step > coached
+test "$(grep -c '^Top Hen: ' coached)" = 9
+tail -n 2 coached | grep -q '^ *3  '
+
 # Whatever a huge line holds, it's one shout, and reading it takes time in proportion to its size.
 for filler in '\000' u ' ' 9 '\r' '\377'; do
   { printf Una; head -c 32000000 /dev/zero | tr '\000' "$filler"; printf ' 9'; } |
