@@ -13,10 +13,16 @@ pub type Coach {
   pub readonly points: Int = 0,
   pub readonly heard_at: List<Int> = [],  // The frame of each shout that was heard.
 }
+  // No two shouts are heard less than three seconds apart.
+  claim every later in 0..@heard_at.size {
+    every earlier in 0..later { @heard_at[later] - @heard_at[earlier] >= 45 }
+  }
 
 pub fn Coach.new(hen: HenId) -> Coach { Coach { hen } }
 
 pub fn Coach.has_breath(self, frame: Int) -> Bool {
+  claim result == every heard in @heard_at { frame - heard >= 45 }
+
   last = @heard_at.last() else return true
   frame >= last + breathing_time
 }
@@ -30,9 +36,19 @@ pub fn Coach.advise(edit self, edit evening: Evening, advice: Advice) -> Bool {
   is_heard
 }
 
+// What a hen earns in one frame.
+pub spec fn earned(race: Race, hen: HenId) -> Int {
+  is_tick = any second in 1..=60 { race.frame == 15 * second }
+  (if is_tick and race.is_starred(hen) { 1 } else { 0 })
+    + if race.is_over and race.leaders().has(hen) { 15 } else { 0 }
+}
+
 // Call this once after each frame of the race, up to and including last light.
 pub fn Coach.watch(edit self, race: Race) {
-  is_tick = race.frame <= sundown and race.frame % frames_per_second == 0
+  claim @hen == old @hen and @heard_at == old @heard_at
+  claim @points == old @points + earned(race, @hen)
+
+  is_tick = 0 < race.frame <= sundown and race.frame % frames_per_second == 0
   if is_tick and race.is_starred(@hen) { @points += 1 }
   if race.is_over and race.leaders().has(@hen) { @points += points_for_winning }
 }

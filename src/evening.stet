@@ -25,7 +25,10 @@ pub fn Evening.new(seed: u64) -> Evening uses nothing {
 // Returns false if she won't listen.
 pub fn Evening.advise(edit self, advice: Advice) -> Bool uses nothing {
   // Advice only gives a hen an idea.
-  claim identical(@race, old @race)
+  claim identical(@race, old @race) and @seed == old @seed
+
+  // Advice that she ignores leaves no trace.
+  claim result or identical(self, old self)
 
   @minds.hear(@race, advice)
 }
@@ -38,4 +41,15 @@ pub fn Evening.step(edit self) -> Event? uses nothing {
   event = @race.step(wishes, edit @rng)
   if event is some(happened) { @minds.notice(@race, happened, edit @rng) }
   event
+}
+
+// The same two moves as values, for claims to compare with.
+pub fn advised(take evening: Evening, advice: Advice) -> Evening {
+  _ = evening.advise(advice)
+  evening
+}
+
+pub fn stepped(take evening: Evening) -> Evening {
+  _ = evening.step()
+  evening
 }

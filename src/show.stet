@@ -59,6 +59,9 @@ pub fn Show.step(edit self) uses nothing {
   claim @evening.race.is_over or ending.is_nearer_the_end(@evening.race, old @evening.race)
   claim @night == old @night + if old @evening.race.is_over { 1 } else { 0 }
 
+  // Picking a hen does her no favor: the evening moves on as if there were no coach.
+  claim old @evening.race.is_over or identical(@evening, evening.stepped(old @evening))
+
   // The washes dry in every frame, by day and by night.
   claim Wash.dry.calls.size == 1
 
@@ -81,6 +84,18 @@ pub fn Show.step(edit self) uses nothing {
 // Passes on a line that a viewer has typed. The commentary says how it went down.
 pub fn Show.shout(edit self, line: Str) uses nothing {
   claim identical(@evening.race, old @evening.race)
+
+  // A coach's shout either leaves no trace, or is counted as heard now and does just what anyone's
+  // advice would.
+  claim if old @coach is some(before) {
+    @coach is some(after)
+      and after.hen == before.hen
+      and after.points == before.points
+      and ((after.heard_at == before.heard_at and identical(@evening, old @evening))
+        or (after.heard_at == before.heard_at + [@evening.race.frame]
+          and advice.parse(line, @evening.race.flock, before.hen) is some(heard)
+          and identical(@evening, evening.advised(old @evening, heard))))
+  }
 
   if line.is_blank() or @race().is_over { return }
   reply = @reply_to(line)
