@@ -5,6 +5,8 @@ import ./evening { Evening }
 import ./flock { HenId }
 import ./race { Race, frames_per_second, sundown }
 
+part proofs/coach
+
 const points_for_winning = 15
 const breathing_time = 3 * frames_per_second
 
@@ -68,10 +70,30 @@ pub data Outcome {
 pub fn Coach.outcome(self, evening: Evening) -> Outcome uses nothing {
   require evening.race.is_over
 
+  // Par is her points at the last light of this evening with no shouts.
+  claim every frames: Int {
+    if unheard(evening.seed, @hen, frames) is some(end) and end.evening.race.is_over {
+      result.par == end.coach.points and result.rank_alone == end.evening.race.rank(@hen)
+    }
+  }
+
+  claim result.points == @points and result.shouts == @heard_at.size
+
   var alone = Evening.new(evening.seed), onlooker = Coach.new(@hen)
   while not alone.race.is_over {
+    invariant onlooker.hen == @hen and is_unheard(evening.seed, alone, onlooker)
+
     _ = alone.step()
     onlooker.watch(alone.race)
+  }
+
+  prove every frames: Int {
+    if unheard(evening.seed, @hen, frames) is some(end) and end.evening.race.is_over {
+      frames == alone.race.frame
+    }
+  } by {
+    last_light_is_last(evening.seed, @hen, frames, alone.race.frame)
+    last_light_is_last(evening.seed, @hen, alone.race.frame, frames)
   }
 
   Outcome {

@@ -35,6 +35,7 @@ pub fn Evening.advise(edit self, advice: Advice) -> Bool uses nothing {
 
 // Moves on by one frame, and returns what happened in it.
 pub fn Evening.step(edit self) -> Event? uses nothing {
+  claim @seed == old @seed and if not old @race.is_over { @race.frame == old @race.frame + 1 }
   claim @race.is_over or ending.is_nearer_the_end(@race, old @race)
 
   wishes = @minds.wishes(@race, edit @rng)

@@ -39,6 +39,11 @@ pub type Show {
   // Staging the race never changes its hens, its roost or, after last light, its result.
   claim every method { @evening.race.continues(old @evening.race) }
 
+  // Until a coach is heard, the evening and her points are just as they'd be with no shouts.
+  claim if @coach is some(own) and own.heard_at.is_empty() {
+    coach.is_unheard(@evening.seed, @evening, own)
+  }
+
 pub fn Show.new(seed: u64, coached: HenId? = none) -> Show uses nothing {
   Show {
     evening: Evening.new(seed),
@@ -301,6 +306,10 @@ pub fn Show.results(self) -> List<Text> {
 // How the coach did, if there was one.
 pub fn Show.outcome(self) -> Outcome? {
   require @race().is_over
+
+  // A coach who is never heard scores 0, with any hen and any seed.
+  claim (result is none) == (@coach is none)
+  claim if result is some(outcome) and outcome.shouts == 0 { outcome.points == outcome.par }
 
   @coach.map(coach => coach.outcome(@evening))
 }
