@@ -67,6 +67,15 @@ pub fn Show.step(edit self) uses nothing {
   // Picking a hen does her no favor: the evening moves on as if there were no coach.
   claim old @evening.race.is_over or identical(@evening, evening.stepped(old @evening))
 
+  // Each frame of the race is scored once, and no shout is forgotten.
+  claim if old @coach is some(before) {
+    @coach is some(after)
+      and after.hen == before.hen
+      and after.heard_at == before.heard_at
+      and after.points - before.points
+        == if old @evening.race.is_over { 0 } else { coach.earned(@evening.race, after.hen) }
+  }
+
   // The washes dry in every frame, by day and by night.
   claim Wash.dry.calls.size == 1
 
@@ -86,20 +95,33 @@ pub fn Show.step(edit self) uses nothing {
   }
 }
 
+// The advice that would reach a hen, if this line were shouted now.
+spec fn Show.advice_in(self, line: Str) -> advice.Advice? {
+  frame = @evening.race.frame
+  if line.is_blank() or frame >= race.sundown { return none }
+  if @coach is some(own) and own.heard_at.any(heard => frame - heard < 45) { return none }
+  advice.parse(line, @evening.race.flock, @coach?.hen)
+}
+
 // Passes on a line that a viewer has typed. The commentary says how it went down.
 pub fn Show.shout(edit self, line: Str) uses nothing {
   claim identical(@evening.race, old @evening.race)
 
-  // A coach's shout either leaves no trace, or is counted as heard now and does just what anyone's
-  // advice would.
+  // A shout that's in time, understood and not short of breath does the same with or without a
+  // coach. Any other does nothing to the evening.
+  claim if (old self).advice_in(line) is some(heard) {
+    identical(@evening, evening.advised(old @evening, heard))
+  } else {
+    identical(@evening, old @evening)
+  }
+
+  // A coach's shout either leaves no trace, or is counted as heard in this frame.
   claim if old @coach is some(before) {
     @coach is some(after)
       and after.hen == before.hen
       and after.points == before.points
-      and ((after.heard_at == before.heard_at and identical(@evening, old @evening))
-        or (after.heard_at == before.heard_at + [@evening.race.frame]
-          and advice.parse(line, @evening.race.flock, before.hen) is some(heard)
-          and identical(@evening, evening.advised(old @evening, heard))))
+      and (after.heard_at == before.heard_at + [@evening.race.frame]
+        or after.heard_at == before.heard_at and identical(@evening, old @evening))
   }
 
   if line.is_blank() or @race().is_over { return }
