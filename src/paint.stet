@@ -74,8 +74,8 @@ fn nearest_index(red: Int, green: Int, blue: Int) -> Int {
 
 // Moves one channel a level away from this gray: the strongest up, or the weakest down.
 fn nearest_tint(channels: [Int; 3], gray: Int) -> [Int; 3] {
-  by_strength = [0, 1, 2].sorted_by(at => channels[at])
-  (weakest, strongest) = (by_strength[0], by_strength[2])
+  weakest = channels.find_min_by(channel => channel) else panic("there are three channels")
+  strongest = channels.find_max_by(channel => channel) else panic("there are three channels")
   var darker = [gray; 3], lighter = [gray; 3]
   darker[weakest] -= 1
   if gray == cube_levels.size - 1 { return darker }
