@@ -8,6 +8,7 @@ the rafters, and whoever is highest at last light wins. Each seed brings a new f
     tmp/main                          # a new evening
     tmp/main --seed 7                 # the same evening every time
     tmp/main --seed 7 --color full    # watercolors, if your terminal wasn't recognized
+    tmp/main --coach 3                # coach a hen for three evenings, and get a score
     tmp/main --seed 7 --step          # a still at a time, waiting for you after each
     tmp/main --seed 7 > evening.txt   # a still for each line of commentary, with no waiting
 
@@ -19,6 +20,21 @@ watch, or type advice and press Enter: `Una 9`, `u9` or `Una down`. A heavy hen 
 everybody on the other, and she does more from the end of a pole than from its middle. To launch a
 bantam, sit her on the same arm as the big one, and call the big one down. That nearly always
 works, but a heavy bantam may hold on.
+
+## Coaching
+`--coach N` makes a game of N evenings, from 1 to 9, live or in stills. Each has the next seed.
+
+- **Pick a hen** from the card before each evening, by typing her name or its start. She wears an
+  `@`, and the banner has her points and your breath.
+- **Shout** `9` or `down` at her, or call any hen by name. Once you're heard, you need three seconds
+  of race time before you can be heard again. A shout that isn't heard costs nothing.
+- **Points.** She earns one at each of the clock's 60 ticks, 0:59 to 0:00, if she has a star then,
+  and 15 more for being Top Hen. A shared star or win counts in full.
+- **Par** is what she'd have earned with no shouts at all, and you learn it after last light. Your
+  score is her points less her par, so the big one is worth coaching too.
+
+A scorecard comes after the last evening, or sooner if the input ends. Ctrl-C leaves without one.
+Stills without `--step` read only the picks.
 
 ## What's proved
 The proofs cover any flock, any luck and any advice. They stop at the program's own numbers, so all
@@ -48,6 +64,13 @@ that's drawn or printed is only tested. They don't rule out a crash.
   How soon it comes is only tested.
 - **The washes fade.** They dry once in every frame, which takes at least 2% off the darkest spot
   of each pigment. What the hens add is only tested.
+- **Par is what your hen earns with no shouts,** so a coach who is never heard ends with points
+  equal to par. Each frame is scored once: a point for a star at a tick, and 15 for the win.
+- **No two of a coach's shouts are heard less than three seconds apart.** Every shout that changes
+  the evening is counted as heard. That an ignored one costs no breath is only tested.
+- **Picking a hen does her no favor.** Each frame moves the evening on just as it would with no
+  coach. A shout that's in time, understood and not short of breath does what anyone's advice would,
+  and any other does nothing to the evening. How a shout's words are read is only tested.
 
 ## What's checked as it runs
 - A perch sinks in the very frame that a hen lands on it. This is checked at each landing: she
@@ -77,6 +100,9 @@ but the seed's.
   shell as they found it. The typing relies on how Linux buffers a terminal's output.
 - The washes show, mingle and leave most of the air clear. The wettest wash covers no hen or perch,
   and can't be mistaken for one.
+- In 256 colors, no more than a twentieth of a still is gray, with seeds 7 and 11.
+- The coached hen is marked, and her mark hides no number, star or initial. The card, the banner, the
+  report and the scorecard say what they should, and nothing shows par before last light.
 - The sun sets, darkness falls, and every hen is drawn asleep where she stood.
 - Last light comes within seconds of sundown, however the crowd heckles.
 - Every build and temperament can win, and a late shout can change the result.
@@ -88,7 +114,8 @@ but the seed's.
 In src/, `mobile` is the physics, `roost` and `flock` deal from the seed, `race` has the rules,
 `tactics` has the hens' ideas, and `evening` runs them together. `show` adds the `wash` and the
 `commentary`, `painting` or `sketch` draws it, and `live` animates it, in short `pieces`.
-`job` hands the terminal back to the shell.
+`job` hands the terminal back to the shell. `coach` keeps the game's breath, points and par, and
+`card` and `scorecard` go before and after its evenings.
 
 `levers` and `ending` never run. They define the law of levers and the measure of what's left of a
 race, for the claims to use. The longer proofs are in src/proofs/.
