@@ -16,7 +16,8 @@ None.
 10. A flight's time depends only on its kind, its distance and the hen's weight.
 11. A standing hen who wants to fly somewhere that she may go takes off at her next turn, until
     sundown. One thing happens in a frame: a fling, or else the hens take turns to go first.
-12. Par is exactly what the coached hen earns with no shouts, so a coach who is never heard scores 0.
+12. Par is exactly what the coached hen earns with no shouts, so a coach who is never heard
+    scores 0.
 13. No two shouts are heard less than three seconds apart while the viewer is coaching.
 14. Picking a hen does her no favor. A coached evening ends just as a plain one does, with the same
     seed and the same shouts heard at the same moments.

@@ -101,8 +101,8 @@ but the seed's.
 - The washes show, mingle and leave most of the air clear. The wettest wash covers no hen or perch,
   and can't be mistaken for one.
 - In 256 colors, no more than a twentieth of a still is gray, with seeds 7 and 11.
-- The coached hen is marked, and her mark hides no number, star or initial. The card, the banner, the
-  report and the scorecard say what they should, and nothing shows par before last light.
+- The coached hen is marked, and her mark hides no number, star or initial. The card, the banner,
+  the report and the scorecard say what they should, and nothing shows par before last light.
 - The sun sets, darkness falls, and every hen is drawn asleep where she stood.
 - Last light comes within seconds of sundown, however the crowd heckles.
 - Every build and temperament can win, and a late shout can change the result.
