@@ -1,7 +1,9 @@
 # Notes
 
 ## Open questions
-None.
+- Should a coach be able to call several hens on one breath? The ticket for semicolons allows three
+  shouts in one frame "wherever I can shout today", but doesn't lift rule 13. So the rule stands: a
+  coach may type such a line, and only its first shout that a hen listens to is heard.
 
 ## Rules that must always hold
 1. The poles tip only as the weights and positions of the hens on them say.
@@ -22,6 +24,10 @@ None.
 14. Picking a hen does her no favor. A coached evening ends just as a plain one does, with the same
     seed and the same shouts heard at the same moments.
 15. Nothing gives away par before last light, and points never decide who is Top Hen.
+16. A line without a semicolon is one shout, or else blank.
+17. A line with a part that isn't understood, or with more than three shouts, changes nothing in the
+    race.
+18. The crowd is never said to yell a shout that wasn't heard.
 
 ## Other rules that a viewer would notice
 - A flock has one big hen, three middling ones and two bantams. It always has a chaser, a schemer
@@ -54,6 +60,11 @@ None.
 - Hens hear typed advice, though a race needs none. A hen follows it as soon as she's on her feet,
   and stays for six seconds unless she's shoved or flung. A hen who's sulking, or on her way down to
   sulk, ignores it, and the commentary says so. It's too late after sundown.
+- A line's shouts are made in one frame, from left to right. Blank parts are skipped, and a line of
+  them is a blank line. A part that's only punctuation isn't blank, and isn't understood.
+- A line gets one answer. It lists the shouts if two or three are heard, even one that a later one
+  replaced. Otherwise it's the answer to the one that was heard, or else to the first. After sundown
+  any line that isn't blank is too late, understood or not.
 - Without `--step`, stills read only a coach's picks. When the input ends, the evening runs on by
   itself, and no other starts.
 - With `--step`, a terminal shows the answer to a shout for two seconds before the next still. The
@@ -72,6 +83,8 @@ None.
   win from last light on. With a long seed, its title is cut to "TOP HEN".
 - A shout is bare if it's only a number or `down`, apart from capitals and punctuation.
 - A coach who's out of breath is told so even if the hen is sulking.
+- On a line of several shouts, any may be bare. The first that's heard takes the coach's breath, and
+  the answer says nothing of those after it. They still have to be understood.
 - Each evening starts with full breath.
 - Six hens who tie in the straw each earn the 15 points for the win.
 - A pick is only a name or its start, so `Dot!` asks again. A terminal then gets the last results
