@@ -1,4 +1,4 @@
-// Reads a viewer's shout, such as "Mabel 3", "m3" or "Mabel, get down!".
+// Reads a viewer's shouts, such as "Mabel 3", "Mabel, get down!" or "m3; u9".
 import ./flock { Flock, HenId }
 import ./mobile { Perch }
 
@@ -6,8 +6,26 @@ pub type Target = perch(Perch) | down
 
 pub data Advice { hen: HenId, target: Target }
 
+const max_shouts_per_line = 3
+
 const letters = ascii_set_where(byte => byte is 'a'..='z')
 const punctuation = ascii_set(" \t,.!")
+
+// Whether there's nothing on the line but semicolons and blank space.
+pub fn is_blank(line: Str) -> Bool { line.split(';').all(piece => piece.is_blank()) }
+
+// The shouts between a line's semicolons, in order. It's none if there are too many, or if any
+// isn't understood, so that a typo can't leave half a plan.
+pub fn parse_line(line: Str, hens: Flock, coached: HenId? = none) -> List<Advice>? {
+  var shouts = List<Advice>()
+  for piece in line.split(';') {
+    if piece.is_blank() { continue }
+    if shouts.size == max_shouts_per_line { return none }
+    shouts.push(try parse(piece.trim(), hens, coached))
+  }
+
+  shouts
+}
 
 // A shout starts with a hen's name, or the start of it, and its last word says where to go. One
 // that says only where to go is for the `coached` hen.

@@ -36,3 +36,25 @@ test "a bare perch or down is for the coached hen, and a name still calls any ot
   for line in ["", "0", "10", "d", "3 4", "Mabel 3"] { expect parse(line, hens(), 5) is none }
   expect parse("down", hens()) is none
 }
+
+const una_9 = Advice { hen: 2, target: :perch(8) }
+const hetty_down = Advice { hen: 1, target: :down }
+
+test "semicolons part up to three shouts, and blank parts don't count" {
+  expect parse_line(";Una 9;; ;", hens()) == [una_9]
+  expect parse_line("Hetty, get down!; Una 9", hens()) == [hetty_down, una_9]
+  expect parse_line("u9;;h down;\u{a0};\ru9;", hens()) == [una_9, hetty_down, una_9]
+  expect parse_line("9; h down; 9", hens(), 2) == [una_9, hetty_down, una_9]
+}
+
+test "a comma doesn't part two shouts" { expect parse_line("Una 1, Hetty 9", hens()) == [una_9] }
+
+test "one part that isn't understood, or a fourth, spoils the whole line" {
+  line = each("Una 9; Hetty 10", "Mabel 1; Una 9", "u9; !; h1", "u9; 1", "Una; 9", "u9;h1;z5;d2")
+  expect parse_line(line, hens()) is none
+}
+
+test "a line is blank if all its parts are" {
+  for line in ["", " ", ";", " ; ;", "\t;\u{a0}"] { expect is_blank(line) }
+  for line in ["u9", ";;u9", "; ,"] { expect not is_blank(line) }
+}
