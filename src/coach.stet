@@ -29,13 +29,22 @@ pub fn Coach.has_breath(self, frame: Int) -> Bool {
   frame >= last + breathing_time
 }
 
-// Returns false if she won't listen, which costs no breath.
-pub fn Coach.advise(edit self, edit evening: Evening, advice: Advice) -> Bool {
+// Returns the shouts that were heard. That's one at most, since it takes all the coach's breath.
+// One that a hen won't listen to costs none.
+pub fn Coach.advise(edit self, edit evening: Evening, shouts: [Advice]) -> List<Advice> {
   proved require @has_breath(evening.race.frame)
+  claim result == (old evening).heeded(shouts).first_items(1)
 
-  is_heard = evening.advise(advice)
-  if is_heard { @heard_at.push(evening.race.frame) }
-  is_heard
+  for at, shout in shouts {
+    invariant identical(evening, old evening) and evening.heeded(shouts[..at]).is_empty()
+
+    if evening.advise(shout) {
+      @heard_at.push(evening.race.frame)
+      return [shout]
+    }
+  }
+
+  []
 }
 
 // What a hen earns in one frame.

@@ -125,6 +125,27 @@ test "a shout that a sulking hen ignores costs no breath" {
   expect shown.coach?.heard_at == [frame]
 }
 
+test "a coach has breath for only the first shout on a line" {
+  una = hen_named(7, "Una")
+  var shown = Show.new(7, una), single = Show.new(7, una)
+  line = each("Una 9; Hetty 1", "9; down; z5", "; 9;")
+  expect shout_at(edit shown, 0, line) == shout_at(edit single, 0, "9")
+  expect shout_at(edit shown, 44, "Hetty 1; Zelda 5").contains("out of breath")
+  while not shown.is_finished() { shown.step() }
+  expect shown.coach?.heard_at == [0] and shown.results() == played(7, none, [(0, "u9")]).results()
+}
+
+test "a typo spoils a coach's whole line, and a sulking hen leaves the breath for the next shout" {
+  dot = hen_named(7, "Dot")
+  var shown = Show.new(7, dot)
+  while not shown.evening.minds.of[dot].is_sulking { shown.step() }
+  frame = shown.race().frame
+  expect shout_at(edit shown, frame, "Una 9; cluck").starts_with("The hens look blank.")
+  expect shout_at(edit shown, frame, "3; down").starts_with("Dot is sulking")
+  expect shout_at(edit shown, frame, "3; Una 9; Hetty 1").starts_with(`"Una! Perch 9!"`)
+  expect shown.coach?.heard_at == [frame]
+}
+
 test "a refusal holds the commentary for just as long as any other answer" {
   var refused = Show.new(7, 0), puzzled = Show.new(7)
   expect shout_at(edit refused, 20, "Una 9") == shout_at(edit puzzled, 20, "Una 9")

@@ -2,7 +2,7 @@
 import random { Rng }
 import ./advice { Advice }
 import ./ending
-import ./flock
+import ./flock { HenId }
 import ./race { Event, Race }
 import ./roost { Roost }
 import ./tactics { Minds }
@@ -33,6 +33,33 @@ pub fn Evening.advise(edit self, advice: Advice) -> Bool uses nothing {
   @minds.hear(@race, advice)
 }
 
+// A sulking hen ignores just her own shouts.
+pub spec fn Evening.heeded(self, shouts: [Advice]) -> [Advice] {
+  shouts.filter(shout => @minds.listens(@race, shout.hen))
+}
+
+// Passes on each shout in turn, and returns those that were heard.
+pub fn Evening.advise_all(edit self, shouts: [Advice]) -> List<Advice> uses nothing {
+  claim identical(@race, old @race) and @seed == old @seed
+  claim result == (old self).heeded(shouts)
+  claim identical(self, advised_in_turn(old self, result))
+
+  var heard = List<Advice>()
+  for at, shout in shouts {
+    invariant identical(@race, old @race) and @seed == old @seed
+    invariant every hen: HenId {
+      @minds.listens(@race, hen) == (old @minds).listens(@race, hen)
+    }
+
+    invariant heard == (old self).heeded(shouts[..at])
+    invariant identical(self, advised_in_turn(old self, heard))
+
+    if @advise(shout) { heard.push(shout) }
+  }
+
+  heard
+}
+
 // Moves on by one frame, and returns what happened in it.
 pub fn Evening.step(edit self) -> Event? uses nothing {
   claim @seed == old @seed and if not old @race.is_over { @race.frame == old @race.frame + 1 }
@@ -53,4 +80,10 @@ pub fn advised(take evening: Evening, advice: Advice) -> Evening {
 pub fn stepped(take evening: Evening) -> Evening {
   _ = evening.step()
   evening
+}
+
+// The evening after each of these shouts, from left to right.
+pub spec fn advised_in_turn(evening: Evening, shouts: [Advice]) -> Evening {
+  last = shouts.last() else return evening
+  advised(advised_in_turn(evening, shouts[..shouts.size - 1]), last)
 }

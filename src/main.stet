@@ -83,7 +83,7 @@ fn wait_for_viewer(edit show: Show, edit listener: Listener) {
 
   print_prompt(prompt)
   line = listener.next_line() else return
-  if line.is_blank() or not can_shout { return }
+  if advice.is_blank(line) or not can_shout { return }
   show.shout(line)
 
   // If the viewer typed ahead, the prompt's line hasn't been ended.

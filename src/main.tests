@@ -286,6 +286,97 @@ test "bytes that aren't text are just noise" with scenarios {
   })
 }
 
+// Steps through seed 7, with this line typed after so many blank ones.
+fn stepped_with(line: Str, blank_lines: Size = 0) -> Text {
+  run_command("--seed 7 --step", input: "\n".repeat(blank_lines) + "{line}\n").stdout
+}
+
+// What's printed between a prompt and the next still. An answer has an empty line on each side.
+fn answers_in(output: Str) -> List<Text> {
+  output.split_text("\n\n").filter(block => not block.has('\n')).map(block => "{block.trim()}")
+}
+
+fn results_in(output: Str) -> Text { output.lines().last_items(7).join("\n") }
+
+test "two or three shouts on a line are all heard, and get one answer" with scenarios {
+  with_tool(() => {
+    (line, yells, results) = each(
+      ("Una 9; Hetty 1", "Una 9! Hetty 1!", "1. Dot   102.3 cm  perch 1|2. Quill  73.9 cm"),
+      ("Hetty 1; Una 9", "Hetty 1! Una 9!", "1. Dot   102.3 cm  perch 1|2. Quill  73.9 cm"),
+      ("u9;h1;z5", "Una 9! Hetty 1! Zelda 5!", "1. Zelda  87.9 cm  perch 1"),
+      ("Zelda 5; Una, get down!", "Zelda 5! Una down!", "1. Dot    98.1 cm  perch 4"),
+      ("Una 1; Una 9", "Una 1! Una 9!", "1. Dot    93.5 cm  perch 6"),
+    )
+
+    output = stepped_with(line)
+    expect answers_in(output) == ["\"{yells}\" yells the crowd, and heads turn."]
+    for result in results.split('|') { expect results_in(output).contains(result) }
+  })
+}
+
+test "the later of two shouts at a hen replaces the earlier" with scenarios {
+  with_tool(() => {
+    expect results_in(stepped_with("Una 1; Una 9")) == results_in(stepped_with("Una 9"))
+  })
+}
+
+const una_is_called = `"Una! Perch 9!" yells the crowd, and Una cocks her head.`
+
+test "blank parts are skipped, and a line of them is a blank line" with scenarios {
+  with_tool(() => {
+    output = stepped_with(";Una 9;; ;")
+    expect output == stepped_with("Una 9") and answers_in(output) == [una_is_called]
+    quiet = stepped_with("")
+    expect answers_in(quiet).is_empty()
+    for blank_lines in [0, 32] { expect stepped_with(" ; ;", blank_lines) == quiet }
+  })
+}
+
+test "a line with a typo or a fourth shout does nothing" with scenarios {
+  with_tool(() => {
+    output = stepped_with(each("Una 9; Hetty 10", "Una 9; Mabel 1", "u9;h1;z5;d2"))
+    expect answers_in(output) == [`The hens look blank. Try "Quill 3" or "Hetty down".`]
+    expect results_in(output) == results_in(stepped_with(""))
+  })
+}
+
+// Dot and Quill are sulking at the fifth still.
+test "a sulking hen ignores her own shout, and doesn't stop the others" with scenarios {
+  with_tool(() => {
+    output = stepped_with(each("Dot 3; Una 9", "Una 9; Dot 3"), blank_lines: 4)
+    expect answers_in(output) == [una_is_called]
+    expect output.contains("1. Dot   175.0 cm  rafters") and output.contains("2. Zelda  74.6 cm")
+  })
+}
+
+test "if no shout on a line is heard, the first gets the answer" with scenarios {
+  with_tool(() => {
+    output = stepped_with("Dot 3; Quill 5", blank_lines: 4)
+    expect answers_in(output) == ["Dot is sulking, and pretends not to hear."]
+    expect results_in(output) == results_in(stepped_with(""))
+  })
+}
+
+test "after sundown, a line is too late just once, understood or not" with scenarios {
+  with_tool(() => {
+    output = stepped_with(each("Una 9; Hetty 1", "Una 9; nonsense"), blank_lines: 32)
+    expect answers_in(output) == ["Too late for advice. It's too dark to fly."]
+  })
+}
+
+test "live, the next frame answers a whole line, and none answers a part" with scenarios {
+  with_tool(() => {
+    process = start_command("--seed 7 --color off", has_terminal: true)
+    _ = tasks.sleep(500ms)
+    process.type_text("Una 9; Hetty 1\n")
+    _ = tasks.sleep(1s / 15)
+    expect screen(process)[22].trim() == `"Una 9! Hetty 1!" yells the crowd, and heads turn.`
+    process.close_input()
+    expect process.wait_for_exit(90s) == 0
+    expect not process.terminal_output().contains("cocks her head")
+  })
+}
+
 // The lines from the scorecard's first row on, with single spaces.
 fn scorecard_of(output: Str) -> List<Text> {
   (_, some(rest)) = output.cut_text("Scorecard\n") else panic("no scorecard was printed")

@@ -1,10 +1,10 @@
 // Everything that a viewer sees: the evening, its washes, its commentary and the fall of night.
-import ./advice
+import ./advice { Advice }
 import ./coach { Coach, Outcome }
 import ./commentary { Commentator }
 import ./ending
 import ./evening { Evening }
-import ./flock { HenId, hen_count }
+import ./flock { Flock, HenId, hen_count }
 import ./mobile { per_pixel }
 import ./race { Race, frames_per_second }
 import ./roost
@@ -95,27 +95,25 @@ pub fn Show.step(edit self) uses nothing {
   }
 }
 
-// The advice that would reach a hen, if this line were shouted now.
-spec fn Show.advice_in(self, line: Str) -> advice.Advice? {
+// The shouts that would be heard, if this line were typed now.
+spec fn Show.heard_in(self, line: Str) -> [Advice] {
   frame = @evening.race.frame
-  if line.is_blank() or frame >= race.sundown { return none }
-  if @coach is some(own) and own.heard_at.any(heard => frame - heard < 45) { return none }
-  advice.parse(line, @evening.race.flock, @coach?.hen)
+  if advice.is_blank(line) or frame >= race.sundown { return [] }
+  if @coach is some(own) and own.heard_at.any(heard => frame - heard < 45) { return [] }
+  shouts = advice.parse_line(line, @evening.race.flock, @coach?.hen) else return []
+  heeded = @evening.heeded(shouts)
+  if @coach is none { heeded } else { heeded.first_items(1) }
 }
 
 // Passes on a line that a viewer has typed. The commentary says how it went down.
 pub fn Show.shout(edit self, line: Str) uses nothing {
   claim identical(@evening.race, old @evening.race)
 
-  // A shout that's in time, understood and not short of breath does the same with or without a
-  // coach. Any other does nothing to the evening.
-  claim if (old self).advice_in(line) is some(heard) {
-    identical(@evening, evening.advised(old @evening, heard))
-  } else {
-    identical(@evening, old @evening)
-  }
+  // A shout that's heard does the same with or without a coach. Any other does nothing to the
+  // evening.
+  claim identical(@evening, evening.advised_in_turn(old @evening, (old self).heard_in(line)))
 
-  // A coach's shout either leaves no trace, or is counted as heard in this frame.
+  // A coach's line either leaves no trace, or is counted as one shout heard in this frame.
   claim if old @coach is some(before) {
     @coach is some(after)
       and after.hen == before.hen
@@ -124,33 +122,49 @@ pub fn Show.shout(edit self, line: Str) uses nothing {
         or after.heard_at == before.heard_at and identical(@evening, old @evening))
   }
 
-  if line.is_blank() or @race().is_over { return }
+  if advice.is_blank(line) or @race().is_over { return }
   reply = @reply_to(line)
   @commentator.answer(reply)
 }
 
 fn Show.reply_to(edit self, line: Str) -> Text {
   if @race().frame >= race.sundown { return "Too late for advice. It's too dark to fly." }
-  heard = advice.parse(line, @race().flock, @coach?.hen)
+  shouts = advice.parse_line(line, @race().flock, @coach?.hen)
     else return "The hens look blank. Try {@example_shouts()}."
 
-  var is_heard = false
-  if edit @coach is some(coach) {
+  heard = if edit @coach is some(coach) {
     if not coach.has_breath(@evening.race.frame) {
       return "You're out of breath, and nobody hears the wheeze."
     }
 
-    is_heard = coach.advise(edit @evening, heard)
+    coach.advise(edit @evening, shouts)
   } else {
-    is_heard = @evening.advise(heard)
+    @evening.advise_all(shouts)
   }
 
-  name = @race().flock[heard.hen].name
-  if not is_heard { return "{name} is sulking, and pretends not to hear." }
-  match heard.target {
-    :perch(perch) => "\"{name}! Perch {perch + 1}!\" yells the crowd, and {name} cocks her head."
-    :down => "\"{name}! Get down!\" yells the crowd, and {name} eyes the straw."
+  hens = @race().flock
+  if heard.is_empty() {
+    return "{hens[shouts[0].hen].name} is sulking, and pretends not to hear."
   }
+
+  crowd_yells(heard, hens)
+}
+
+fn crowd_yells(heard: [Advice], hens: Flock) -> Text {
+  if heard is [only] {
+    name = hens[only.hen].name
+    return match only.target {
+      :perch(perch) => "\"{name}! Perch {perch + 1}!\" yells the crowd, and {name} cocks her head."
+      :down => "\"{name}! Get down!\" yells the crowd, and {name} eyes the straw."
+    }
+  }
+
+  yells = heard.map(shout => match shout.target {
+    :perch(perch) => "{hens[shout.hen].name} {perch + 1}!"
+    :down => "{hens[shout.hen].name} down!"
+  })
+
+  "\"{yells.join(" ")}\" yells the crowd, and heads turn."
 }
 
 fn Show.example_shouts(self) -> Text {

@@ -188,6 +188,46 @@ test "a hen who's falling to the straw doesn't seem to take advice that she'll i
   expect show.commentary() == "Dot is sulking, and pretends not to hear."
 }
 
+test "a line does what its shouts would do one by one, and its answer has just those that are heard" {
+  set_time_limit(120s)
+  seed = u64(each(0..4))
+  coached: HenId? = each(none, 0)
+  var together = Show.new(seed, coached), apart = copy together, crowd = random.new(seed)
+  while not together.race().is_over {
+    if crowd.chance(0.1) {
+      shouts = List.filled_by(crowd.between(1, 3), _ => {
+        target = if crowd.chance(0.2) { "down" } else { "{crowd.between(1, 9)}" }
+        "{apart.race().flock[crowd.below(hen_count)].name} {target}"
+      })
+
+      together.shout(shouts.join(";"))
+      expect together.commentary() == shout_one_by_one(edit apart, shouts)
+    }
+
+    together.step()
+    apart.step()
+    expect together.race().stances == apart.race().stances
+  }
+
+  expect together.results() == apart.results() and together.outcome() == apart.outcome()
+}
+
+// Gives each shout a line of its own, and returns the answer that one line of them all should get.
+fn shout_one_by_one(edit show: Show, shouts: [Text]) -> Text {
+  var answers = List<Text>(), heard = List<Int>()
+  for at, shout in shouts {
+    show.shout(shout)
+    answers.push(show.commentary())
+    if show.commentary().contains("yells the crowd") { heard.push(at) }
+  }
+
+  match heard {
+    [] => answers[0]
+    [at] => answers[at]
+    else => "\"{heard.map(at => shouts[at]).join("! ")}!\" yells the crowd, and heads turn."
+  }
+}
+
 test "if the crowd keeps every hen in the straw, all six tie, and the lines still fit" {
   var show = Show.new(longest_names_seed())
   while not show.is_finished() {
@@ -200,6 +240,12 @@ test "if the crowd keeps every hen in the straw, all six tie, and the lines stil
   expect show.results()[0].count(" & ") == hen_count - 1
   expect show.results()[1..].all(line => line.starts_with("1. "))
   expect show.commentary().ends_with("Good night, all.")
+}
+
+test "the longest answer fits" {
+  var show = Show.new(longest_names_seed())
+  show.shout(show.race().flock[..3].map(hen => "{hen.name} down").join(";"))
+  expect show.commentary().count(" down!") == 3 and show.commentary().size < columns
 }
 
 fn longest_names_seed() -> u64 {

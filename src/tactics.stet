@@ -77,8 +77,17 @@ fn place_for(race: Race, id: HenId, goal: Target) -> Place {
   }
 }
 
-// Returns false if she won't listen, because she's sulking or on her way to sulk.
+// A hen listens unless she's sulking, or on her way to sulk.
+pub spec fn Minds.listens(self, race: Race, hen: HenId) -> Bool {
+  not @of[hen].is_sulking
+    and not (race.stances[hen] is :flying(flight) and @of[hen].will_sulk(flight.to, flight.motion))
+}
+
+// Returns false if she won't listen.
 pub fn Minds.hear(edit self, race: Race, advice: Advice) -> Bool {
+  claim result == (old self).listens(race, advice.hen)
+  claim if result { @of[advice.hen].advised == advice.target }
+
   edit mind = @of[advice.hen]
   if mind.is_sulking { return false }
   if race.stances[advice.hen] is :flying(flight) and mind.will_sulk(flight.to, flight.motion) {
