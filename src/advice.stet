@@ -14,11 +14,35 @@ const punctuation = ascii_set(" \t,.!")
 // Whether there's nothing on the line but semicolons and blank space.
 pub fn is_blank(line: Str) -> Bool { line.split(';').all(piece => piece.is_blank()) }
 
+// What each of these parts of a line says, leaving out the blank ones.
+pub spec fn readings(pieces: [[u8]], hens: Flock, coached: HenId?) -> [Advice?] {
+  first = pieces.first() else return []
+  later = readings(pieces[1..], hens, coached)
+  text = first.utf8() else return later  // A semicolon never splits a character.
+  if text.is_blank() { later } else { [parse(text.trim(), hens, coached)] + later }
+}
+
 // The shouts between a line's semicolons, in order. It's none if there are too many, or if any
 // isn't understood, so that a typo can't leave half a plan.
 pub fn parse_line(line: Str, hens: Flock, coached: HenId? = none) -> List<Advice>? {
+  // Either the line is refused, or no shout is dropped, added or moved.
+  spec said = readings(line.bytes.parts(';'), hens, coached)
+  claim (result is none) == (said.has(none) or said.size > 3)
+  claim if result is some(found) {
+    found.size == said.size and every at, shout in found { said[at] == shout }
+  }
+
+  // A line without a semicolon is one shout.
+  claim if not line.has(';') and not line.is_blank() {
+    if parse(line.trim(), hens, coached) is some(one) { result == [one] } else { result is none }
+  }
+
   var shouts = List<Advice>()
   for piece in line.split(';') {
+    invariant shouts.size <= 3 and shouts.size <= said.size
+    invariant said[shouts.size..] == readings(_rest.remaining(), hens, coached)
+    invariant every at, shout in shouts { said[at] == shout }
+
     if piece.is_blank() { continue }
     if shouts.size == max_shouts_per_line { return none }
     shouts.push(try parse(piece.trim(), hens, coached))

@@ -113,6 +113,15 @@ pub fn Show.shout(edit self, line: Str) uses nothing {
   // evening.
   claim identical(@evening, evening.advised_in_turn(old @evening, (old self).heard_in(line)))
 
+  // A typo never leaves half a plan, or costs a breath.
+  claim if advice.readings(line.bytes.parts(';'), @evening.race.flock, (old @coach)?.hen)
+      .has(none) {
+    identical(@evening, old @evening) and identical(@coach, old @coach)
+  }
+
+  // The crowd yells just the shouts that are heard.
+  claim before crowd_yells(yelled, _) { yelled == (old self).heard_in(line) }
+
   // A coach's line either leaves no trace, or is counted as one shout heard in this frame.
   claim if old @coach is some(before) {
     @coach is some(after)
