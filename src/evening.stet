@@ -46,7 +46,6 @@ pub fn Evening.advise_all(edit self, shouts: [Advice]) -> List<Advice> uses noth
 
   var heard = List<Advice>()
   for at, shout in shouts {
-    invariant identical(@race, old @race) and @seed == old @seed
     invariant every hen: HenId {
       @minds.listens(@race, hen) == (old @minds).listens(@race, hen)
     }
