@@ -28,3 +28,10 @@ for filler in '\000' u ' ' 9 '\r' '\377'; do
     timeout 10 "$PROGRAM" --seed 7 --step > flooded
   test "$(grep -c -e 'The hens look blank' -e 'yells the crowd' flooded)" = 1
 done
+
+# A huge line of semicolons gets one answer too, whether its parts are blank or are too many.
+{ printf u9; head -c 32000000 /dev/zero | tr '\000' ';'; printf h1; } |
+  timeout 10 "$PROGRAM" --seed 7 --step > flooded
+test "$(grep -c '"Una 9! Hetty 1!" yells the crowd' flooded)" = 1
+yes u9 | head -c 32000001 | tr '\n' ';' | timeout 10 "$PROGRAM" --seed 7 --step > flooded
+test "$(grep -c 'The hens look blank' flooded)" = 1
