@@ -21,13 +21,18 @@ everybody on the other, and she does more from the end of a pole than from its m
 bantam, sit her on the same arm as the big one, and call the big one down. That nearly always
 works, but a heavy bantam may hold on.
 
+A line can hold up to three shouts, with semicolons between them: `Una 9; Hetty 1` or `u9;h1;z5`.
+They're all made in the same frame, from left to right. If any part isn't understood, or there are
+more than three, the whole line does nothing. A sulking hen ignores only her own shout.
+
 ## Coaching
 `--coach N` makes a game of N evenings, from 1 to 9, live or in stills. Each has the next seed.
 
 - **Pick a hen** from the card before each evening, by typing her name or its start. She wears an
   `@`, and the banner has her points and your breath.
 - **Shout** `9` or `down` at her, or call any hen by name. Once you're heard, you need three seconds
-  of race time before you can be heard again. A shout that isn't heard costs nothing.
+  of race time before you can be heard again. A shout that isn't heard costs nothing. So of
+  several shouts on one line, only the first that a hen listens to is heard.
 - **Points.** She earns one at each of the clock's 60 ticks, 0:59 to 0:00, if she has a star then,
   and 15 more for being Top Hen. A shared star or win counts in full.
 - **Par** is what she'd have earned with no shouts at all, and you learn it after last light. Your
@@ -64,6 +69,11 @@ that's drawn or printed is only tested. They don't rule out a crash.
   How soon it comes is only tested.
 - **The washes fade.** They dry once in every frame, which takes at least 2% off the darkest spot
   of each pigment. What the hens add is only tested.
+- **A typo never leaves half a plan.** A line with a part that isn't understood, or with more than
+  three shouts, does nothing to the evening. Any other does what the shouts that are heard would do
+  one by one, and a sulking hen ignores only her own. A line without a semicolon is one shout.
+- **The crowd yells only what's heard.** A yell is worded from just the shouts that were heard, in
+  order. The wording itself is only tested.
 - **Par is what your hen earns with no shouts,** so a coach who is never heard ends with points
   equal to par. Each frame is scored once: a point for a star at a tick, and 15 for the win.
 - **No two of a coach's shouts are heard less than three seconds apart.** Every shout that changes

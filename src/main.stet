@@ -17,11 +17,15 @@ import ./show { Show }
 
 // Six watercolor hens race to be highest on a hanging roost when the sun goes down.
 //
+// To call a hen, type "Una 9" or "Una down" and press Enter. A line can hold up to
+// three shouts, with semicolons between them: "Una 9; Hetty 1".
+//
 // With --coach, you pick a hen before each evening, and she wears an @. Shout "9"
 // or "down" at her, or call any hen by name. Once you're heard, you need three
 // seconds to get your breath back. She earns a point at each tick of the clock
 // while she has the star, and 15 for being Top Hen. Your score is her points less
-// her par, which is what she'd have earned with no shouts at all.
+// her par, which is what she'd have earned with no shouts at all. You have breath
+// for only one shout on a line: the first that a hen listens to.
 //
 data Options {
   seed: u64?,            // replay the evening that has this number
