@@ -12,7 +12,14 @@ const letters = ascii_set_where(byte => byte is 'a'..='z')
 const punctuation = ascii_set(" \t,.!")
 
 // Whether there's nothing on the line but semicolons and blank space.
-pub fn is_blank(line: Str) -> Bool { line.split(';').all(piece => piece.is_blank()) }
+pub fn is_blank(line: Str) -> Bool {
+  claim result
+    == every piece in line.bytes.parts(';') { piece.utf8() is some(text) and text.is_blank() }
+
+  claim if not line.has(';') { result == line.is_blank() }
+
+  line.split(';').all(piece => piece.is_blank())
+}
 
 // What each of these parts of a line says, leaving out the blank ones.
 pub spec fn readings(pieces: [[u8]], hens: Flock, coached: HenId?) -> [Advice?] {
