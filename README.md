@@ -42,8 +42,9 @@ A scorecard comes after the last evening, or sooner if the input ends. Ctrl-C le
 Stills without `--step` read only the picks.
 
 ## What's proved
-The proofs cover any flock, any luck and any advice. They stop at the program's own numbers, so all
-that's drawn or printed is only tested. They don't rule out a crash.
+The proofs cover any flock, any luck and any advice, but they don't rule out a crash. They leave out
+three things, which are only tested: all that's drawn or printed, how a shout's words are read, and
+whether a hen obeys a shout that she has heard. REVIEWS.md lists the known bugs.
 
 - **The poles.** In every frame, each pole moves toward its balance, and never past it. At that
   balance, the side with more weight times distance is down, and equal sides are level. Only hens
@@ -51,8 +52,8 @@ that's drawn or printed is only tested. They don't rule out a crash.
   whatever is on the other perches.
 - **The winner.** At last light nobody is in the air, every pole is at its balance, and every perch
   is at its resting height. The winners are exactly the hens who are highest by the law of levers,
-  worked out from their weights and places alone, and there's at least one. They're the hens picked
-  for a star, unless they're in the straw. After last light no hen or pole moves.
+  worked out from their weights and places alone, and there's at least one. They have the stars
+  then, unless they're in the straw. After last light no hen or pole moves.
 - **The hens and the roost aren't tampered with.** No frame and no shout changes a hen's weight, a
   lever, or the height at which a perch hangs when the roost is empty. A shout moves nothing by
   itself. A hen gets nowhere without flying there, and reaches the rafters only by being flung from
@@ -61,26 +62,30 @@ that's drawn or printed is only tested. They don't rule out a crash.
 - **Every hen flies by the same rules.** The time that a flight needs is set by its kind, its
   distance and her weight alone, and a takeoff starts from where she stands. How long she then
   hovers before she lands is only tested.
-- **No hen's wish is ignored.** Until sundown, a standing hen who wants to fly somewhere that she
-  may go takes off, unless that frame has a fling, or the move of a hen whose turn comes before
-  hers. Each hen goes first once in six frames. What she wishes for is only tested.
+- **The hens take turns.** Each goes first once in six frames. Until sundown, a standing hen who
+  wants another perch or the straw takes off, unless that frame goes to a fling or to a hen whose
+  turn comes before hers. Where she wants to go, and whether she remembers it, is only tested.
 - **No two hens stand on the same perch.**
 - **Every race ends.** Each frame brings last light nearer, so no hen can hover or scuffle forever.
   How soon it comes is only tested.
 - **The washes fade.** They dry once in every frame, which takes at least 2% off the darkest spot
   of each pigment. What the hens add is only tested.
-- **A typo never leaves half a plan.** A line with a part that isn't understood, or with more than
-  three shouts, does nothing to the evening. Any other does what the shouts that are heard would do
-  one by one, and a sulking hen ignores only her own. A line without a semicolon is one shout.
-- **The crowd yells only what's heard.** A yell is worded from just the shouts that were heard, in
-  order. The wording itself is only tested.
+- **A line that isn't wholly understood does nothing to the race,** nor does one with more than
+  three shouts. Not every typo is caught: a line without a semicolon is one shout, so
+  `Una 9, Hetty 1` sends Una to perch 1.
+- **A line's shouts are heard from left to right,** until sundown, just as if they were made one by
+  one in that frame. A sulking hen ignores only her own. Of a coach's, only the first that a hen
+  listens to is heard.
+- **The crowd yells only what's heard.** A yell is made from just the shouts that were heard, in
+  order. Its wording, and whether it's shown, are only tested.
 - **Par is what your hen earns with no shouts,** so a coach who is never heard ends with points
-  equal to par. Each frame is scored once: a point for a star at a tick, and 15 for the win.
-- **No two of a coach's shouts are heard less than three seconds apart.** Every shout that changes
-  the evening is counted as heard. That an ignored one costs no breath is only tested.
-- **Picking a hen does her no favor.** Each frame moves the evening on just as it would with no
-  coach. A shout that's in time, understood and not short of breath does what anyone's advice would,
-  and any other does nothing to the evening. How a shout's words are read is only tested.
+  equal to par. She earns a point for a star at each tick, and 15 for the win. Who has a star
+  before last light is only tested, and so is the score that's worked out from her points and par.
+- **A coach's shouts are heard at least three seconds apart,** by that evening's race time. Every
+  shout that changes the race counts as heard. A line that isn't understood costs no breath. That
+  other unheard shouts cost none is only tested.
+- **Picking a hen does her no favor.** Each frame moves the race on just as it would with no coach.
+  A coach's shout that's heard does what anyone's would, and any other does nothing to the race.
 
 ## What's checked as it runs
 - A perch sinks in the very frame that a hen lands on it. This is checked at each landing: she
