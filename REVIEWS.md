@@ -61,3 +61,59 @@ Type `Hetty down; Zelda down; Qill down`, press Backspace eight times, and type 
   never has there.
 - **May a sulker's "hmf" hide another hen's initial?** In seed 501's painting, Una's covers Lotte's
   at last light.
+
+## 2027-01-06, a second look, at e695653
+The code hasn't changed, so the bugs and questions above still stand.
+
+Tried, in tmux: windows from 1x1 to 120x40, live and with `--step`; Ctrl-D; Ctrl-S for 70 seconds;
+starting in the background; Ctrl-Z with no shell, and during an answer; typing after last light; and
+piped picks. Also nine settings of `TERM`, `NO_COLOR` and the locale, and the lettering's contrast in
+120 seeds' stills, in both painted palettes.
+
+A scratch caller played 5,000 evenings, 3,500 of them heckled. It followed 38,000 heard shouts to
+see what the hen did, and compared the commentary on leads, flings, schemes and huffs with the race.
+None panicked, no flight lasted over 2.3 seconds, and last light always came within three seconds of
+sundown. README.md's way to launch a bantam worked in 96% of 13,379 tries.
+
+### Bugs, worst first
+Neither changes a result or a score.
+
+**5. With `--step`, a window under 80 columns gets a scrambled picture.** Run this at 79x24 or 70x24.
+
+    tmp/main --seed 7 --step --color off
+
+- Right: NOTES.md says "A window that's too small gets a cropped picture." Live at 70x24, it's
+  cropped, and the prompt says `Needs 80x24`.
+- Did: every row wraps onto a second one, so the top half of the still scrolls away, with the
+  rafters and perches 1 to 5. At 70 columns, perch 9 and most of Vera are at the left wall, though
+  they belong at the right. Nothing says that the window is too small. `--color full` wraps too.
+
+**6. The commentary can say that a hen weighs down the roost after she's been knocked off it.** It's
+rare: two of the 5,000 evenings had it.
+
+    tmp/main --seed 643 | grep -B22 'With Dot weighing down one side, clever Edna' | tail -23
+
+- Right: at 0:01 Dot is tumbling to the straw and weighs on nothing, so the line shouldn't say that
+  she does.
+- Did: `With Dot weighing down one side, clever Edna takes the other.` It's already false in the
+  first frame that shows it.
+
+### For the owner to decide
+- **Should a hen remember a shout if she loses a scuffle before she can follow it?** With seed 7 and
+  `--step`, `Hetty 1` after 25 blank lines is answered "Hetty cocks her head". She flies on to perch
+  9, loses the fight there, and sulks. The shout is dropped without a word, and a coach has spent
+  her breath on it. About one heard shout in 40 went this way. NOTES.md says that the commentary
+  tells when a hen ignores advice, but a test allows this case. A fling drops a lone shout too
+  (`Vera 5` after 11 blank lines), so bug 1 doesn't need two shouts on a line.
+- **With `--step`, may a refused line move the next still?** The ticket says that it "changes nothing
+  in the race". It moves no hen, but the next shout then comes at a slightly different moment, which
+  can change the winner. With seed 7, two blank lines, `Una 9; Hetty 10` and `Una 9`, Dot wins on
+  perch 1. With a blank line for the refused one, Dot and Vera tie in the rafters. The clock reads
+  0:52 at `Una 9` both times.
+- **Should a line typed at the "Shout" prompt ever reach the shell?** Live, the prompt stays up for
+  the two seconds of "Good night", but nothing is read. `Una 9; Hetty 1` entered then is run by the
+  shell: `bash: Una: command not found`. With `--coach 2`, the next card takes it for a pick, and
+  opens with "That's not one of them." After a Ctrl-D the prompt stays up too, and all that's typed
+  for the rest of the evening goes to the shell.
+- **Should piped picks work on a terminal?** `printf 'Una\nOlive\n' | tmp/main --seed 7 --coach 2`
+  plays both evenings into a pipe. On a terminal it takes `Olive` for a shout, and plays only one.
