@@ -364,6 +364,20 @@ test "after sundown, a line is too late just once, understood or not" with scena
   })
 }
 
+test "a hen who's flung before she can follow a shout follows it from the rafters" with scenarios {
+  with_tool(() => {
+    (line, results) = each(
+      ("Vera down; Una down", "1. Hetty  63.9 cm  perch 2|Vera    0.0 cm  straw"),
+      ("Vera 9; Una down", "1. Vera   72.4 cm  perch 9"),
+      ("Una down", "1. Vera  175.0 cm  rafters"),
+    )
+
+    output = stepped_with(line, blank_lines: 30)
+    expect output.cut_text("yells the crowd").1 is some(rest) and rest.contains(", and Vera is ")
+    for result in results.split('|') { expect results_in(output).contains(result) }
+  })
+}
+
 test "live, the next frame answers a whole line, and none answers a part" with scenarios {
   with_tool(() => {
     process = start_command("--seed 7 --color off", has_terminal: true)

@@ -188,6 +188,18 @@ test "a hen who's falling to the straw doesn't seem to take advice that she'll i
   expect show.commentary() == "Dot is sulking, and pretends not to hear."
 }
 
+test "a hen who's called and then flung doesn't cling to the rafters" {
+  var show = Show.new(7)
+  vera = 5
+  for _ in 0..11 { show.step_to_next_remark() }
+  show.shout("Vera 5")
+  while show.race().stances[vera] is :standing(_) { show.step() }
+  expect show.race().stances[vera].place() is :rafters(_) and show.clock() == "0:34"
+  while show.race().stances[vera] is :flying(_) { show.step() }
+  show.step()
+  expect show.race().stances[vera].place() == :perch(4)
+}
+
 test "a line does what its shouts would do one by one, and its answer has just those that are heard" {
   set_time_limit(120s)
   seed = u64(each(0..4))
