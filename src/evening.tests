@@ -214,8 +214,40 @@ test "whatever a hen is doing when she's called, she does as she answers" {
   }
 }
 
+test "a hen who's called just before, during or after a fling does as she answers" {
+  set_time_limit(120s)
+  var flings = 0
+  for seed in u64(0)..15 {
+    var evening = Evening.new(seed), moments = List<Evening>(), fliers = List<(Int, HenId)>()
+    while evening.race.frame < sundown - 20 * frames_per_second {
+      moments.push(evening)
+      if evening.step() is some(:flung(hen)) { fliers.push((moments.size, hen)) }
+    }
+
+    for (frame, hen) in fliers {
+      for moment in moments[frame - 4..].first_items(12) {
+        for target in [advice.Target.down, :perch(moment.race.frame % perch_count)] {
+          expect_a_true_answer(moment, Advice { hen, target })
+        }
+      }
+    }
+
+    flings += fliers.size
+  }
+
+  expect flings >= 15
+}
+
+fn Evening.has_arrived(self, advice: Advice) -> Bool {
+  stance = @race.stances[advice.hen]
+  match advice.target {
+    :perch(perch) => stance == :standing(:perch(perch))
+    :down => stance is :standing(:straw(_))
+  }
+}
+
 // She refuses only if she's sulking by the time that she's on her feet. Otherwise she goes, and
-// stays for six seconds, unless she's knocked off after the shout.
+// stays for six seconds, unless she loses a scuffle or is flung from where she was called.
 fn expect_a_true_answer(start: Evening, advice: Advice) {
   var evening = copy start
   if not evening.advise(advice) {
@@ -226,20 +258,16 @@ fn expect_a_true_answer(start: Evening, advice: Advice) {
 
   var frames_there = 0, takeoffs = 0
   while frames_there < 6 * frames_per_second {
+    was_there = evening.has_arrived(advice)
     match evening.step() {
       some(:took_off(id, _, _)) if id == advice.hen => takeoffs += 1
-      some(:shoved(_, id) | :bounced(id, _) | :flung(id)) if id == advice.hen => return
+      some(:shoved(_, id) | :bounced(id, _)) if id == advice.hen => return
+      some(:flung(id)) if id == advice.hen and was_there => return
       else => {}
     }
 
     expect not evening.minds.of[advice.hen].is_sulking
-    stance = evening.race.stances[advice.hen]
-    is_there = match advice.target {
-      :perch(perch) => stance == :standing(:perch(perch))
-      :down => stance is :standing(:straw(_))
-    }
-
-    frames_there = if is_there { frames_there + 1 } else { 0 }
+    frames_there = if evening.has_arrived(advice) { frames_there + 1 } else { 0 }
     expect takeoffs <= 1 and evening.race.frame < start.race.frame + 12 * frames_per_second
   }
 }

@@ -45,6 +45,13 @@ fn frames(edit rng: Rng, least: Duration, most: Duration) -> Int {
 }
 
 pub fn Minds.wishes(edit self, race: Race, edit rng: Rng) -> Wishes {
+  // A hen who's on her feet wants to go where she was called, even from the rafters.
+  claim every hen in 0..hen_count {
+    if race.stances[hen] is :standing(place) and (old self).pending_shout(race, hen) is some(goal) {
+      is_at(goal, place) or result[hen] is some(wish) and is_at(goal, wish)
+    }
+  }
+
   for id in flock.ids {
     edit mind = @of[id]
     :standing(place) = race.stances[id] else continue
@@ -77,10 +84,27 @@ fn place_for(race: Race, id: HenId, goal: Target) -> Place {
   }
 }
 
+// Whether a hen in this place is where she was called.
+pub spec fn is_at(goal: Target, place: Place) -> Bool {
+  match goal {
+    :perch(perch) => place == :perch(perch)
+    :down => place is :straw(_)
+  }
+}
+
 // A hen listens unless she's sulking, or on her way to sulk.
 pub spec fn Minds.listens(self, race: Race, hen: HenId) -> Bool {
   not @of[hen].is_sulking
     and not (race.stances[hen] is :flying(flight) and @of[hen].will_sulk(flight.to, flight.motion))
+}
+
+// The shout that she has heard, and not yet set out on.
+pub spec fn Minds.pending_shout(self, race: Race, hen: HenId) -> Target? {
+  mind = @of[hen]
+  is_about_to_go =
+    race.stances[hen] is :standing(_) and mind.is_obeying and mind.plan?.reason == :advice
+
+  mind.advised else if is_about_to_go { mind.plan?.goal } else { none }
 }
 
 // Returns false if she won't listen.
