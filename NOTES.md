@@ -28,6 +28,7 @@
 17. A line with a part that isn't understood, or with more than three shouts, changes nothing in the
     race.
 18. The crowd is never said to yell a shout that wasn't heard.
+19. A fling never costs a hen a shout that she has heard and not yet set out on.
 
 ## Other rules that a viewer would notice
 - A flock has one big hen, three middling ones and two bantams. It always has a chaser, a schemer
@@ -60,6 +61,8 @@
 - Hens hear typed advice, though a race needs none. A hen follows it as soon as she's on her feet,
   and stays for six seconds unless she's shoved or flung. A hen who's sulking, or on her way down to
   sulk, ignores it, and the commentary says so. It's too late after sundown.
+- A hen who's flung before she has set out follows her shout as soon as she's on her feet in the
+  rafters, unless a later one has replaced it or it's past sundown.
 - A line's shouts are made in one frame, from left to right. Blank parts are skipped, and a line of
   them is a blank line. A part that's only punctuation isn't blank, and isn't understood.
 - A line gets one answer. It lists the shouts if two or three are heard, even one that a later one

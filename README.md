@@ -44,7 +44,7 @@ Stills without `--step` read only the picks.
 ## What's proved
 The proofs cover any flock, any luck and any advice, but they don't rule out a crash. They leave out
 three things, which are only tested: all that's drawn or printed, how a shout's words are read, and
-whether a hen obeys a shout that she has heard. REVIEWS.md lists the known bugs.
+whether a hen stays where she's called. REVIEWS.md lists the known bugs.
 
 - **The poles.** In every frame, each pole moves toward its balance, and never past it. At that
   balance, the side with more weight times distance is down, and equal sides are level. Only hens
@@ -64,7 +64,11 @@ whether a hen obeys a shout that she has heard. REVIEWS.md lists the known bugs.
   hovers before she lands is only tested.
 - **The hens take turns.** Each goes first once in six frames. Until sundown, a standing hen who
   wants another perch or the straw takes off, unless that frame goes to a fling or to a hen whose
-  turn comes before hers. Where she wants to go, and whether she remembers it, is only tested.
+  turn comes before hers. Where she wants to go when nobody has called her is only tested.
+- **A fling never costs a hen a shout.** She keeps it from frame to frame until she takes off for
+  that place, is already there, or lands in the straw in a sulk. Until then she wants to go there
+  whenever she's on her feet, even in the rafters. That a later shout replaces only her own, and
+  what makes her sulk, are only tested.
 - **No two hens stand on the same perch.**
 - **Every race ends.** Each frame brings last light nearer, so no hen can hover or scuffle forever.
   How soon it comes is only tested.

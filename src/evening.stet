@@ -64,14 +64,13 @@ pub fn Evening.step(edit self) -> Event? uses nothing {
   claim @seed == old @seed and if not old @race.is_over { @race.frame == old @race.frame + 1 }
   claim @race.is_over or ending.is_nearer_the_end(@race, old @race)
 
-  // A hen keeps a shout until she sets out on it, unless she's there already, is shoved off or
-  // lands in a sulk. So a fling never costs her one.
+  // A hen keeps a shout until she sets out on it, unless she's there already or lands in a sulk.
+  // So a fling never costs her one.
   claim every hen in 0..hen_count {
-    if (old @minds).pending_shout(old @race, hen) is some(goal) {
-      @minds.pending_shout(@race, hen) == goal
+    if (old @minds).of[hen].advised is some(goal) {
+      @minds.of[hen].advised == goal
         or (result is some(:took_off(id, _, to)) and id == hen and tactics.is_at(goal, to))
         or ((old @race).stances[hen] is :standing(place) and tactics.is_at(goal, place))
-        or (result is some(:shoved(_, loser)) and loser == hen)
         or (result is some(:landed(lander, :straw(_), _))
           and lander == hen
           and @minds.of[hen].is_sulking)

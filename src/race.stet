@@ -276,6 +276,11 @@ pub fn Race.step(edit self, wishes: Wishes, edit luck: Rng) -> Event? {
     }
   }
 
+  // A hen who's said to take off was on her feet, and is going where she wished.
+  claim if result is some(:took_off(id, from, to)) {
+    (old @stances)[id] == :standing(from) and wishes[id] == to
+  }
+
   // Every race ends, whatever the hens wish for and however their luck runs.
   claim @is_over or ending.is_nearer_the_end(self, old self)
 
@@ -356,6 +361,9 @@ spec fn Race.follows_by(self, event: Event?, before: Race, wishes: Wishes) -> Bo
   identical(self, Race { ..before, stances: @stances })
     and (event is none) == (@stances == before.stances)
     and (if event is some(:landed(_, :perch(perch), _)) { @is_sinking(perch) })
+    and (if event is some(:took_off(hen, from, to)) {
+      before.stances[hen] == :standing(from) and wishes[hen] == to
+    })
     and every id in 0..hen_count {
       @stances[id] == before.stances[id]
         or (may_become(before.stances[id], @stances[id], wishes[id], @frame < sundown)

@@ -22,9 +22,9 @@ pub data Plan { goal: Target, reason: Reason }
 pub type Mind {
   pub readonly plan: Plan? = none,  // It's kept until she next lands, to say why she's flying.
   pub readonly is_sulking: Bool = false,
-  advised: Target? = none,   // Where a viewer has told her to go, once she has landed.
+  pub readonly advised: Target? = none,  // A shout that she has heard, and not yet set out on.
   is_obeying: Bool = false,  // She's where a viewer told her to be, and has no ideas of her own.
-  restless_at: Int,          // The frame at which she'll look for a better place.
+  restless_at: Int,  // The frame at which she'll look for a better place.
 }
 
 // Whether she'll sulk on landing. A hen who meant to flounce off may have been flung first.
@@ -47,16 +47,30 @@ fn frames(edit rng: Rng, least: Duration, most: Duration) -> Int {
 pub fn Minds.wishes(edit self, race: Race, edit rng: Rng) -> Wishes {
   // A hen who's on her feet wants to go where she was called, even from the rafters.
   claim every hen in 0..hen_count {
-    if race.stances[hen] is :standing(place) and (old self).pending_shout(race, hen) is some(goal) {
+    if race.stances[hen] is :standing(place) and (old @of)[hen].advised is some(goal) {
       is_at(goal, place) or result[hen] is some(wish) and is_at(goal, wish)
     }
   }
 
-  for id in flock.ids {
+  // Wanting to go doesn't use the shout up, since she may be flung before her turn comes.
+  claim every hen in 0..hen_count {
+    if (old @of)[hen].advised is some(goal) {
+      @of[hen].advised == goal or race.stances[hen] is :standing(place) and is_at(goal, place)
+    }
+  }
+
+  for id in 0..hen_count {
+    invariant every hen in 0..id {
+      if race.stances[hen] is :standing(_) and @of[hen].advised is some(goal) {
+        @of[hen].plan?.goal == goal
+      }
+    }
+
     edit mind = @of[id]
     :standing(place) = race.stances[id] else continue
-    if mind.advised.take() is some(goal) {
+    if mind.advised is some(goal) {
       is_there = place_for(race, id, goal) == place
+      if is_there { mind.advised = none }
       mind.plan = if is_there { none } else { Plan { goal, reason: :advice } }
       mind.is_obeying = true
       mind.restless_at = race.frame + obedience
@@ -70,6 +84,10 @@ pub fn Minds.wishes(edit self, race: Race, edit rng: Rng) -> Wishes {
 
   var wishes: Wishes = [none; hen_count]
   for id, mind in @of {
+    invariant every hen in 0..id {
+      if @of[hen].plan is some(plan) { wishes[hen] is some(wish) and is_at(plan.goal, wish) }
+    }
+
     wishes[id] = mind.plan.map(plan => place_for(race, id, plan.goal))
   }
 
@@ -78,6 +96,8 @@ pub fn Minds.wishes(edit self, race: Race, edit rng: Rng) -> Wishes {
 
 // Where she'd go if she set off in this frame.
 fn place_for(race: Race, id: HenId, goal: Target) -> Place {
+  claim is_at(goal, result)
+
   match goal {
     :perch(perch) => :perch(perch)
     :down => race.straw_near(id, race.position(id).x)
@@ -96,15 +116,6 @@ pub spec fn is_at(goal: Target, place: Place) -> Bool {
 pub spec fn Minds.listens(self, race: Race, hen: HenId) -> Bool {
   not @of[hen].is_sulking
     and not (race.stances[hen] is :flying(flight) and @of[hen].will_sulk(flight.to, flight.motion))
-}
-
-// The shout that she has heard, and not yet set out on.
-pub spec fn Minds.pending_shout(self, race: Race, hen: HenId) -> Target? {
-  mind = @of[hen]
-  is_about_to_go =
-    race.stances[hen] is :standing(_) and mind.is_obeying and mind.plan?.reason == :advice
-
-  mind.advised else if is_about_to_go { mind.plan?.goal } else { none }
 }
 
 // Returns false if she won't listen.
@@ -131,6 +142,14 @@ pub fn Minds.notice(edit self, race: Race, event: Event, edit rng: Rng) {
     }
   }
 
+  // A shout is over once she sets out, or lands in a sulk.
+  claim every hen in 0..hen_count {
+    @of[hen].advised == (old @of)[hen].advised
+      or (event is :took_off(flier, _, _) and flier == hen)
+      or (event is :landed(lander, :straw(_), _) and lander == hen and @of[hen].is_sulking)
+  }
+
+  if event is :took_off(flier, _, _) { @of[flier].advised = none }
   :landed(id, place, motion) = event else return
   is_sulking = @of[id].will_sulk(place, motion)
   temperament = race.flock[id].temperament
@@ -157,6 +176,7 @@ pub fn Minds.notice(edit self, race: Race, event: Event, edit rng: Rng) {
 // with her own weight on them, and goes if the best of them beats where she is.
 fn Minds.cue_schemers(edit self, race: Race, rival: HenId, rival_perch: Perch) {
   claim every id in 0..hen_count { @of[id].is_sulking == (old @of)[id].is_sulking }
+  claim every id in 0..hen_count { @of[id].advised == (old @of)[id].advised }
 
   for id in flock.ids {
     if id == rival or race.flock[id].temperament is not :schemer or @of[id].is_sulking { continue }
