@@ -340,6 +340,34 @@ test "a line with a typo or a fourth shout does nothing" with scenarios {
   })
 }
 
+test "a missed semicolon spoils the line, and costs a coach no breath" with scenarios {
+  with_tool(() => {
+    line = each(
+      "Una 9, Hetty 1",
+      "Una 9: Hetty 1",
+      "Una 9 Hetty 1; z5",
+      "Una DOWN, Hetty 1",
+      "Una 9 and Hetty down",
+    )
+
+    refusal = `The hens look blank. Try "Quill 3" or "Hetty down".`
+    output = stepped_with(line)
+    expect answers_in(output) == [refusal]
+    expect results_in(output) == results_in(stepped_with(""))
+
+    coached = run_command("--seed 7 --coach 1 --step", input: "Una\n{line}\n9\n").stdout
+    expect coached.contains(refusal) and coached.contains(una_is_called)
+    expect coached.cut_text(una_is_called).0.count("out of breath") == 0
+  })
+}
+
+test "other words may come between a hen's name and her place" with scenarios {
+  with_tool(() => {
+    output = stepped_with("Una go to perch 9")
+    expect answers_in(output) == [una_is_called] and output.contains("1. Dot    93.5 cm  perch 6")
+  })
+}
+
 // Dot and Quill are sulking at the fifth still.
 test "a sulking hen ignores her own shout, and doesn't stop the others" with scenarios {
   with_tool(() => {
