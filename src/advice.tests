@@ -47,7 +47,63 @@ test "semicolons part up to three shouts, and blank parts don't count" {
   expect parse_line("9; h down; 9", hens(), 2) == [una_9, hetty_down, una_9]
 }
 
-test "a comma doesn't part two shouts" { expect parse_line("Una 1, Hetty 9", hens()) == [una_9] }
+test "a comma doesn't part two shouts" { expect parse_line("Una 1, Hetty 9", hens()) is none }
+
+// What may come between a hen's name and her place.
+table Filler | text: Str    | is_a_place: Bool {
+  perch      | "9"          | true
+  no_perch   | "10"         | true
+  initial    | "h1"         | true
+  ordinal    | "2nd"        | true
+  wide_digit | "３"         | true
+  down       | "down"       | true
+  loud_down  | "DOWN"       | true
+  mixed_down | "dOWn"       | true
+  name       | "Hetty"      | false
+  verb       | "go"         | false
+  sundown    | "sundown"    | false
+  downstairs | "downstairs" | false
+  accented   | "downé"      | false
+  nothing    | ""           | false
+}
+
+const marks: List<Text> = [
+  " ",
+  "\t",
+  "\r",
+  "\u{a0}",
+  ",",
+  ", ",
+  ":",
+  ".",
+  "!",
+  "?",
+  "-",
+  "_",
+  "/",
+  "(",
+  "\"",
+  "…",
+  "—",
+]
+
+type Mark = Int where 0 <= it < 17
+
+test "a shout is understood just if no digit or down comes before its last word" (
+  advice: Advice,
+  middle: List<(Mark, Filler)>,
+  ending: Mark,
+) {
+  coached: HenId? = each(none, 0)
+  flourish = each("", "!", "\r.")
+  place = if advice.target is :perch(perch) { "{perch + 1}" } else { "down" }
+  for size in 0..=min(middle.size, 6) {
+    between = middle[..size].map(((mark, filler)) => "{marks[mark]}{filler.text}").join("")
+    line = "{hens()[advice.hen].name}{between}{marks[ending]} {place}{flourish}"
+    is_muddled = middle[..size].any(((_, filler)) => filler.is_a_place)
+    expect parse_line(line, hens(), coached) == if is_muddled { none } else { [advice] }
+  }
+}
 
 test "one part that isn't understood, or a fourth, spoils the whole line" {
   line = each("Una 9; Hetty 10", "Mabel 1; Una 9", "u9; !; h1", "u9; 1", "Una; 9", "u9;h1;z5;d2")
