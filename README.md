@@ -25,6 +25,9 @@ A line can hold up to three shouts, with semicolons between them: `Una 9; Hetty 
 They're all made in the same frame, from left to right. If any part isn't understood, or there are
 more than three, the whole line does nothing. A sulking hen ignores only her own shout.
 
+A shout isn't understood if a digit, or the word `down`, comes before its last word, whatever the
+capitals or punctuation. So `Una go to perch 9` is heard, but `Una 9, Hetty 1` does nothing.
+
 ## Coaching
 `--coach N` makes a game of N evenings, from 1 to 9, live or in stills. Each has the next seed.
 
@@ -75,8 +78,8 @@ whether a hen stays where she's called. REVIEWS.md lists the known bugs.
 - **The washes fade.** They dry once in every frame, which takes at least 2% off the darkest spot
   of each pigment. What the hens add is only tested.
 - **A line that isn't wholly understood does nothing to the race,** nor does one with more than
-  three shouts. Not every typo is caught: a line without a semicolon is one shout, so
-  `Una 9, Hetty 1` sends Una to perch 1.
+  three shouts. A line without a semicolon is one shout. That a missed semicolon keeps it from being
+  understood is only tested.
 - **A line's shouts are heard from left to right,** until sundown, just as if they were made one by
   one in that frame. A sulking hen ignores only her own. Of a coach's, only the first that a hen
   listens to is heard.

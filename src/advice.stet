@@ -1,4 +1,5 @@
 // Reads a viewer's shouts, such as "Mabel 3", "Mabel, get down!" or "m3; u9".
+import unicode
 import ./flock { Flock, HenId }
 import ./mobile { Perch }
 
@@ -66,8 +67,28 @@ pub fn parse(line: Str, hens: Flock, coached: HenId? = none) -> Advice? {
   if parse_target(shout) is some(target) { return Advice { hen: try coached, target } }
   name_size = shout.bytes.skip(0, letters)
   hen = try hen_called(shout[..name_size], hens)
-  word = try shout[name_size..].trim_chars(punctuation).words().last()
+  rest = shout[name_size..].trim_chars(punctuation).trim_end()
+  word = try rest.words().last()
+
+  // A second place is most likely another hen's, after a missed semicolon.
+  if has_digit_or_down(rest.trim_suffix(word)) { return none }
   Advice { hen, target: try parse_target(word) }
+}
+
+// Here a word is a run of letters, so that no punctuation can hide one.
+fn has_digit_or_down(lowered: Str) -> Bool {
+  var word = ""
+  for character in lowered.chars {
+    if unicode.is_letter(character) {
+      word.push_char(character)
+    } else if word == "down" or unicode.is_digit(character) {
+      return true
+    } else {
+      word.clear()
+    }
+  }
+
+  word == "down"
 }
 
 // The hen whose name is this, or starts with it, in capitals or not.

@@ -29,6 +29,11 @@ for filler in '\000' u ' ' 9 '\r' '\377'; do
   test "$(grep -c -e 'The hens look blank' -e 'yells the crowd' flooded)" = 1
 done
 
+# A missed semicolon is noticed however far along the line it is.
+{ printf Una; yes ', dow né' | head -n 3200000 | tr -d '\n'; printf ' down, Hetty 1'; } |
+  timeout 10 "$PROGRAM" --seed 7 --step > flooded
+test "$(grep -c 'The hens look blank' flooded)" = 1
+
 # A huge line of semicolons gets one answer too, whether its parts are blank or are too many.
 { printf u9; head -c 32000000 /dev/zero | tr '\000' ';'; printf h1; } |
   timeout 10 "$PROGRAM" --seed 7 --step > flooded
