@@ -541,6 +541,25 @@ test "on a terminal, the next card leaves the results in view, however often it 
   })
 }
 
+// With seed 7, the clock reads 0:01 at 59.5 s, and "Good night" is up from 67.2 s to 69.2 s.
+test "live, what's typed too late for one evening doesn't reach the next card" with scenarios {
+  set_time_limit(120s)
+  with_tool(() => {
+    (time, showing, keys) = each((59.5s, "0:01", "Hetty"), (68s, "Good night", "Una 9\n"))
+    process = start_command("--seed 7 --coach 2 --color off", has_terminal: true)
+    process.type_text("Una\n")
+    _ = tasks.sleep(time)
+    expect screen(process).any(line => line.contains(showing))
+    process.type_text(keys)
+    expect process.wait_for_exit(1m) is none
+    expect screen(process)[23].trim() == "Which hen will you coach? Type her name:"
+    process.type_text("Olive\n")
+    _ = tasks.sleep(500ms)
+    expect screen(process)[20].contains("Olive 0 points")
+    process.signal(:kill)
+  })
+}
+
 test "live, a coach is heard, and then has to wait" with scenarios {
   with_tool(() => {
     process = start_command("--seed 7 --coach 1 --color off", has_terminal: true)
