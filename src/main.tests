@@ -1,4 +1,5 @@
 // These tests run the real main on a simulated machine.
+import random
 import tasks
 import unix
 import extra/tui
@@ -555,6 +556,46 @@ test "live, what's typed too late for one evening doesn't reach the next card" w
     expect screen(process)[23].trim() == "Which hen will you coach? Type her name:"
     process.type_text("Olive\n")
     _ = tasks.sleep(500ms)
+    expect screen(process)[20].contains("Olive 0 points")
+    process.signal(:kill)
+  })
+}
+
+// The keys come faster than a line a frame, so at the end some are read and some aren't.
+test "whatever is typed during a live evening, the next card waits for its own pick"
+    with scenarios {
+  set_time_limit(120s)
+  with_tool(() => {
+    var typist = random.new(u64(each(0..3)))
+    keys: List<Text> = ["\n", "\n\n\n", "Olive\n", "Una 9\n", "Wilma", "9", ";", " ", "é"]
+    process = start_command("--seed 7 --coach 2 --color off", has_terminal: true)
+    process.type_text("Una\n")
+    _ = tasks.sleep(55s)
+    while not process.terminal_output().last_bytes(5000).contains("Top Hen: ") {
+      for key in typist.sample(keys, 5) { process.type_text(key) }
+      _ = tasks.sleep(Duration.from_ms(typist.between(20, 200)))
+    }
+
+    expect process.wait_for_exit(1m) is none
+    expect screen(process)[23].trim() == "Which hen will you coach? Type her name:"
+    process.type_text("Olive\n")
+    _ = tasks.sleep(500ms)
+    expect screen(process)[20].contains("Olive 0 points")
+    process.signal(:kill)
+  })
+}
+
+// The first evening takes a line in each of its 1,007 frames.
+test "piped lines that a live evening didn't get to are kept for the next card" with scenarios {
+  set_time_limit(120s)
+  with_tool(() => {
+    process = start_command(
+      "--seed 7 --coach 2 --color off",
+      piped_input: "Una\n{"\n".repeat(1007)}Olive\n",
+      has_terminal: true,
+    )
+
+    _ = tasks.sleep(72s)
     expect screen(process)[20].contains("Olive 0 points")
     process.signal(:kill)
   })

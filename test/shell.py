@@ -9,7 +9,7 @@ import termios
 import time
 
 BYTES_PER_SECOND = 200_000
-CTRL_C, CTRL_Z, CTRL_BACKSLASH = "\x03", "\x1a", "\x1c"
+CTRL_C, CTRL_D, CTRL_Z, CTRL_BACKSLASH = "\x03", "\x04", "\x1a", "\x1c"
 
 # An escape that's cut short is abandoned at the next one, as on a real terminal.
 TOKEN = re.compile(r"\x1b\[([?\d;]*)([@-~])|\x1b([78])|\x1b[\[?\d;]*(?=[^\[?\d;])|([^\x1b])", re.S)
@@ -56,8 +56,8 @@ class Terminal:
     def type(self, keys):
         os.write(self.fd, keys.encode())
 
-    def wait_for(self, condition):
-        deadline = time.monotonic() + 20
+    def wait_for(self, condition, seconds=20):
+        deadline = time.monotonic() + seconds
         while not condition():
             assert time.monotonic() < deadline, "gave up waiting, with\n" + self.text()
             self.take()
