@@ -29,6 +29,8 @@
     race.
 18. The crowd is never said to yell a shout that wasn't heard.
 19. A fling never costs a hen a shout that she has heard and not yet set out on.
+20. Nothing that's typed at the terminal during a live evening that plays to its end reaches the
+    shell or the next card.
 
 ## Other rules that a viewer would notice
 - A flock has one big hen, three middling ones and two bantams. It always has a chaser, a schemer
@@ -77,6 +79,9 @@
   `fg` brings back the picture and the prompt, with `--step` too, and the evening goes on from where
   it stopped. A shout that was half typed has to be typed again. After `bg` it stays stopped, unless
   its input is redirected.
+- Typing is dropped after "Good night" even if the input is redirected, and so is a Ctrl-D that
+  hasn't been read. A show that ends in the background leaves the terminal's input alone. Keys that
+  keep coming are dropped for one more second.
 - A show that's interrupted prints no results, even if last light has passed.
 
 ## Other rules that a coach would notice

@@ -13,7 +13,9 @@ the rafters, and whoever is highest at last light wins. Each seed brings a new f
     tmp/main --seed 7 > evening.txt   # a still for each line of commentary, with no waiting
 
 It needs a window of 80x24, and looks best in 24-bit color. With fewer than 256 colors, or with
-`NO_COLOR` set, it draws in ASCII. Ctrl-C leaves early, and Ctrl-Z pauses until `fg`.
+`NO_COLOR` set, it draws in ASCII. Ctrl-C leaves early, and Ctrl-Z pauses until `fg`. When a live
+evening plays to its end, whatever you've typed that wasn't taken as a shout is dropped, so it
+reaches neither the shell nor the next card. Input from a pipe or a file is kept.
 
 Each hen wears her initial, the perches are numbered, and a star marks the leader. You can just
 watch, or type advice and press Enter: `Una 9`, `u9` or `Una down`. A heavy hen on one side lifts
@@ -120,6 +122,8 @@ but the seed's.
 - A hen's name and pigment have no bearing on the race.
 - On a terminal that lags, what's typed shows at the prompt, and Ctrl-C, Ctrl-\ and Ctrl-Z leave the
   shell as they found it. The typing relies on how Linux buffers a terminal's output.
+- Late typing reaches neither the next card nor the shell, which gets the terminal's modes back.
+  The shell's part takes over a minute, so it's in slow/late_typing.py, which is run by hand.
 - The washes show, mingle and leave most of the air clear. The wettest wash covers no hen or perch,
   and can't be mistaken for one.
 - In 256 colors, no more than a twentieth of a still is gray, with seeds 7 and 11.

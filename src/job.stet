@@ -1,6 +1,7 @@
 // Shares a terminal with the shell. Ctrl-C, Ctrl-\ and Ctrl-Z drop whatever the terminal hasn't
 // taken yet, even in the middle of a picture. So they're caught, and the terminal is tidied before
 // the shell gets it back.
+import exec
 import io
 import sockets
 import tasks
@@ -51,4 +52,12 @@ fn suspend() {
       _ = Terminal.set_input_mode(:normal)
     }
   })
+}
+
+// Whether the terminal is somebody else's for now, so that changing its mode would stop the
+// program.
+pub fn is_in_background() -> Bool {
+  Exec.open_stream("/dev/tty", :reads) is :ok(terminal)
+    and Exec.foreground(terminal) is :ok(group)
+    and group != Process.identity().process_group
 }

@@ -70,5 +70,5 @@ fn animate(edit show: Show, edit listener: Listener, support: ColorSupport) {
   }
 
   // This leaves time to see the sleepers before the results scroll the picture up.
-  _ = tasks.sleep(2s)
+  if tasks.sleep(2s) is :woke { listener.drop_typing() }
 }
