@@ -9,6 +9,7 @@ import termios
 import time
 
 BYTES_PER_SECOND = 200_000
+BACKSPACE = "\x7f"
 CTRL_C, CTRL_D, CTRL_Z, CTRL_BACKSLASH = "\x03", "\x04", "\x1a", "\x1c"
 
 # An escape that's cut short is abandoned at the next one, as on a real terminal.
@@ -106,6 +107,8 @@ class Terminal:
                 self.row, self.cells = 23, self.cells[1:] + [[" "] * 80]
         if character == "\r":
             self.column = 0
+        elif character == "\b":
+            self.column = max(min(self.column, 79) - 1, 0)
         elif character >= " ":
             self.column = min(self.column, 79) + 1
             self.cells[self.row][self.column - 1] = character
