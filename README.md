@@ -26,6 +26,8 @@ works, but a heavy bantam may hold on.
 A line can hold up to three shouts, with semicolons between them: `Una 9; Hetty 1` or `u9;h1;z5`.
 They're all made in the same frame, from left to right. If any part isn't understood, or there are
 more than three, the whole line does nothing. A sulking hen ignores only her own shout.
+At 80 columns, the live prompt has room to see and correct a line of 50 characters, coaching or not.
+A longer line is still heard, but may wrap out of sight.
 
 A shout isn't understood if a digit, or the word `down`, comes before its last word, whatever the
 capitals or punctuation. So `Una go to perch 9` is heard, but `Una 9, Hetty 1` does nothing.
@@ -122,6 +124,7 @@ but the seed's.
 - A hen's name and pigment have no bearing on the race.
 - On a terminal that lags, what's typed shows at the prompt, and Ctrl-C, Ctrl-\ and Ctrl-Z leave the
   shell as they found it. The typing relies on how Linux buffers a terminal's output.
+- A line of 50 characters fits at the live prompt, and can be corrected there.
 - Late typing reaches neither the next card nor the shell, which gets the terminal's modes back.
   The shell's part takes over a minute, so it's in slow/late_typing.py, which is run by hand.
 - The washes show, mingle and leave most of the air clear. The wettest wash covers no hen or perch,

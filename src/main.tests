@@ -209,7 +209,7 @@ test "a line typed during the animation reaches the hen" with scenarios {
     _ = tasks.sleep(200ms)
     lines = screen(process)
     expect lines[22].starts_with(` "Una! Perch 9!" yells the crowd`)
-    expect lines[23].trim() == `Shout "Quill 3" or "Hetty down", and press Enter:`
+    expect lines[23].trim() == `Shout "Quill 3" and Enter:`
 
     process.close_input()
     expect process.wait_for_exit(90s) == 0
@@ -617,7 +617,7 @@ test "live, a coach is heard, and then has to wait" with scenarios {
 
     _ = tasks.sleep(300ms)
     expect screen(process)[20].contains("can shout")
-    expect screen(process)[23].trim() == `Shout "3", "down" or "Zelda 3", and press Enter:`
+    expect screen(process)[23].trim() == `Shout "3" or "Zelda 3":`
     process.signal(:int)
     expect process.wait_for_exit(100ms) == 130
     expect not process.terminal_output().contains("Scorecard")

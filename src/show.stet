@@ -180,10 +180,20 @@ fn Show.example_shouts(self) -> Text {
   "\"{@race().flock[0].name} 3\" or \"{@race().flock[1].name} down\""
 }
 
-// What a prompt suggests.
+// A shout by name, at a hen who isn't being coached.
+fn Show.named_example(self) -> Text {
+  hen = if @coach is some(coach) { (coach.hen + 1) % hen_count } else { 0 }
+  "\"{@race().flock[hen].name} 3\""
+}
+
+// What a still's prompt suggests.
 pub fn Show.suggested_shouts(self) -> Text {
-  coach = @coach else return @example_shouts()
-  "\"3\", \"down\" or \"{@race().flock[(coach.hen + 1) % hen_count].name} 3\""
+  if @coach is none { @example_shouts() } else { "\"3\", \"down\" or {@named_example()}" }
+}
+
+// The same for the live prompt, which has less room.
+pub fn Show.brief_suggestion(self) -> Text {
+  if @coach is none { "{@named_example()} and Enter" } else { "\"3\" or {@named_example()}" }
 }
 
 // Runs on until there's a new line of commentary, or the show ends. A fling is seen through,

@@ -16,7 +16,7 @@ def pause_and_quit():
     assert terminal.seconds_left() in (59, 58), terminal.text()
 
     terminal.type("Una 9")
-    terminal.wait_for(lambda: terminal.line(23).endswith("and press Enter: Una 9"))
+    terminal.wait_for(lambda: terminal.line(23).endswith("and Enter: Una 9"))
     terminal.type("\n")
     terminal.wait_for(lambda: '"Una! Perch 9!"' in terminal.text())
     terminal.interrupt(CTRL_BACKSLASH)
@@ -58,7 +58,7 @@ def pause_and_background():
     terminal.type("fg\n")
     terminal.wait_for(lambda: terminal.line(23).startswith(" Shout") and terminal.seconds_left())
     terminal.type("Una 9")
-    terminal.wait_for(lambda: terminal.line(23).endswith("and press Enter: Una 9"))
+    terminal.wait_for(lambda: terminal.line(23).endswith("and Enter: Una 9"))
     terminal.close()
 
 
@@ -116,7 +116,7 @@ def type_slowly(color):
     for key in shout:
         terminal.type(key)
         terminal.wait(0.05)
-    terminal.wait_for(lambda: terminal.line(23).endswith(f"and press Enter: {shout}"))
+    terminal.wait_for(lambda: terminal.line(23).endswith(f"and Enter: {shout}"))
     terminal.close()
 
 
