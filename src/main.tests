@@ -420,6 +420,37 @@ test "live, the next frame answers a whole line, and none answers a part" with s
   })
 }
 
+// Each frame of a live evening with seed 7, which takes a line of the input after each.
+fn frames_with(input: Str) -> List<List<Text>> {
+  process = start_command("--seed 7 --color off", piped_input: input, has_terminal: true)
+  expect process.wait_for_exit(90s) == 0
+  var pane = tui.Pane.new(80, 24, 0), frames = List<List<Text>>()
+  for drawn in process.terminal_output().split_text("\u{1b}[?25l")[1..] {
+    _ = pane.push(drawn.bytes)
+    frames.push(pane.frame(0).text().lines().map(line => "{line.trim_end()}"))
+  }
+
+  frames
+}
+
+test "live, a fling happens on time, but is told after the answer has been up for a second"
+    with scenarios {
+  set_time_limit(120s)
+  with_tool(() => {
+    blank_lines = each(396, 397)
+    quiet = frames_with("")
+    frames = frames_with("\n".repeat(blank_lines) + "Hetty 9; Zelda 10\n")
+    expect quiet[398][22].contains(", and Vera is ")
+    for frame in frames[blank_lines + 1..].first_items(15) {
+      expect frame[22] == ` The hens look blank. Try "Quill 3" or "Hetty down".`
+    }
+
+    expect frames[blank_lines + 16][22].contains(", and Vera is ")
+    expect frames.map(frame => copy frame[..22]) == quiet.map(frame => copy frame[..22])
+    expect frames.last() is some(last) and last.has("Top Hen: Vera (seed 7)")
+  })
+}
+
 // The lines from the scorecard's first row on, with single spaces.
 fn scorecard_of(output: Str) -> List<Text> {
   (_, some(rest)) = output.cut_text("Scorecard\n") else panic("no scorecard was printed")
