@@ -124,6 +124,70 @@ test "only a fling, an answer or the verdict replaces a line that's been up for 
   }
 }
 
+fn Show.is_telling_a_fling(self, id: HenId) -> Bool {
+  line = @commentary().lower_ascii()
+  name = @race().flock[id].name.lower_ascii()
+  line.contains("{name} is flung") or line.contains("{name} is in the rafters")
+}
+
+// The crowd is heard, ignored and not understood, in bursts, so that some flings wait too long.
+test "an answer stays up for a second, and then a fling is told if she's still up there" {
+  set_time_limit(120s)
+  var told_late = 0, never_told = 0
+  for seed in u64(0)..12 {
+    var show = Show.new(seed), crowd = random.new(seed), untold = List<HenId>()
+    var answer = "", answer_frames = 15, frames_up = 1
+    while not show.race().is_over {
+      if crowd.chance(if show.race().frame / 150 % 2 == 0 { 0.02 } else { 0.15 }) {
+        show.shout("{show.race().flock[crowd.below(hen_count)].name} {crowd.between(1, 30)}")
+        (answer, answer_frames, frames_up) = ("{show.commentary()}", 0, 0)
+      }
+
+      said = "{show.commentary()}"
+      show.step()
+      if show.race().is_over { break }
+      flier = flock.ids.first_where(id => {
+        show.race().stances[id] is :flying(flight)
+          and flight.motion is :flung
+          and flight.elapsed == 0
+      })
+
+      never_told += untold.count(id => show.race().stances[id].place() is not :rafters(_))
+      untold.retain(id => show.race().stances[id].place() is :rafters(_))
+      told = flock.ids.first_where(id => show.is_telling_a_fling(id))
+      if answer_frames < 15 {
+        expect show.commentary() == answer
+        if flier is some(id) { untold.push(id) }
+      } else if flier is not none {
+        expect told == flier
+      } else if frames_up >= 15 and not untold.is_empty() {
+        expect told is some(id) and untold.has(id)
+        untold.retain(id => told != id)
+        told_late += 1
+      } else {
+        expect told is none or show.commentary() == said
+      }
+
+      is_new = show.commentary() != said or answer_frames >= 15 and flier is not none
+      frames_up = if is_new { 1 } else { frames_up + 1 }
+      answer_frames += 1
+    }
+
+    expect show.commentary().starts_with("Last light!")
+  }
+
+  expect told_late >= 10 and never_told >= 3
+}
+
+test "in stills, where the answer has been read already, a fling doesn't wait for it" {
+  var show = Show.new(7)
+  vera = 5
+  for _ in 0..11 { show.step_to_next_remark() }
+  show.shout("Hetty 10")
+  show.step_to_next_remark()
+  expect show.is_telling_a_fling(vera) and show.race().frame == 404
+}
+
 test "a time check waits while the crowd shouts, and is still true when it's said" {
   (first_shout, last_shout, expected) = each(
     (44, 44, "The big one tonight is Una"),
