@@ -56,6 +56,10 @@
   second. The word about the big one, the time checks and "Sundown!" wait their turn. One that's
   still waiting when the next is due, or at the verdict, isn't said. A time check that's over two
   seconds late says "Under half a minute" or "Under ten seconds".
+- Live, an answer stays up for a second, unless a later answer or the verdict replaces it. A fling
+  in that second happens on time, and is told afterwards if she's still on her way up or in the
+  rafters. It goes before a time check. If several are waiting, the latest is told first, and the
+  others a second apart. In stills a fling doesn't wait, since the answer is printed by itself.
 - Each number is by its own perch, and in front of any hen, but never over a star or a standing
   hen's initial. In a painting it's on a pale tag, with a contrast of at least 3 to 1.
 - In 256 colors, a tint that would come out gray or white takes the nearest color that isn't.

@@ -121,6 +121,8 @@ but the seed's.
 - The commentary never says that a hen is leading while she hasn't the star, or announces one leader
   twice running. Only a fling, an answer or the verdict replaces a line within a second. (That's
   proved of the commentator's own count of frames, but only tested of what's shown.)
+- Live, only a later answer or the verdict replaces an answer within a second. (That too is proved
+  only of the commentator's count.) A fling that had to wait is told if she's still up there.
 - A hen's name and pigment have no bearing on the race.
 - On a terminal that lags, what's typed shows at the prompt, and Ctrl-C, Ctrl-\ and Ctrl-Z leave the
   shell as they found it. The typing relies on how Linux buffers a terminal's output.

@@ -14,6 +14,9 @@ type Urgency = chatter | news | drama | bulletin
 
 type Remark { urgency: Urgency, wordings: List<Text> }
 
+// A fling that came while an answer was being read.
+type UntoldFling { hen: HenId, remark: Remark }
+
 // What's said by the clock, and the frame at which it's due.
 table TimeCheck | due: Int {
   big_one       | 3 * frames_per_second
@@ -26,6 +29,8 @@ pub type Commentator {
   pub readonly line: Text = "Good evening! Six hens, one hanging roost, and a minute of daylight.",
   urgency: Urgency = :bulletin,
   age: Int = 0,  // Frames since the first that showed the line.
+  is_answering: Bool = false,
+  untold_flings: List<UntoldFling> = [],
   waiting_check: TimeCheck? = none,
   said: Set<Text> = Set(),
   last_event: Event? = none,
@@ -39,7 +44,8 @@ pub type Commentator {
 pub fn Commentator.new(seed: u64) -> Commentator { Commentator { rng: random.stream(seed, 1) } }
 
 // Call this after each frame of the race. News that can't be told at once is dropped, so that the
-// line never lags behind the picture. A time check waits its turn, until the next one is due.
+// line never lags behind the picture. A time check waits its turn, until the next one is due. A
+// fling waits only for an answer, and only while she's on her way up or in the rafters.
 pub fn Commentator.watch(edit self, evening: Evening, event: Event?) {
   // Only a fling or the verdict replaces a line that has been up for under a second.
   claim @line == old @line
@@ -47,18 +53,33 @@ pub fn Commentator.watch(edit self, evening: Evening, event: Event?) {
     or event is some(:flung(_))
     or evening.race.is_over
 
+  // Only the verdict replaces an answer that has been up for under a second.
+  claim if old @is_answering and old @age + 1 < frames_per_second and not evening.race.is_over {
+    @line == old @line and @is_answering and @age == old @age + 1
+  }
+
   race = evening.race
   @age += 1
+  @untold_flings.retain(fling => race.stances[fling.hen].place() is :rafters(_))
   @waiting_check = TimeCheck.all.first_where(check => check.due == race.frame) else @waiting_check
   is_free = @age >= frames_per_second and event is not some(:flung(_))
   if race.is_over {
     @say(verdict(race), :bulletin)
+  } else if is_free and @untold_flings.pop() is some(fling) {
+    _ = @offer(fling.remark)
   } else if is_free and @waiting_check.take() is some(check) {
     @say(check.wording(race), :bulletin)
   }
 
   if event is some(happened) {
-    if @describe(evening, happened) is some(remark) { _ = @offer(remark) }
+    if @describe(evening, happened) is some(remark) {
+      if happened is :flung(hen) and @is_answering and @age < frames_per_second {
+        @untold_flings.push(UntoldFling { hen, remark })
+      } else {
+        _ = @offer(remark)
+      }
+    }
+
     if happened is not :flung(_) { @last_event = happened }
   }
 
@@ -67,16 +88,23 @@ pub fn Commentator.watch(edit self, evening: Evening, event: Event?) {
 
 // Interrupts whatever is being said, to answer a shout.
 pub fn Commentator.answer(edit self, take line: Text) {
+  claim @line == old line and @is_answering and @age == -1
+
   @say(line, :bulletin)
+  @is_answering = true
 
   // A shout comes between two frames, so the next is the first to show the answer.
   @age = -1
 }
 
+// The viewer has had time to read any answer, so a fling needn't wait for it.
+pub fn Commentator.finish_answering(edit self) { @is_answering = false }
+
 fn Commentator.say(edit self, take line: Text, urgency: Urgency) {
   @line = line
   @urgency = urgency
   @age = 0
+  @is_answering = false
   @announced_leader = none
 }
 

@@ -199,6 +199,8 @@ pub fn Show.brief_suggestion(self) -> Text {
 // Runs on until there's a new line of commentary, or the show ends. A fling is seen through,
 // unless there's more to say first.
 pub fn Show.step_to_next_remark(edit self) {
+  // Between stills, an answer is printed by itself.
+  @commentator.finish_answering()
   before = @commentator.line
   while @commentator.line == before and not @is_finished() { @step() }
   while @race().stances.any(stance => stance is :flying(flight) and flight.motion is :flung) {

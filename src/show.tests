@@ -110,10 +110,12 @@ test "only a fling, an answer or the verdict replaces a line that's been up for 
       stance is :flying(flight) and flight.motion is :flung and flight.elapsed == 0
     })
 
-    if is_fling or show.race().is_over != was_over {
+    if show.race().is_over != was_over {
       frames_up = 1
     } else if is_shouting {
       expect show.commentary() == answer
+      frames_up = 1
+    } else if is_fling and show.commentary() != said {
       frames_up = 1
     } else if show.commentary() != said {
       expect frames_up >= 15
@@ -207,6 +209,14 @@ test "a time check waits while the crowd shouts, and is still true when it's sai
   for _ in 0..15 {
     expect show.commentary().starts_with("The hens look blank.")
     show.step()
+  }
+
+  // Vera was flung during those shouts, and is still in the rafters.
+  if last_shout == 600 {
+    for _ in 0..15 {
+      expect show.is_telling_a_fling(5)
+      show.step()
+    }
   }
 
   expect show.commentary().starts_with(expected)
