@@ -72,10 +72,9 @@ whether a hen stays where she's called. REVIEWS.md lists the known bugs.
 - **The hens take turns.** Each goes first once in six frames. Until sundown, a standing hen who
   wants another perch or the straw takes off, unless that frame goes to a fling or to a hen whose
   turn comes before hers. Where she wants to go when nobody has called her is only tested.
-- **A fling never costs a hen a shout.** She keeps it from frame to frame until she takes off for
-  that place, is already there, or lands in the straw in a sulk. Until then she wants to go there
-  whenever she's on her feet, even in the rafters. That a later shout replaces only her own, and
-  what makes her sulk, are only tested.
+- **A fling never costs a hen a shout.** She keeps one that she has heard until she takes off for
+  that place, is already there, hears another, or lands in the straw in a sulk. Until then she wants
+  to go there whenever she's on her feet, even in the rafters. What makes her sulk is only tested.
 - **No two hens stand on the same perch.**
 - **Every race ends.** Each frame brings last light nearer, so no hen can hover or scuffle forever.
   How soon it comes is only tested.

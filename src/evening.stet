@@ -30,6 +30,15 @@ pub fn Evening.advise(edit self, advice: Advice) -> Bool uses nothing {
   // Advice that she ignores leaves no trace.
   claim result or identical(self, old self)
 
+  // She now has this shout to follow, and every other hen still has her own.
+  claim every hen in 0..hen_count {
+    if result and hen == advice.hen {
+      @minds.of[hen].advised == advice.target
+    } else {
+      @minds.of[hen].advised == (old @minds).of[hen].advised
+    }
+  }
+
   @minds.hear(@race, advice)
 }
 
