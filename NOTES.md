@@ -1,9 +1,7 @@
 # Notes
 
 ## Open questions
-- Should a coach be able to call several hens on one breath? The ticket for semicolons allows three
-  shouts in one frame "wherever I can shout today", but doesn't lift rule 13. So the rule stands: a
-  coach may type such a line, and only its first shout that a hen listens to is heard.
+None. The owner has settled the earlier ones as built, and their rules are below.
 
 ## Rules that must always hold
 1. The poles tip only as the weights and positions of the hens on them say.
@@ -26,7 +24,7 @@
 15. Nothing gives away par before last light, and points never decide who is Top Hen.
 16. A line without a semicolon is one shout, or else blank.
 17. A line with a part that isn't understood, or with more than three shouts, changes nothing in the
-    race.
+    race, though with `--step` its answer may shift the moment of the next still.
 18. The crowd is never said to yell a shout that wasn't heard.
 19. A fling never costs a hen a shout that she has heard and not yet set out on.
 20. Nothing that's typed at the terminal during a live evening that plays to its end reaches the
@@ -43,7 +41,7 @@
   for two or three seconds, unless she's called away. Nobody can fly there.
 - A hen who's in the rafters at last light can win. Any margin wins, however small. An exact tie is
   shared, even by six hens in the straw, who have no star but are all named in the verdict.
-- A hen may pass in front of another hen, or of a perch.
+- A hen may pass in front of another hen, or of a perch. A "hmf" may pass in front of another hen.
 - Only the watercolor goes dark. In ASCII, night shows in the sleeping hens and the commentary.
 - Nobody takes off after sundown. Last light comes once the hens and poles have settled.
 - The results give heights to one decimal. If hens of different rank would then look level, all six
@@ -68,17 +66,22 @@
   and stays for six seconds unless she's shoved or flung. A hen who's sulking, or on her way down to
   sulk, ignores it, and the commentary says so. It's too late after sundown.
 - A hen who's flung before she has set out follows her shout as soon as she's on her feet in the
-  rafters, unless a later one has replaced it or it's past sundown.
+  rafters, unless a later one has replaced it or it's past sundown. A hen who loses a scuffle
+  forgets any shout that she hadn't yet followed.
 - A line's shouts are made in one frame, from left to right. Blank parts are skipped, and a line of
   them is a blank line. A part that's only punctuation isn't blank, and isn't understood.
 - A line gets one answer. It lists the shouts if two or three are heard, even one that a later one
   replaced. Otherwise it's the answer to the one that was heard, or else to the first. After sundown
-  any line that isn't blank is too late, understood or not.
+  any line that isn't blank is too late, understood or not. A line after last light gets no answer.
+- Before a shout's last word, a digit may be of any script, and `down` is a word unless it touches
+  another letter. So `Una, before sundown, 9` is heard, and so is `Una downHetty 1`, as `Una 1`.
 - Without `--step`, stills read only a coach's picks. When the input ends, the evening runs on by
   itself, and no other starts.
+- A live evening takes every piped line as a shout, so piped picks for later evenings are for
+  stills.
 - With `--step`, a terminal shows the answer to a shout for two seconds before the next still. The
-  results wait for Enter too.
-- A window that's too small gets a cropped picture.
+  results wait for Enter too. Any answer, even a refusal, may shift the moment of the next still.
+- Live, a window that's too small gets a cropped picture. Stills need 80 columns.
 - Ctrl-C, Ctrl-\ and Ctrl-Z leave the shell its cursor, wrapping and usual colors. After Ctrl-Z,
   `fg` brings back the picture and the prompt, with `--step` too, and the evening goes on from where
   it stopped. A shout that was half typed has to be typed again. After `bg` it stays stopped, unless
@@ -95,8 +98,9 @@
   win from last light on. With a long seed, its title is cut to "TOP HEN".
 - A shout is bare if it's only a number or `down`, apart from capitals and punctuation.
 - A coach who's out of breath is told so even if the hen is sulking.
-- On a line of several shouts, any may be bare. The first that's heard takes the coach's breath, and
-  the answer says nothing of those after it. They still have to be understood.
+- A coach is heard once on a breath, however many shouts her line has. Any of them may be bare. The
+  first that's heard takes the breath, and the answer says nothing of those after it. They still
+  have to be understood.
 - Each evening starts with full breath.
 - Six hens who tie in the straw each earn the 15 points for the win.
 - A pick is only a name or its start, so `Dot!` asks again. A terminal then gets the last results

@@ -46,7 +46,8 @@ capitals or punctuation. So `Una go to perch 9` is heard, but `Una 9, Hetty 1` d
   score is her points less her par, so the big one is worth coaching too.
 
 A scorecard comes after the last evening, or sooner if the input ends. Ctrl-C leaves without one.
-Stills without `--step` read only the picks.
+Stills without `--step` read only the picks. A live evening takes piped lines as shouts, so piped
+picks for later evenings are for stills.
 
 ## What's proved
 The proofs cover any flock, any luck and any advice, but they don't rule out a crash. They leave out
@@ -144,8 +145,8 @@ but the seed's.
 In src/, `mobile` is the physics, `roost` and `flock` deal from the seed, `race` has the rules,
 `tactics` has the hens' ideas, and `evening` runs them together. `show` adds the `wash` and the
 `commentary`, `painting` or `sketch` draws it, and `live` animates it, in short `pieces`.
-`job` hands the terminal back to the shell. `coach` keeps the game's breath, points and par, and
-`card` and `scorecard` go before and after its evenings.
+`listener` reads the typing, and `job` hands the terminal back to the shell. `coach` keeps the
+game's breath, points and par, and `card` and `scorecard` go before and after its evenings.
 
 `levers` and `ending` never run. They define the law of levers and the measure of what's left of a
 race, for the claims to use. The longer proofs are in src/proofs/.

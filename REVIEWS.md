@@ -1,5 +1,9 @@
 # Reviews
 
+Of the findings below, only bug 6 is still open. Bugs 1 to 4 are fixed, and so are the missed
+semicolon and the typing that reached the shell. The owner has settled bug 5 and the other questions
+as built, and NOTES.md has those rules.
+
 ## 2027-01-06, at a09bbd1
 Tried: about 45 lines of shouts with `--step`, with and without `--coach` (the ticket's, blank
 parts, CR LF, huge numbers, bytes that aren't text); bad options; closed input; a full disk; and
