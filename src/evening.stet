@@ -60,6 +60,8 @@ pub fn Evening.advise_all(edit self, shouts: [Advice]) -> List<Advice> uses noth
     }
 
     invariant heard == (old self).heeded(shouts[..at])
+
+    // Only the shouts that were heard have left a trace.
     invariant identical(self, advised_in_turn(old self, heard))
 
     if @advise(shout) { heard.push(shout) }

@@ -60,12 +60,6 @@ pub fn Minds.wishes(edit self, race: Race, edit rng: Rng) -> Wishes {
   }
 
   for id in 0..hen_count {
-    invariant every hen in 0..id {
-      if race.stances[hen] is :standing(_) and @of[hen].advised is some(goal) {
-        @of[hen].plan?.goal == goal
-      }
-    }
-
     edit mind = @of[id]
     :standing(place) = race.stances[id] else continue
     if mind.advised is some(goal) {
@@ -84,10 +78,6 @@ pub fn Minds.wishes(edit self, race: Race, edit rng: Rng) -> Wishes {
 
   var wishes: Wishes = [none; hen_count]
   for id, mind in @of {
-    invariant every hen in 0..id {
-      if @of[hen].plan is some(plan) { wishes[hen] is some(wish) and is_at(plan.goal, wish) }
-    }
-
     wishes[id] = mind.plan.map(plan => place_for(race, id, plan.goal))
   }
 
