@@ -57,8 +57,9 @@ pub fn Listener.drop_typing(edit self) {
     @partial.clear()
   }
 
-  // In its usual mode, a terminal holds back a line until Enter.
   if job.is_in_background() { return }
+
+  // In its usual mode, a terminal holds back a line until Enter.
   :done(usual_mode) = Terminal.set_input_mode(:raw) else return
 
   // Ctrl-C is just another key in this mode, so keys that never stop mustn't keep it on.
