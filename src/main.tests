@@ -674,3 +674,103 @@ test "at a card too, a key or a signal leaves the terminal fit for the shell, wi
     process.signal(:kill)
   })
 }
+
+test "a hen who loses her scuffle forgets the shout that she heard on her way" with scenarios {
+  with_tool(() => {
+    output = stepped_with("Hetty 1", blank_lines: 25)
+    expect answers_in(output) == [`"Hetty! Perch 1!" yells the crowd, and Hetty cocks her head.`]
+    expect results_in(output) == results_in(stepped_with(""))
+    expect output.contains("1. Vera  175.0 cm  rafters")
+    expect output.contains("2. Hetty  80.5 cm  perch 2")
+  })
+}
+
+test "after last light, the prompt asks for no shout, and one gets no answer" with scenarios {
+  with_tool(() => {
+    output = stepped_with("u9;h1", blank_lines: 33)
+    prompts = output.lines().filter(line => line.starts_with(" Press Enter"))
+    expect prompts[33] == " Press Enter to go on."
+    expect answers_in(output).is_empty() and output == stepped_with("")
+  })
+}
+
+test "a shout can be spelled in several ways, but not as a question" with scenarios {
+  with_tool(() => {
+    for line in ["Una9", "Una 09", "Una, before sundown, 9"] {
+      expect stepped_with(line) == stepped_with("Una 9")
+    }
+
+    expect answers_in(stepped_with("Una 9?"))
+      == [`The hens look blank. Try "Quill 3" or "Hetty down".`]
+  })
+}
+
+test "a refusal shifts the next still, and so the moment of the next shout" with scenarios {
+  with_tool(() => {
+    expect stepped_with("Una 9; Hetty 10\nUna 9", blank_lines: 2)
+      .contains("Top Hen: Dot (seed 7)\n1. Dot    93.5 cm  perch 1")
+
+    tie = results_in(stepped_with("Una 9", blank_lines: 3))
+    expect tie.starts_with("Top Hen: Dot & Vera (seed 7)") and tie.count(" cm  rafters") == 2
+  })
+}
+
+test "a pick may have spaces and capitals, but no punctuation" with scenarios {
+  with_tool(() => {
+    output = run_command("--seed 7 --coach 1", input: "Dot!\n  dO  \n").stdout
+    expect output.count("That's not one of them.") == 1
+    expect scorecard_of(output) == ["7 Dot 5 0 26 26 0", "Total score: 0"]
+  })
+}
+
+test "a coach's line does just what its first shout does" with scenarios {
+  with_tool(() => {
+    output = run_command("--seed 7 --coach 1 --step", input: "Una\n1;9\n").stdout
+    expect output == run_command("--seed 7 --coach 1 --step", input: "Una\n1\n").stdout
+    expect scorecard_of(output) == ["7 Una 2 1 12 3 +9", "Total score: +9"]
+  })
+}
+
+// Quill is first in the row, and Vera is last.
+test "a coach's prompt names the next hen in the row, but a refusal always names the first two"
+    with scenarios {
+  with_tool(() => {
+    (pick, next) = each(("Vera", "Quill"), ("Quill", "Hetty"))
+    output = run_command("--seed 7 --coach 1 --step", input: "{pick}\ncluck\n").stdout
+    expect output.contains(
+      " Press Enter to go on, or first shout \"3\", \"down\" or \"{next} 3\".\n"
+    )
+    expect output.contains(`The hens look blank. Try "Quill 3" or "Hetty down".`)
+
+    process = start_command("--seed 7 --coach 1 --color off", has_terminal: true)
+    process.type_text("{pick}\n")
+    _ = tasks.sleep(200ms)
+    expect screen(process)[23].trim() == "Shout \"3\" or \"{next} 3\":"
+    process.signal(:kill)
+  })
+}
+
+test "a seed of ten digits cuts the banner's title, but only for a coach" with scenarios {
+  with_tool(() => {
+    (options, banner) = each(
+      ("--coach 1", "TOP HEN   seed 1000000000   1:00   Agnes 0 points   can shout"),
+      ("", "TOP HEN AT SUNDOWN   seed 1000000000   1:00"),
+    )
+
+    output = run_command("--seed 1000000000 {options}", input: "Agnes\n").stdout
+    expect output.lines().first_where(line => line.contains("TOP HEN")) is some(first)
+      and first.trim_chars("\"").trim() == banner
+  })
+}
+
+test "a dumb terminal gets stills with no escapes, and the card again after a wrong name"
+    with scenarios {
+  scenarios.run(main, autostart: false, settings: ["TERM=dumb"], () => {
+    process = start_command("--seed 7 --coach 1", has_terminal: true)
+    process.type_text("Mabel\nDot\n")
+    expect process.wait_for_exit(1s) == 0
+    output = process.terminal_output()
+    expect not output.contains("\u{1b}") and output.count(" Evening 1 of 1, seed 7") == 2
+    expect output.contains("Top Hen: Vera (seed 7)")
+  })
+}
