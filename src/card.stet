@@ -1,6 +1,7 @@
 // The card that introduces an evening's hens, so that a coach can pick one.
 import colors { ColorSupport }
 import ./frame
+import ./layout
 import ./show { Show }
 
 // The height of the big one, in rows of text.
@@ -11,8 +12,8 @@ const hen_rows = 4
 pub fn lines(opening: Show, support: ColorSupport, number: Int, count: Int) -> List<Text> {
   picture = frame.lines(opening, support)
   var card: List<Text> = [" Evening {number} of {count}, seed {opening.evening.seed}"]
-  card.extend(picture[show.rows - 1 - hen_rows..show.rows - 1])
-  card.push(picture[show.rows])
+  card.extend(picture[layout.rows - 1 - hen_rows..layout.rows - 1])
+  card.push(picture[layout.rows])
   for hen in opening.race().flock {
     card.push(" {hen.name.pad_end(5)}  {hen.weight_text()}  {hen.temperament.description}")
   }

@@ -22,7 +22,7 @@ test "the card's strip of the picture has the whole of every hen, and nothing of
   seed: u64,
 ) {
   opening = Show.new(seed)
-  top = 2 * (show.rows - 1 - hen_rows)
+  top = 2 * (layout.rows - 1 - hen_rows)
   for id, hen in opening.race().flock {
     figure = opening.figure(id)
     expect sprites.dots(hen.build, figure.pose, false).all(dot => figure.y + dot.dy >= top)
@@ -30,6 +30,6 @@ test "the card's strip of the picture has the whole of every hen, and nothing of
 
   // A painted number hangs up to three pixels under its perch.
   for perch in 0..mobile.perch_count {
-    expect show.pixel_row(opening.race().roost.mobile.height(perch)) + 3 < top
+    expect layout.pixel_row(opening.race().roost.mobile.height(perch)) + 3 < top
   }
 }

@@ -1,12 +1,13 @@
 // Puts a whole frame together as lines of text: the picture, the flock and the commentary.
 import colors { ColorSupport }
 import ./flock { HenId }
+import ./layout { coach_mark, columns }
 import ./paint { Cell, Depth, Rgb, rgb }
 import ./painting
-import ./show { Show, coach_mark, columns }
+import ./show { Show }
 import ./sketch
 
-pub const line_count = show.rows + 2
+pub const line_count = layout.rows + 2
 
 // Every line is full width, so it covers whatever was there before.
 pub fn lines(show: Show, support: ColorSupport) -> List<Text> uses nothing {

@@ -88,7 +88,7 @@ test "in the legend and the picture, the star is on the leader and nobody else" 
     }
 
     var stars = List<(Int, Int)>()
-    for row in 0..show.rows {
+    for row in 0..layout.rows {
       for column, glyph in glyphs[row] {
         if glyph.character == star { stars.push((column, 2 * row)) }
       }
@@ -110,7 +110,7 @@ test "the leader keeps her star when a hen flies past it" {
 
   var shown = Show.new(seed)
   for _ in 0..frame { shown.step() }
-  expect lines(shown, support)[..show.rows].join("").count(star) == 1
+  expect lines(shown, support)[..layout.rows].join("").count(star) == 1
 }
 
 fn is_just_above(shown: Show, id: HenId, x: Int, y: Int) -> Bool {
@@ -142,7 +142,7 @@ pub fn contrast(a: tui.Color, b: tui.Color) -> F64 {
 // The column and row of each place where the picture has this character, above the banner.
 fn places_of(glyphs: [List<Glyph>], character: Char) -> List<(Int, Int)> {
   var places = List<(Int, Int)>()
-  for row in 0..show.rows - 1 {
+  for row in 0..layout.rows - 1 {
     for column, glyph in glyphs[row] {
       if glyph.character == character { places.push((column, row)) }
     }
@@ -257,7 +257,7 @@ test "a perch that's sunk to the straw shows its number, and the initial of a he
 test "in 256 colors, no more than a twentieth of a still is gray" {
   var shown = Show.new(u64(each(7, 11)))
   while not shown.is_finished() {
-    pixels = screen(shown, :ansi256)[..show.rows - 1].flat_map(row => row).flat_map(glyph => {
+    pixels = screen(shown, :ansi256)[..layout.rows - 1].flat_map(row => row).flat_map(glyph => {
       paper = glyph.style.background
       [if glyph.character == '▀' { glyph.style.color } else { paper }, paper]
     })

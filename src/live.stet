@@ -5,6 +5,7 @@ import io
 import tasks
 import ./frame
 import ./job
+import ./layout
 import ./listener { Listener }
 import ./pieces
 import ./race { frames_per_second }
@@ -33,7 +34,7 @@ fn Window.clear_prompt(self) -> Text { "\u{1b}[{@frame_rows() + 1};1H\u{1b}[J" }
 
 // This leaves room for a line of 50 characters. The terminal can't correct one that has wrapped.
 fn Window.prompt(self, shown: Show) -> Text {
-  fits = @columns >= show.columns and @rows > frame.line_count
+  fits = @columns >= layout.columns and @rows > frame.line_count
   words = if fits { "Shout {shown.brief_suggestion()}" } else { "Needs 80x24" }
   "{@clear_prompt()} {words}: "
 }

@@ -2,10 +2,11 @@
 // kept pale, and then the roost and the hens cover them.
 import math { pi }
 import ./flock { HenId, Pigment }
+import ./layout { coach_mark, columns, floor_y, pixel_row, rows }
 import ./mobile { Perch, perch_count }
 import ./paint { Cell, Rgb, hue, rgb }
 import ./race { sundown }
-import ./show { Show, coach_mark, columns, floor_y, mark_cell, nightfall, pixel_row, rows }
+import ./show { Show, nightfall }
 import ./sprites { Dot }
 import ./wash { Stain }
 
@@ -144,7 +145,7 @@ fn Canvas.draw_roost(edit self, show: Show) {
   for at, rod in roost.rods {
     for x in rod.pivot_x - rod.left..=rod.pivot_x + rod.right {
       // A rod is a pixel thick, and is shared between the two pixels that it straddles.
-      top = show.rod_y(at, x) - 0.5
+      top = layout.rod_y(roost, at, x) - 0.5
       y = top.floor().to_int() else panic("a rod is in the henhouse")
       lower_share = top - top.floor()
       @blend(x, y, wood, min(1.4 * (1.0 - lower_share), 1.0))
@@ -166,7 +167,10 @@ fn Canvas.draw_number(edit self, show: Show, perch: Perch) {
   var row = min((pixel_row(show.race().roost.mobile.height(perch)) + 3) / 2, rows - 2)
 
   // It moves up out of the way of a hen's initial, and so doesn't seem to belong to her.
-  if show.hen_in_straw_at(x) is some(id) and initial_row(show, id) == row { row -= 1 }
+  if layout.hen_in_straw_at(show.race(), x) is some(id) and initial_row(show, id) == row {
+    row -= 1
+  }
+
   for y in 2 * row..2 * row + 2 { @blend(x, y, light(show).mix(white, 0.7)) }
   @write(x, row, "{perch + 1}", sepia)
 }
@@ -232,7 +236,7 @@ fn Canvas.draw_star(edit self, show: Show, id: HenId) {
 
 // It's white on a black tag, so it looks like neither a star nor a number.
 fn Canvas.draw_mark(edit self, show: Show, id: HenId) {
-  (column, row) = mark_cell(show.figure(id).x, initial_row(show, id), (x, y) => {
+  (column, row) = layout.mark_cell(show.figure(id).x, initial_row(show, id), (x, y) => {
     @letters[y * columns + x] is none
   })
 

@@ -5,6 +5,7 @@ import ./commentary { Commentator }
 import ./ending
 import ./evening { Evening }
 import ./flock { Flock, HenId, hen_count }
+import ./layout { pixel_row }
 import ./mobile { per_pixel }
 import ./race { Race, frames_per_second }
 import ./roost
@@ -12,16 +13,6 @@ import ./wash { Wash }
 
 // How long darkness takes to fall after last light.
 pub const nightfall = 6 * frames_per_second
-
-// The size of the picture in text. Each row is two pixels high.
-pub const columns = wash.width
-pub const rows = wash.height / 2
-
-// The row of pixels where the floor starts.
-pub const floor_y = wash.height - 2
-
-// What the coached hen wears, in every palette.
-pub const coach_mark = '@'
 
 pub type Pose = upright | wings_up | wings_down | upside_down | sulking | asleep
 
@@ -258,20 +249,6 @@ fn Show.pose(self, id: HenId) -> Pose {
   }
 }
 
-// Who is standing in the straw within a column of `x`. Only she can be in the way of a perch's
-// number: other standing hens, and all stars, are above it or a hen's width to the side.
-pub fn Show.hen_in_straw_at(self, x: Int) -> HenId? {
-  flock.ids.first_where(id => @race().stances[id] is :standing(:straw(at)) and (at - x).abs() <= 1)
-}
-
-// The row of pixels that's nearest to a height.
-pub fn pixel_row(height: Int) -> Int { floor_y - (height + per_pixel / 2).floor_div(per_pixel) }
-
-// How far down the picture the middle of a rod is at `x`, in pixels.
-pub fn Show.rod_y(self, rod_index: Size, x: Int) -> F64 {
-  F64(floor_y) + 0.5 - F64(@race().roost.rod_height(rod_index, x)) / F64(per_pixel)
-}
-
 // Whether to mark her as a leader.
 pub fn Show.is_starred(self, id: HenId) -> Bool {
   // At last light the star is on the true winners.
@@ -285,17 +262,6 @@ pub fn Show.is_starred(self, id: HenId) -> Bool {
 }
 
 pub fn Show.is_coached(self, id: HenId) -> Bool { @coach?.hen == id }
-
-// The column and row for the coach's mark, which belongs just before the initial at (x, row). If
-// that's taken, or she has flown out of the picture, it's the nearest free cell above the banner.
-pub fn mark_cell(x: Int, row: Int, is_free: fn(Int, Int) -> Bool) -> (Int, Int) {
-  cells = List.filled_by(columns * (rows - 1), at => (at % columns, at / columns))
-  nearest = cells
-    .filter(cell => is_free(cell.0, cell.1))
-    .min_by(cell => (cell.0 - x).pow(2) + (2 * (cell.1 - row)).pow(2))
-
-  nearest else panic("most of the picture is air")
-}
 
 // The seconds until sundown, as in "0:42".
 pub fn Show.clock(self) -> Text {

@@ -1,6 +1,7 @@
 import random
 import ./coach { holding }
 import ./evening { model_height, with_race }
+import ./layout { columns }
 import ./race { Stances, with_stances }
 
 // The same moment of the show, on other paper.

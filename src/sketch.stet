@@ -1,7 +1,8 @@
 // Draws the show in ASCII, for a pipe or a terminal that's too plain for watercolors.
 import ./flock { Build, Pigment }
+import ./layout { coach_mark, columns, pixel_row, rows }
 import ./mobile { Perch, perch_count }
-import ./show { Figure, Show, coach_mark, columns, mark_cell, pixel_row, rows }
+import ./show { Figure, Show }
 import ./wash
 
 type Mark { glyph: Char = ' ', pigment: Pigment? = none }
@@ -66,7 +67,8 @@ fn Sheet.draw_roost(edit self, show: Show) {
     pivot_y = pixel_row(roost.rod_height(at, rod.pivot_x))
     for row in (pivot_y - rod.cord) / 2 + 1..pivot_y / 2 { @write(rod.pivot_x, row, "|") }
     for x in rod.pivot_x - rod.left..=rod.pivot_x + rod.right {
-      third = (show.rod_y(at, x) * 1.5).floor().to_int() else panic("a rod is in the henhouse")
+      third =
+        (layout.rod_y(roost, at, x) * 1.5).floor().to_int() else panic("a rod is in the henhouse")
       @write(x, third.floor_div(3), ["~", "-", "_"][third.floor_mod(3)])
     }
   }
@@ -77,7 +79,7 @@ fn Sheet.draw_perch(edit self, show: Show, perch: Perch) {
   row = pixel_row(show.race().roost.mobile.height(perch)) / 2
 
   // It moves aside for a hen's initial.
-  if show.hen_in_straw_at(x) is some(id) and body_row(show.figure(id)) == row {
+  if layout.hen_in_straw_at(show.race(), x) is some(id) and body_row(show.figure(id)) == row {
     hers = show.figure(id).x
     x = hers + if x < hers { -2 } else { 2 }
   }
@@ -113,7 +115,7 @@ fn Sheet.draw_star(edit self, show: Show, id: flock.HenId) {
 // It covers no letter or star, and no part of a perch.
 fn Sheet.draw_mark(edit self, show: Show, id: flock.HenId) {
   figure = show.figure(id)
-  (column, row) = mark_cell(figure.x, body_row(figure), (x, y) => {
+  (column, row) = layout.mark_cell(figure.x, body_row(figure), (x, y) => {
     @marks[y * columns + x].glyph is not 'A'..='Z' | 'a'..='z' | '*' | '[' | '1'..='9' | ']'
   })
 
