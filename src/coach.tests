@@ -1,5 +1,7 @@
 import random
+import ./banner
 import ./flock { hen_count }
+import ./results
 import ./show { Show }
 
 pub fn hen_named(seed: u64, name: Str) -> HenId {
@@ -50,15 +52,15 @@ test "the score is her points less her par, whoever was shouted at" {
 fn points_seen(seed: u64) -> [Int; hen_count] {
   var shown = Show.new(seed), points = [0; hen_count]
   while not shown.is_finished() {
-    clock = shown.clock()
+    clock = banner.clock(shown)
     shown.step()
     for id in flock.ids {
-      if shown.clock() != clock and shown.is_starred(id) { points[id] += 1 }
+      if banner.clock(shown) != clock and shown.is_starred(id) { points[id] += 1 }
     }
   }
 
   for id, hen in shown.race().flock {
-    if shown.results()[0].contains(" {hen.name} ") { points[id] += 15 }
+    if results.lines(shown)[0].contains(" {hen.name} ") { points[id] += 15 }
   }
 
   points
@@ -132,7 +134,8 @@ test "a coach has breath for only the first shout on a line" {
   expect shout_at(edit shown, 0, line) == shout_at(edit single, 0, "9")
   expect shout_at(edit shown, 44, "Hetty 1; Zelda 5").contains("out of breath")
   while not shown.is_finished() { shown.step() }
-  expect shown.coach?.heard_at == [0] and shown.results() == played(7, none, [(0, "u9")]).results()
+  expect shown.coach?.heard_at == [0]
+    and results.lines(shown) == results.lines(played(7, none, [(0, "u9")]))
 }
 
 test "a typo spoils a coach's whole line, and a sulking hen leaves the breath for the next shout" {
@@ -181,30 +184,8 @@ test "however the coach shouts, the evening is the plain one that gets the shout
     expect coached.race().stances == plain.race().stances
   }
 
-  expect coached.results() == plain.results()
+  expect results.lines(coached) == results.lines(plain)
   expect outcome_of(coached).shouts == heard_at.size and heard_at.size > 10
   for at in 1..heard_at.size { expect heard_at[at] - heard_at[at - 1] >= 45 }
   expect outcome_of(coached).par == points_seen(seed)[hen]
-}
-
-test "the banner keeps up with her points, and says whether a shout would be heard" {
-  var shown = Show.new(7, hen_named(7, "Zelda"))
-  expect shown.banner() == " TOP HEN AT SUNDOWN   seed 7   1:00   Zelda 0 points   can shout "
-  shown.shout("5")
-  while not shown.race().is_over {
-    frame = shown.race().frame
-    breath = if frame < 45 {
-      "out of breath"
-    } else if frame < 900 {
-      "can shout"
-    } else {
-      "too late"
-    }
-
-    expect shown.banner().ends_with("   {breath} ")
-    if frame == 900 { expect shown.banner().contains("0:00   Zelda 17 points") }
-    shown.step()
-  }
-
-  expect shown.banner().ends_with("0:00   Zelda 32 points   too late ")
 }

@@ -12,6 +12,7 @@ import ./frame
 import ./job
 import ./listener { Listener }
 import ./live
+import ./results
 import ./scorecard
 import ./show { Show }
 
@@ -167,12 +168,12 @@ fn pick_hen(edit listener: Listener, hens: Flock, results: [Text], card_lines: [
 }
 
 fn coach_evenings(first_seed: u64, count: Evenings, support: ColorSupport, is_stepping: Bool) {
-  var listener = Listener.new(), outcomes = List<Outcome>(), results = List<Text>()
+  var listener = Listener.new(), outcomes = List<Outcome>(), last_results = List<Text>()
   while outcomes.size < count and not listener.is_spent() {
     seed = first_seed +% u64(outcomes.size)
     opening = Show.new(seed)
     card_lines = card.lines(opening, support, outcomes.size + 1, count)
-    hen = match pick_hen(edit listener, opening.race().flock, results, card_lines) {
+    hen = match pick_hen(edit listener, opening.race().flock, last_results, card_lines) {
       :hen(id) => id
       :input_ended => {
         print_lines([""])
@@ -185,9 +186,9 @@ fn coach_evenings(first_seed: u64, count: Evenings, support: ColorSupport, is_st
     var show = Show.new(seed, hen)
     if not play(edit show, edit listener, support, is_stepping) { return }
     outcome = show.outcome() else panic("a hen was coached")
-    results = show.results() + scorecard.report(outcome) + [""]
+    last_results = results.lines(show) + scorecard.report(outcome) + [""]
     outcomes.push(outcome)
-    print_lines(results)
+    print_lines(last_results)
   }
 
   print_lines(scorecard.lines(outcomes))
@@ -201,7 +202,7 @@ fn run(options: Options) {
   var show = Show.new(seed), listener = Listener.new()
 
   // A show that's interrupted has no winner, even after last light.
-  if play(edit show, edit listener, support, options.step) { print_lines(show.results()) }
+  if play(edit show, edit listener, support, options.step) { print_lines(results.lines(show)) }
 }
 
 fn main() -> u8 {

@@ -1,6 +1,7 @@
 // Paints the show in watercolor, at two pixels to a character. The washes go down first and are
 // kept pale, and then the roost and the hens cover them.
 import math { pi }
+import ./banner
 import ./flock { HenId, Pigment }
 import ./layout { coach_mark, columns, floor_y, pixel_row, rows }
 import ./mobile { Perch, perch_count }
@@ -37,7 +38,7 @@ pub fn draw(show: Show) -> List<Cell> {
   for perch in 0..perch_count { canvas.draw_number(show, perch) }
   for id in flock.ids.filter(id => show.is_starred(id)) { canvas.draw_star(show, id) }
   if show.coach is some(coach) { canvas.draw_mark(show, coach.hen) }
-  canvas.write(2, rows - 1, show.banner(), sepia.mix(white, darkness(show).round() * 0.7))
+  canvas.write(2, rows - 1, banner.text(show), sepia.mix(white, darkness(show).round() * 0.7))
   canvas.cells()
 }
 

@@ -6,7 +6,6 @@ import ./ending
 import ./evening { Evening }
 import ./flock { Flock, HenId, hen_count }
 import ./layout { pixel_row }
-import ./mobile { per_pixel }
 import ./race { Race, frames_per_second }
 import ./roost
 import ./wash { Wash }
@@ -262,69 +261,6 @@ pub fn Show.is_starred(self, id: HenId) -> Bool {
 }
 
 pub fn Show.is_coached(self, id: HenId) -> Bool { @coach?.hen == id }
-
-// The seconds until sundown, as in "0:42".
-pub fn Show.clock(self) -> Text {
-  seconds = max(race.sundown - @race().frame, 0).ceil_div(frames_per_second)
-  "{seconds / 60}:{(seconds % 60).zero_pad(2)}"
-}
-
-pub fn Show.banner(self) -> Text {
-  timing = "seed {@evening.seed}   {@clock()}"
-  coach = @coach else return " TOP HEN AT SUNDOWN   {timing} "
-  breath = if @race().frame >= race.sundown {
-    "too late"
-  } else if coach.has_breath(@race().frame) {
-    "can shout"
-  } else {
-    "out of breath"
-  }
-
-  // There's room for the whole title beside a seed of up to nine digits.
-  title = if @evening.seed < 1_000_000_000 { "TOP HEN AT SUNDOWN" } else { "TOP HEN" }
-  name = @race().flock[coach.hen].name
-  " {title}   {timing}   {name} {coach.points.with_noun("point", "points")}   {breath} "
-}
-
-// These heights as a column of centimeters, with the fewest decimals that tell them apart. A pixel
-// is 5 cm, so nine decimals are exact.
-fn in_centimeters(heights: [Int]) -> List<Text> {
-  for decimals in 1..=9 {
-    column = heights.map(height => {
-      (F64(height) * 5.0 / F64(per_pixel)).to_fixed(decimals).pad_start(4 + decimals)
-    })
-
-    if Set.of(column).size == Set.of(heights).size { return column }
-  }
-
-  panic("nine decimals tell any two heights apart")
-}
-
-// The final order, highest first.
-pub fn Show.results(self) -> List<Text> {
-  require @race().is_over
-
-  final = @race()
-  winners = final.leaders()
-  centimeters = in_centimeters(flock.ids.map(id => final.position(id).height))
-  var lines: List<Text> = ["Top Hen: {commentary.names(final, winners)} (seed {@evening.seed})"]
-  for id in flock.ids.sorted_by(id => -final.position(id).height) {
-    hen = final.flock[id]
-    rank = final.rank(id)
-    place = match final.stances[id].place() {
-      :straw(_) => "straw"
-      :perch(perch) => "perch {perch + 1}"
-      :rafters(_) => "rafters"
-    }
-
-    lines.push(
-      "{rank}. {hen.name.pad_end(5)} {centimeters[id]} cm  {place.pad_end(7)}  {hen.weight_text()}  "
-        + hen.temperament.description
-    )
-  }
-
-  lines
-}
 
 // How the coach did, if there was one.
 pub fn Show.outcome(self) -> Outcome? {

@@ -1,8 +1,10 @@
 import random
+import ./banner
 import ./coach { holding }
-import ./evening { model_height, with_race }
+import ./evening { with_race }
 import ./layout { columns }
 import ./race { Stances, with_stances }
+import ./results
 
 // The same moment of the show, on other paper.
 pub fn with_wash(show: Show, take paper: Wash) -> Show { Show { ..copy show, wash: paper } }
@@ -42,8 +44,9 @@ test "night finds every hen asleep where she stood at last light" {
   expect show.commentary().starts_with("Darkness.")
 
   winners = commentary.names(show.race(), show.race().leaders())
-  expect show.results()[0].starts_with("Top Hen: {winners} (")
-  expect show.results()[1].starts_with("1. {show.race().flock[show.race().leaders()[0]].name} ")
+  expect results.lines(show)[0].starts_with("Top Hen: {winners} (")
+  expect results.lines(show)[1]
+    .starts_with("1. {show.race().flock[show.race().leaders()[0]].name} ")
 }
 
 test "a hen stains the air that she flaps through" {
@@ -223,15 +226,6 @@ test "a time check waits while the crowd shouts, and is still true when it's sai
   expect show.commentary().starts_with(expected)
 }
 
-test "the clock counts down to sundown and stops" {
-  var show = Show.new(1)
-  expect show.clock() == "1:00"
-  for _ in 0..frames_per_second { show.step() }
-  expect show.clock() == "0:59"
-  while not show.is_finished() { show.step() }
-  expect show.clock() == "0:00"
-}
-
 test "the commentary answers each shout, until last light" {
   var show = Show.new(7)
   show.shout("  ")
@@ -269,7 +263,7 @@ test "a hen who's called and then flung doesn't cling to the rafters" {
   for _ in 0..11 { show.step_to_next_remark() }
   show.shout("Vera 5")
   while show.race().stances[vera] is :standing(_) { show.step() }
-  expect show.race().stances[vera].place() is :rafters(_) and show.clock() == "0:34"
+  expect show.race().stances[vera].place() is :rafters(_) and banner.clock(show) == "0:34"
   while show.race().stances[vera] is :flying(_) { show.step() }
   show.step()
   expect show.race().stances[vera].place() == :perch(4)
@@ -296,7 +290,7 @@ test "a line does what its shouts would do one by one, and its answer has just t
     expect together.race().stances == apart.race().stances
   }
 
-  expect together.results() == apart.results() and together.outcome() == apart.outcome()
+  expect results.lines(together) == results.lines(apart) and together.outcome() == apart.outcome()
 }
 
 // Gives each shout a line of its own, and returns the answer that one line of them all should get.
@@ -324,8 +318,8 @@ test "if the crowd keeps every hen in the straw, all six tie, and the lines stil
   }
 
   expect show.race().leaders().size == hen_count
-  expect show.results()[0].count(" & ") == hen_count - 1
-  expect show.results()[1..].all(line => line.starts_with("1. "))
+  expect results.lines(show)[0].count(" & ") == hen_count - 1
+  expect results.lines(show)[1..].all(line => line.starts_with("1. "))
   expect show.commentary().ends_with("Good night, all.")
 }
 
@@ -357,99 +351,9 @@ test "a star marks just the standing hens whom nobody stands above, unless they'
   expect stars > 700
 }
 
-test "the results of seed 7 are laid out in full" {
-  var show = Show.new(7)
-  while not show.race().is_over { show.step() }
-  expect show.results() == [
-    "Top Hen: Vera (seed 7)",
-    "1. Vera  175.0 cm  rafters  0.7kg  likes to sit by somebody large",
-    "2. Hetty  80.5 cm  perch 2  2.5kg  can't sit still",
-    "3. Zelda  76.8 cm  perch 1  1.7kg  chases whatever is highest",
-    "4. Una    59.2 cm  perch 8  4.1kg  waits for a heavy rival to land opposite",
-    "5. Quill   0.0 cm  straw    2.0kg  chases whatever is highest",
-    "5. Dot     0.0 cm  straw    0.9kg  goes straight for the leader",
-  ]
-}
-
-test "with seed 11, Mabel wins from the rafters" {
-  expect at_last_light(11).results()[1..4].map(line => "{line[..26]}")
-    == ["1. Mabel 175.0 cm  rafters", "2. Fern   78.8 cm  perch 6", "3. Kitty  58.2 cm  perch 3"]
-}
-
-test "the results of seed 2824 show why Olive won" {
-  expect at_last_light(2824).results()[1..].map(line => "{line[..18]}") == [
-    "1. Olive  81.81 cm",
-    "2. Hetty  81.79 cm",
-    "3. Pearl  81.39 cm",
-    "4. Ida    57.90 cm",
-    "5. Sybil  42.68 cm",
-    "6. Quill   0.00 cm",
-  ]
-}
-
 // This leaves out the washes, which take most of the time and have no bearing on the results.
 pub fn at_last_light(seed: u64) -> Show {
   var show = Show.new(seed)
   while not show.evening.race.is_over { _ = show.evening.step() }
   show
-}
-
-test "heights line up, and have the fewest decimals that tell the ranks apart" {
-  set_time_limit(120s)
-  var close_calls = 0
-  for seed in u64(0)..500 {
-    show = at_last_light(seed)
-    lines = show.results()[1..].map(line => "{line}")
-    ranks = Set.of(lines.map(line => "{line[..1]}")).size
-    printed = lines.map(line => "{line.words().list()[2]}")
-    expect Set.of(printed).size == ranks
-    expect Set.of(lines.map(line => line.find_bytes(" cm"))).size == 1
-
-    decimals = printed.map(height => height.cut('.').1?.size else 0)
-    expect decimals[0] >= 1 and decimals.all(count => count == decimals[0])
-    for fewer in 1..decimals[0] {
-      rounded = flock.ids.map(id => (5.0 * model_height(show.race(), id)).to_fixed(fewer))
-      expect Set.of(rounded).size < ranks
-      close_calls += 1
-    }
-  }
-
-  expect close_calls >= 3
-}
-
-// The first two differ at one decimal, but not at the two that the others need.
-expect in_centimeters([16_369_800_000, 16_370_200_000, 2_000_000_000, 2_002_000_000])
-  == [" 81.849", " 81.851", " 10.000", " 10.010"]
-
-type Height = Int where 0 <= it < roost.rafter_pixels * per_pixel
-
-test "the least margin shows in the results" (height: Height) {
-  expect in_centimeters([height, height + 1, height]) is [low, high, same]
-    and low != high
-    and low == same
-}
-
-test "the results give each hen's true rank, height, place and weight" (seed: u64) {
-  show = at_last_light(seed)
-  hens = show.race().flock
-  heights = flock.ids.map(id => model_height(show.race(), id))
-  ranks = heights.map(own => 1 + heights.count(other => other > own + 0.000001))
-  winners = flock.ids.filter(id => ranks[id] == 1).map(id => hens[id].name)
-  lines = show.results()
-  expect lines.size == 1 + hen_count
-  expect lines[0] == "Top Hen: {winners.join(" & ")} (seed {seed})"
-
-  for at, id in flock.ids.sorted_by(id => ranks[id]) {
-    words = lines[1 + at].words().list()
-    expect words[0] == "{ranks[id]}." and words[1] == hens[id].name and words[3] == "cm"
-    expect words[2].to_float() is some(shown) and (shown - 5.0 * heights[id]).abs() < 0.0501
-    place = match show.race().stances[id].place() {
-      :straw(_) => "straw"
-      :perch(perch) => "perch {perch + 1}"
-      :rafters(_) => "rafters"
-    }
-
-    weight = (F64(hens[id].weight) / 10.0).to_fixed(1)
-    expect words[4..].join(" ") == "{place} {weight}kg {hens[id].temperament.description}"
-  }
 }

@@ -1,4 +1,5 @@
 // Draws the show in ASCII, for a pipe or a terminal that's too plain for watercolors.
+import ./banner
 import ./flock { Build, Pigment }
 import ./layout { coach_mark, columns, pixel_row, rows }
 import ./mobile { Perch, perch_count }
@@ -27,7 +28,7 @@ pub fn draw(show: Show, has_color: Bool) -> List<Text> {
   sheet.draw_washes(show)
   sheet.write(0, 0, "#".repeat(columns))
   sheet.write(0, rows - 1, "\"".repeat(columns))
-  sheet.write(2, rows - 1, show.banner())
+  sheet.write(2, rows - 1, banner.text(show))
   sheet.draw_roost(show)
   for id in flock.ids { sheet.draw_hen(show, id) }
   for perch in 0..perch_count { sheet.draw_perch(show, perch) }
