@@ -12,6 +12,9 @@ const max_shouts_per_line = 3
 const letters = ascii_set_where(byte => byte is 'a'..='z')
 const punctuation = ascii_set(" \t,.!")
 
+// Two shouts that this flock understands, in quotes, to suggest to a viewer.
+pub fn examples(hens: Flock) -> Text { "\"{hens[0].name} 3\" or \"{hens[1].name} down\"" }
+
 // Whether there's nothing on the line but semicolons and blank space.
 pub fn is_blank(line: Str) -> Bool {
   claim result

@@ -8,6 +8,7 @@ import ./job
 import ./layout
 import ./listener { Listener }
 import ./pieces
+import ./prompt
 import ./race { frames_per_second }
 import ./show { Show }
 
@@ -32,11 +33,10 @@ fn Window.frame_rows(self) -> Size { (@rows - 1).clamp(0, frame.line_count) }
 // Goes to the row below the frame, and clears the screen from there down.
 fn Window.clear_prompt(self) -> Text { "\u{1b}[{@frame_rows() + 1};1H\u{1b}[J" }
 
-// This leaves room for a line of 50 characters. The terminal can't correct one that has wrapped.
 fn Window.prompt(self, shown: Show) -> Text {
   fits = @columns >= layout.columns and @rows > frame.line_count
-  words = if fits { "Shout {shown.brief_suggestion()}" } else { "Needs 80x24" }
-  "{@clear_prompt()} {words}: "
+  words = if fits { prompt.under_live_frame(shown) } else { "Needs 80x24:" }
+  "{@clear_prompt()} {words} "
 }
 
 // Returns false if a signal interrupted the show.

@@ -12,6 +12,7 @@ import ./frame
 import ./job
 import ./listener { Listener }
 import ./live
+import ./prompt
 import ./results
 import ./scorecard
 import ./show { Show }
@@ -58,8 +59,8 @@ fn is_in_window() -> Bool {
 }
 
 // A still and its prompt fill 24 rows, so in a window the viewer's Enter has to end the line.
-fn print_prompt(prompt: Str) {
-  io.write_stdout(prompt + if is_in_window() { " " } else { "\n" })
+fn print_prompt(words: Str) {
+  io.write_stdout(words + if is_in_window() { " " } else { "\n" })
 }
 
 // Prints one frame for each line of commentary, like the pages of a flip book.
@@ -79,16 +80,9 @@ fn print_stills(
 }
 
 fn wait_for_viewer(edit show: Show, edit listener: Listener) {
-  can_shout = not show.race().is_over
-  prompt = if can_shout {
-    " Press Enter to go on, or first shout {show.suggested_shouts()}."
-  } else {
-    " Press Enter to go on."
-  }
-
-  print_prompt(prompt)
+  print_prompt(" {prompt.under_still(show)}")
   line = listener.next_line() else return
-  if advice.is_blank(line) or not can_shout { return }
+  if advice.is_blank(line) or show.race().is_over { return }
   show.shout(line)
 
   // If the viewer typed ahead, the prompt's line hasn't been ended.

@@ -129,7 +129,7 @@ pub fn Show.shout(edit self, line: Str) uses nothing {
 fn Show.reply_to(edit self, line: Str) -> Text {
   if @race().frame >= race.sundown { return "Too late for advice. It's too dark to fly." }
   shouts = advice.parse_line(line, @race().flock, @coach?.hen)
-    else return "The hens look blank. Try {@example_shouts()}."
+    else return "The hens look blank. Try {advice.examples(@race().flock)}."
 
   heard = if edit @coach is some(coach) {
     if not coach.has_breath(@evening.race.frame) {
@@ -164,26 +164,6 @@ fn crowd_yells(heard: [Advice], hens: Flock) -> Text {
   })
 
   "\"{yells.join(" ")}\" yells the crowd, and heads turn."
-}
-
-fn Show.example_shouts(self) -> Text {
-  "\"{@race().flock[0].name} 3\" or \"{@race().flock[1].name} down\""
-}
-
-// A shout by name, at a hen who isn't being coached.
-fn Show.named_example(self) -> Text {
-  hen = if @coach is some(coach) { (coach.hen + 1) % hen_count } else { 0 }
-  "\"{@race().flock[hen].name} 3\""
-}
-
-// What a still's prompt suggests.
-pub fn Show.suggested_shouts(self) -> Text {
-  if @coach is none { @example_shouts() } else { "\"3\", \"down\" or {@named_example()}" }
-}
-
-// The same for the live prompt, which has less room.
-pub fn Show.brief_suggestion(self) -> Text {
-  if @coach is none { "{@named_example()} and Enter" } else { "\"3\" or {@named_example()}" }
 }
 
 // Runs on until there's a new line of commentary, or the show ends. A fling is seen through,
