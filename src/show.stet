@@ -1,14 +1,17 @@
 // Everything that a viewer sees: the evening, its washes, its commentary and the fall of night.
 import ./advice { Advice }
+import ./answer { Answer }
 import ./coach { Coach, Outcome }
 import ./commentary { Commentator }
 import ./ending
 import ./evening { Evening }
-import ./flock { Flock, HenId, hen_count }
+import ./flock { HenId, hen_count }
 import ./layout { pixel_row }
 import ./race { Race, frames_per_second }
 import ./roost
 import ./wash { Wash }
+
+part shouting
 
 // How long darkness takes to fall after last light.
 pub const nightfall = 6 * frames_per_second
@@ -83,87 +86,6 @@ pub fn Show.step(edit self) uses nothing {
     @turn(id)
     @stain(id)
   }
-}
-
-// The shouts that would be heard, if this line were typed now.
-spec fn Show.heard_in(self, line: Str) -> [Advice] {
-  frame = @evening.race.frame
-  if advice.is_blank(line) or frame >= race.sundown { return [] }
-  if @coach is some(own) and own.heard_at.any(heard => frame - heard < 45) { return [] }
-  shouts = advice.parse_line(line, @evening.race.flock, @coach?.hen) else return []
-  heeded = @evening.heeded(shouts)
-  if @coach is none { heeded } else { heeded.first_items(1) }
-}
-
-// Passes on a line that a viewer has typed. The commentary says how it went down.
-pub fn Show.shout(edit self, line: Str) uses nothing {
-  claim identical(@evening.race, old @evening.race)
-
-  // A shout that's heard does the same with or without a coach. Any other does nothing to the
-  // evening.
-  claim identical(@evening, evening.advised_in_turn(old @evening, (old self).heard_in(line)))
-
-  // A typo never leaves half a plan, or costs a breath.
-  claim if advice.readings(line.bytes.parts(';'), @evening.race.flock, (old @coach)?.hen)
-      .has(none) {
-    identical(@evening, old @evening) and identical(@coach, old @coach)
-  }
-
-  // The crowd yells just the shouts that are heard.
-  claim before crowd_yells(yelled, _) { yelled == (old self).heard_in(line) }
-
-  // A coach's line either leaves no trace, or is counted as one shout heard in this frame.
-  claim if old @coach is some(before) {
-    @coach is some(after)
-      and after.hen == before.hen
-      and after.points == before.points
-      and (after.heard_at == before.heard_at + [@evening.race.frame]
-        or after.heard_at == before.heard_at and identical(@evening, old @evening))
-  }
-
-  if advice.is_blank(line) or @race().is_over { return }
-  reply = @reply_to(line)
-  @commentator.answer(reply)
-}
-
-fn Show.reply_to(edit self, line: Str) -> Text {
-  if @race().frame >= race.sundown { return "Too late for advice. It's too dark to fly." }
-  shouts = advice.parse_line(line, @race().flock, @coach?.hen)
-    else return "The hens look blank. Try {advice.examples(@race().flock)}."
-
-  heard = if edit @coach is some(coach) {
-    if not coach.has_breath(@evening.race.frame) {
-      return "You're out of breath, and nobody hears the wheeze."
-    }
-
-    coach.advise(edit @evening, shouts)
-  } else {
-    @evening.advise_all(shouts)
-  }
-
-  hens = @race().flock
-  if heard.is_empty() {
-    return "{hens[shouts[0].hen].name} is sulking, and pretends not to hear."
-  }
-
-  crowd_yells(heard, hens)
-}
-
-fn crowd_yells(heard: [Advice], hens: Flock) -> Text {
-  if heard is [only] {
-    name = hens[only.hen].name
-    return match only.target {
-      :perch(perch) => "\"{name}! Perch {perch + 1}!\" yells the crowd, and {name} cocks her head."
-      :down => "\"{name}! Get down!\" yells the crowd, and {name} eyes the straw."
-    }
-  }
-
-  yells = heard.map(shout => match shout.target {
-    :perch(perch) => "{hens[shout.hen].name} {perch + 1}!"
-    :down => "{hens[shout.hen].name} down!"
-  })
-
-  "\"{yells.join(" ")}\" yells the crowd, and heads turn."
 }
 
 // Runs on until there's a new line of commentary, or the show ends. A fling is seen through,
