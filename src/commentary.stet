@@ -3,19 +3,23 @@ import random { Rng }
 import ./evening { Evening }
 import ./flock { HenId }
 import ./race { Event, Place, Race, frames_per_second, sundown }
+import ./ticker { Kind, Ticker }
 
-// A line stays up for this many frames before other news of the same weight can replace it.
-const reading_time = 2 * frames_per_second
+const greeting = "Good evening! Six hens, one hanging roost, and a minute of daylight."
+
+// A time check is worded as late once it has waited for more than this many frames.
+const lateness_allowed = 2 * frames_per_second
 
 // A hen has to hold the lead for this many frames before it's worth a mention.
 const settled_lead = 8
 
-type Urgency = chatter | news | drama | bulletin
+// How the show is being watched.
+pub type Viewing = live | stills
 
-type Remark { urgency: Urgency, wordings: List<Text> }
+type Remark { kind: Kind, wordings: List<Text> }
 
 // A fling that came while an answer was being read.
-type UntoldFling { hen: HenId, remark: Remark }
+type UntoldFling { hen: HenId, wordings: List<Text> }
 
 // What's said by the clock, and the frame at which it's due.
 table TimeCheck | due: Int {
@@ -26,10 +30,7 @@ table TimeCheck | due: Int {
 }
 
 pub type Commentator {
-  pub readonly line: Text = "Good evening! Six hens, one hanging roost, and a minute of daylight.",
-  urgency: Urgency = :bulletin,
-  age: Int = 0,  // Frames since the first that showed the line.
-  is_answering: Bool = false,
+  ticker: Ticker = Ticker { line: greeting, kind: :bulletin, frames_shown: 1 },
   untold_flings: List<UntoldFling> = [],
   waiting_check: TimeCheck? = none,
   said: Set<Text> = Set(),
@@ -43,90 +44,99 @@ pub type Commentator {
 
 pub fn Commentator.new(seed: u64) -> Commentator { Commentator { rng: random.stream(seed, 1) } }
 
+pub fn Commentator.line(self) -> Str { @ticker.line }
+
 // Call this after each frame of the race. News that can't be told at once is dropped, so that the
 // line never lags behind the picture. A time check waits its turn, until the next one is due. A
 // fling waits only for an answer, and only while she's on her way up or in the rafters.
 pub fn Commentator.watch(edit self, evening: Evening, event: Event?) {
+  spec before = old @ticker
+
   // Only a fling or the verdict replaces a line that has been up for under a second.
-  claim @line == old @line
-    or old @age + 1 >= frames_per_second
+  claim @ticker.line == before.line
+    or before.frames_shown >= frames_per_second
     or event is some(:flung(_))
     or evening.race.is_over
 
-  // Only the verdict replaces an answer that has been up for under a second.
-  claim if old @is_answering and old @age + 1 < frames_per_second and not evening.race.is_over {
-    @line == old @line and @is_answering and @age == old @age + 1
+  // Only the verdict replaces a live answer that has been up for under a second.
+  claim if before.kind is :live_answer
+      and before.frames_shown < frames_per_second
+      and not evening.race.is_over {
+    @ticker == Ticker { ..before, frames_shown: before.frames_shown + 1 }
   }
 
   race = evening.race
-  @age += 1
   @untold_flings.retain(fling => race.stances[fling.hen].place() is :rafters(_))
   @waiting_check = TimeCheck.all.first_where(check => check.due == race.frame) else @waiting_check
-  is_free = @age >= frames_per_second and event is not some(:flung(_))
   if race.is_over {
-    @say(verdict(race), :bulletin)
-  } else if is_free and @untold_flings.pop() is some(fling) {
-    _ = @offer(fling.remark)
-  } else if is_free and @waiting_check.take() is some(check) {
+    @say(verdict(race), :verdict)
+  } else if event is not some(:flung(_)) and @ticker.gives_way_to(:bulletin) {
+    @catch_up(race)
+  }
+
+  if event is some(happened) { @report(evening, happened) }
+  @follow_the_lead(race)
+  @ticker.frames_shown += 1
+}
+
+// Says one thing that has been waiting, if anything has.
+fn Commentator.catch_up(edit self, race: Race) {
+  proved require @ticker.gives_way_to(:bulletin)
+
+  if @untold_flings.pop() is some(fling) {
+    @say_one_of(fling.wordings, :bulletin)
+  } else if @waiting_check.take() is some(check) {
     @say(check.wording(race), :bulletin)
   }
+}
 
-  if event is some(happened) {
-    if @describe(evening, happened) is some(remark) {
-      if happened is :flung(hen) and @is_answering and @age < frames_per_second {
-        @untold_flings.push(UntoldFling { hen, remark })
-      } else {
-        _ = @offer(remark)
-      }
+// Of the events that come too soon to be told, only a fling is kept for later.
+fn Commentator.report(edit self, evening: Evening, event: Event) {
+  if @describe(evening, event) is some(news) {
+    is_told = @offer(news)
+    if not is_told and event is :flung(hen) {
+      @untold_flings.push(UntoldFling { hen, wordings: news.wordings })
     }
-
-    if happened is not :flung(_) { @last_event = happened }
   }
 
-  @follow_the_lead(race)
+  if event is not :flung(_) { @last_event = event }
 }
 
 // Interrupts whatever is being said, to answer a shout.
-pub fn Commentator.answer(edit self, take line: Text) {
-  claim @line == old line and @is_answering and @age == -1
+pub fn Commentator.answer(edit self, take line: Text, viewing: Viewing) {
+  claim @ticker.line == old line and @ticker.frames_shown == 0
+  claim (@ticker.kind is :live_answer) == (viewing is :live)
 
-  @say(line, :bulletin)
-  @is_answering = true
-
-  // A shout comes between two frames, so the next is the first to show the answer.
-  @age = -1
-}
-
-// The viewer has had time to read any answer, so a fling needn't wait for it.
-pub fn Commentator.finish_answering(edit self) { @is_answering = false }
-
-fn Commentator.say(edit self, take line: Text, urgency: Urgency) {
-  @line = line
-  @urgency = urgency
-  @age = 0
-  @is_answering = false
-  @announced_leader = none
+  @say(line, if viewing is :live { :live_answer } else { :printed_answer })
 }
 
 pub fn Commentator.say_good_night(edit self, race: Race) {
   name = if race.sole_leader() is some(id) { race.flock[id].name } else { "all" }
-  @say("Darkness. Every hen is asleep where she stood. Good night, {name}.", :bulletin)
+  @say("Darkness. Every hen is asleep where she stood. Good night, {name}.", :verdict)
 }
 
+// Returns false if it's too soon to replace the line that's up.
 fn Commentator.offer(edit self, remark: Remark) -> Bool {
-  is_more_urgent = Int(remark.urgency) > Int(@urgency)
-  wait = match remark.urgency {
-    :chatter => reading_time * 3 / 2
-    :news | :drama => if is_more_urgent { reading_time * 2 / 3 } else { reading_time }
-    :bulletin => 0
-  }
-
-  if @age < wait { return false }
-  fresh = remark.wordings.filter(wording => not @said.has(wording))
-  line = @rng.choice(fresh) else @rng.choice(remark.wordings) else panic("a remark has a wording")
-  @said.add(line)
-  @say(line, remark.urgency)
+  if not @ticker.gives_way_to(remark.kind) { return false }
+  @say_one_of(remark.wordings, remark.kind)
   true
+}
+
+// Prefers a wording that hasn't been used tonight.
+fn Commentator.say_one_of(edit self, wordings: [Text], kind: Kind) {
+  proved require @ticker.gives_way_to(kind)
+
+  fresh = wordings.filter(wording => not @said.has(wording))
+  line = @rng.choice(fresh) else @rng.choice(wordings) else panic("a remark has a wording")
+  @said.add(line)
+  @say(line, kind)
+}
+
+fn Commentator.say(edit self, take line: Text, kind: Kind) {
+  proved require @ticker.gives_way_to(kind)
+
+  @ticker = Ticker { line, kind }
+  @announced_leader = none
 }
 
 fn Commentator.follow_the_lead(edit self, race: Race) {
@@ -156,7 +166,7 @@ fn Commentator.follow_the_lead(edit self, race: Race) {
 
 fn TimeCheck.wording(self, race: Race) -> Text {
   // A noisy crowd can hold it up for as long as they like.
-  is_late = race.frame > @due + reading_time
+  is_late = race.frame > @due + lateness_allowed
   match self {
     :big_one => {
       big = race.flock.max_by(hen => hen.weight) else panic("there are six hens")
@@ -187,7 +197,7 @@ fn verdict(race: Race) -> Text {
 
 pub fn names(race: Race, ids: [HenId]) -> Text { ids.map(id => race.flock[id].name).join(" & ") }
 
-fn remark(urgency: Urgency, take wordings: List<Text>) -> Remark { Remark { urgency, wordings } }
+fn remark(kind: Kind, take wordings: List<Text>) -> Remark { Remark { kind, wordings } }
 
 fn Commentator.describe(self, evening: Evening, event: Event) -> Remark? {
   hens = evening.race.flock
@@ -222,7 +232,7 @@ fn Commentator.describe(self, evening: Evening, event: Event) -> Remark? {
 }
 
 fn Commentator.describe_fling(self, race: Race, flier: Str) -> Remark {
-  remark(:bulletin, match @last_event {
+  remark(:fling, match @last_event {
     some(:took_off(id, :perch(_), _)) => [
       "{race.flock[id].name} hops off, and {flier} is FLUNG INTO THE RAFTERS!",
       "Off gets {race.flock[id].name}, TWANG goes the pole, and {flier} is in the rafters!",

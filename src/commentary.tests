@@ -7,15 +7,15 @@ test "the commentary fits its line, reports each fling, and ends by naming the w
   while not evening.race.is_over {
     event = evening.step()
     commentator.watch(evening, event)
-    expect 0 < commentator.line.size <= 78
+    expect 0 < commentator.line().size <= 78
     if event is some(:flung(id)) {
-      expect commentator.line.contains(evening.race.flock[id].name)
-      expect commentator.line.lower_ascii().contains("rafters")
+      expect commentator.line().contains(evening.race.flock[id].name)
+      expect commentator.line().lower_ascii().contains("rafters")
     }
   }
 
   for id, hen in evening.race.flock {
-    expect commentator.line.contains(hen.name) == evening.race.leaders().has(id)
+    expect commentator.line().contains(hen.name) == evening.race.leaders().has(id)
   }
 }
 
@@ -25,7 +25,7 @@ test "there's plenty to say, and time to read it" {
   while not evening.race.is_over {
     event = evening.step()
     commentator.watch(evening, event)
-    lines.push(commentator.line)
+    lines.push(commentator.line())
   }
 
   lines.dedup()
@@ -37,11 +37,11 @@ test "a perch that the commentary names is the one that its hen is on or bound f
   while not evening.race.is_over {
     event = evening.step()
     commentator.watch(evening, event)
-    if commentator.age > 0 { continue }
-    for word in commentator.line.words() {
+    if commentator.ticker.frames_shown > 1 { continue }
+    for word in commentator.line().words() {
       number = word.trim_chars(punctuation).to_int() else continue
       expect flock.ids.any(id => {
-        commentator.line.contains(evening.race.flock[id].name)
+        commentator.line().contains(evening.race.flock[id].name)
           and Perch.of(number - 1) is some(perch)
           and evening.race.stances[id].place() == :perch(perch)
       })
@@ -69,9 +69,9 @@ test "the verdict says where the winner is, and she's the one who is wished good
     }
 
     commentator.watch(evening, none)
-    expect commentator.line == "Last light! {name} is Top Hen{ending}"
+    expect commentator.line() == "Last light! {name} is Top Hen{ending}"
     commentator.say_good_night(evening.race)
-    expect commentator.line.ends_with("Good night, {name}.")
+    expect commentator.line().ends_with("Good night, {name}.")
     verdicts.add(kind)
   }
 
@@ -101,7 +101,7 @@ fn broadcast(seed: u64) -> List<Beat> {
     starred = race.leaders().filter(id => race.position(id).height > 0)
     beats.push(Beat {
       frame: race.frame,
-      line: commentator.line,
+      line: commentator.line(),
       event,
       flock: race.flock,
       starred,

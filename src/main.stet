@@ -83,7 +83,7 @@ fn wait_for_viewer(edit show: Show, edit listener: Listener) {
   print_prompt(" {prompt.under_still(show)}")
   line = listener.next_line() else return
   if advice.is_blank(line) or show.race().is_over { return }
-  show.shout(line)
+  show.shout(line, :stills)
 
   // If the viewer typed ahead, the prompt's line hasn't been ended.
   print_lines(["", " {show.commentary()}"])

@@ -12,7 +12,7 @@ spec fn Show.heard_in(self, line: Str) -> [Advice] {
 }
 
 // Passes on a line that a viewer has typed. The commentary says how it went down.
-pub fn Show.shout(edit self, line: Str) uses nothing {
+pub fn Show.shout(edit self, line: Str, viewing: Viewing = :live) uses nothing {
   claim identical(@evening.race, old @evening.race)
 
   // A shout that's heard does the same with or without a coach. Any other does nothing to the
@@ -39,7 +39,7 @@ pub fn Show.shout(edit self, line: Str) uses nothing {
 
   if advice.is_blank(line) or @race().is_over { return }
   reply = @deliver(line)
-  @commentator.answer(reply.wording(@race().flock))
+  @commentator.answer(reply.wording(@race().flock), viewing)
 }
 
 // Gives the hens the shouts that they hear. If a coach is heard, that spends her breath.

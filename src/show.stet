@@ -2,7 +2,7 @@
 import ./advice { Advice }
 import ./answer { Answer }
 import ./coach { Coach, Outcome }
-import ./commentary { Commentator }
+import ./commentary { Commentator, Viewing }
 import ./ending
 import ./evening { Evening }
 import ./flock { HenId, hen_count }
@@ -48,7 +48,7 @@ pub fn Show.new(seed: u64, coached: HenId? = none) -> Show uses nothing {
 
 pub fn Show.race(self) -> read Race { @evening.race }
 
-pub fn Show.commentary(self) -> Str { @commentator.line }
+pub fn Show.commentary(self) -> Str { @commentator.line() }
 
 pub fn Show.is_finished(self) -> Bool { @night >= nightfall }
 
@@ -91,14 +91,12 @@ pub fn Show.step(edit self) uses nothing {
 // Runs on until there's a new line of commentary, or the show ends. A fling is seen through,
 // unless there's more to say first.
 pub fn Show.step_to_next_remark(edit self) {
-  // Between stills, an answer is printed by itself.
-  @commentator.finish_answering()
-  before = @commentator.line
-  while @commentator.line == before and not @is_finished() { @step() }
+  before = copy @commentary()
+  while @commentary() == before and not @is_finished() { @step() }
   while @race().stances.any(stance => stance is :flying(flight) and flight.motion is :flung) {
     var next = copy self
     next.step()
-    if next.commentator.line != @commentator.line { return }
+    if next.commentary() != @commentary() { return }
     self = next
   }
 }

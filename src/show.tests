@@ -187,7 +187,7 @@ test "in stills, where the answer has been read already, a fling doesn't wait fo
   var show = Show.new(7)
   vera = 5
   for _ in 0..11 { show.step_to_next_remark() }
-  show.shout("Hetty 10")
+  show.shout("Hetty 10", :stills)
   show.step_to_next_remark()
   expect show.is_telling_a_fling(vera) and show.race().frame == 404
 }
