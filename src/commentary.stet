@@ -1,14 +1,12 @@
 // The one-line race commentary. It has its own random numbers, so it can't affect the race.
 import random { Rng }
+import ./backlog { Backlog }
 import ./evening { Evening }
 import ./flock { HenId }
-import ./race { Event, Place, Race, frames_per_second, sundown }
+import ./race { Event, Place, Race, frames_per_second }
 import ./ticker { Kind, Ticker }
 
 const greeting = "Good evening! Six hens, one hanging roost, and a minute of daylight."
-
-// A time check is worded as late once it has waited for more than this many frames.
-const lateness_allowed = 2 * frames_per_second
 
 // A hen has to hold the lead for this many frames before it's worth a mention.
 const settled_lead = 8
@@ -18,21 +16,9 @@ pub type Viewing = live | stills
 
 type Remark { kind: Kind, wordings: List<Text> }
 
-// A fling that came while an answer was being read.
-type UntoldFling { hen: HenId, wordings: List<Text> }
-
-// What's said by the clock, and the frame at which it's due.
-table TimeCheck | due: Int {
-  big_one       | 3 * frames_per_second
-  half_minute   | sundown - 30 * frames_per_second
-  ten_seconds   | sundown - 10 * frames_per_second
-  sunset        | sundown
-}
-
 pub type Commentator {
   ticker: Ticker = Ticker { line: greeting, kind: :bulletin, frames_shown: 1 },
-  untold_flings: List<UntoldFling> = [],
-  waiting_check: TimeCheck? = none,
+  backlog: Backlog = Backlog.new(),
   said: Set<Text> = Set(),
   last_event: Event? = none,
   leader: HenId? = none,
@@ -47,8 +33,7 @@ pub fn Commentator.new(seed: u64) -> Commentator { Commentator { rng: random.str
 pub fn Commentator.line(self) -> Str { @ticker.line }
 
 // Call this after each frame of the race. News that can't be told at once is dropped, so that the
-// line never lags behind the picture. A time check waits its turn, until the next one is due. A
-// fling waits only for an answer, and only while she's on her way up or in the rafters.
+// line never lags behind the picture. Only a fling or a time check can wait, in the backlog.
 pub fn Commentator.watch(edit self, evening: Evening, event: Event?) {
   spec before = old @ticker
 
@@ -66,8 +51,7 @@ pub fn Commentator.watch(edit self, evening: Evening, event: Event?) {
   }
 
   race = evening.race
-  @untold_flings.retain(fling => race.stances[fling.hen].place() is :rafters(_))
-  @waiting_check = TimeCheck.all.first_where(check => check.due == race.frame) else @waiting_check
+  @backlog.update(race)
   if race.is_over {
     @say(verdict(race), :verdict)
   } else if event is not some(:flung(_)) and @ticker.gives_way_to(:bulletin) {
@@ -83,10 +67,10 @@ pub fn Commentator.watch(edit self, evening: Evening, event: Event?) {
 fn Commentator.catch_up(edit self, race: Race) {
   proved require @ticker.gives_way_to(:bulletin)
 
-  if @untold_flings.pop() is some(fling) {
-    @say_one_of(fling.wordings, :bulletin)
-  } else if @waiting_check.take() is some(check) {
-    @say(check.wording(race), :bulletin)
+  match @backlog.pop(race) {
+    some(:fling(wordings)) => @say_one_of(wordings, :bulletin)
+    some(:time_check(line)) => @say(line, :bulletin)
+    none => {}
   }
 }
 
@@ -94,9 +78,7 @@ fn Commentator.catch_up(edit self, race: Race) {
 fn Commentator.report(edit self, evening: Evening, event: Event) {
   if @describe(evening, event) is some(news) {
     is_told = @offer(news)
-    if not is_told and event is :flung(hen) {
-      @untold_flings.push(UntoldFling { hen, wordings: news.wordings })
-    }
+    if not is_told and event is :flung(hen) { @backlog.add_fling(hen, news.wordings) }
   }
 
   if event is not :flung(_) { @last_event = event }
@@ -162,26 +144,6 @@ fn Commentator.follow_the_lead(edit self, race: Race) {
   ]))
 
   if @is_lead_reported { @announced_leader = id }
-}
-
-fn TimeCheck.wording(self, race: Race) -> Text {
-  // A noisy crowd can hold it up for as long as they like.
-  is_late = race.frame > @due + lateness_allowed
-  match self {
-    :big_one => {
-      big = race.flock.max_by(hen => hen.weight) else panic("there are six hens")
-      "The big one tonight is {big.name}, at {big.weight_text()}. Watch where she sits."
-    }
-    :half_minute => {
-      left = if is_late { "Under half a minute" } else { "Half a minute" }
-      "{left} left, and the shadows are lengthening."
-    }
-    :ten_seconds => {
-      left = if is_late { "Under ten seconds" } else { "Ten seconds" }
-      "{left} of sun! It's now or never, ladies."
-    }
-    :sunset => "Sundown! It's too dark to take off. Let the poles settle..."
-  }
 }
 
 fn verdict(race: Race) -> Text {

@@ -1,4 +1,5 @@
 import ./mobile { Perch }
+import ./race { sundown }
 
 test "the commentary fits its line, reports each fling, and ends by naming the winners" (
   seed: u64,
