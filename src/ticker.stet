@@ -29,7 +29,7 @@ table frames_to_wait(next: Kind, up: Kind) -> Int {
   :chatter                                    | _                 => reading_time * 3 / 2
 }
 
-pub data Ticker { line: Text, kind: Kind, frames_shown: Int = 0 }
+pub data Ticker { line: Text, kind: Kind, frames_shown: Size = 0 }
 
 pub fn Ticker.gives_way_to(self, next: Kind) -> Bool {
   @frames_shown >= frames_to_wait(next, @kind)
