@@ -3,6 +3,7 @@
 import colors { ColorSupport }
 import io
 import tasks
+import ./escapes
 import ./frame
 import ./job
 import ./layout
@@ -14,11 +15,10 @@ import ./show { Show }
 
 const frame_time = 1s / frames_per_second
 
-// Hides the cursor and turns off wrapping. The last part asks the terminal not to show the frame
-// until it's whole.
-const begin_frame = "\u{1b}[?25l\u{1b}[?7l\u{1b}[?2026h"
-const restore_modes = "\u{1b}[0m\u{1b}[?2026l\u{1b}[?7h\u{1b}[?25h"
-const clear_screen = "\u{1b}[2J"
+const begin_frame = "{escapes.hide_cursor}{escapes.wrapping_off}{escapes.begin_update}"
+
+const restore_modes =
+  "{escapes.reset_colors}{escapes.end_update}{escapes.wrapping_on}{escapes.show_cursor}"
 
 type Window { columns: Int, rows: Int }
 
@@ -31,7 +31,7 @@ fn window() -> Window {
 fn Window.frame_rows(self) -> Size { (@rows - 1).clamp(0, frame.line_count) }
 
 // Goes to the row below the frame, and clears the screen from there down.
-fn Window.clear_prompt(self) -> Text { "\u{1b}[{@frame_rows() + 1};1H\u{1b}[J" }
+fn Window.clear_prompt(self) -> Text { escapes.go_to(@frame_rows(), 0) + escapes.clear_below }
 
 fn Window.prompt(self, shown: Show) -> Text {
   fits = @columns >= layout.columns and @rows > frame.line_count
@@ -52,7 +52,10 @@ fn animate(edit show: Show, edit listener: Listener, support: ColorSupport) {
   var last_window: Window? = none, due = Clock.monotonic()
   loop {
     current = window()
-    if current != last_window { io.write_stdout("{clear_screen}{current.prompt(show)}") }
+    if current != last_window {
+      io.write_stdout("{escapes.clear_screen}{current.prompt(show)}")
+    }
+
     last_window = current
     lines = frame.lines(show, support)
     io.write_stdout(begin_frame)

@@ -7,6 +7,7 @@ import terminal
 import ./advice
 import ./card
 import ./coach { Outcome }
+import ./escapes
 import ./flock { Flock, HenId }
 import ./frame
 import ./job
@@ -106,7 +107,7 @@ fn play(
     true
   } else if is_stepping {
     // A still that's cut short would leave its colors on.
-    job.run(() => "\u{1b}[0m", () => print_stills(edit show, edit listener, support, true))
+    job.run(() => escapes.reset_colors, () => print_stills(edit show, edit listener, support, true))
   } else {
     live.play(edit show, edit listener, support)
   }
@@ -114,9 +115,9 @@ fn play(
 
 // A narrow window crops the card, as it does the race.
 fn print_card(lines: [Text]) {
-  if can_animate() { io.write_stdout("\u{1b}[?7l") }
+  if can_animate() { io.write_stdout(escapes.wrapping_off) }
   print_lines(lines)
-  if can_animate() { io.write_stdout("\u{1b}[?7h") }
+  if can_animate() { io.write_stdout(escapes.wrapping_on) }
 }
 
 // Asks until a line names a hen, or there are no more lines. Each try scrolls a terminal, so that
@@ -147,7 +148,7 @@ fn pick_hen(edit listener: Listener, hens: Flock, results: [Text], card_lines: [
   } else {
     var is_resumed = false
     was_seen_through = job.run(
-      () => "\u{1b}[0m\u{1b}[?7h\r\u{1b}[K",
+      () => "{escapes.reset_colors}{escapes.wrapping_on}{escapes.clear_line}",
       () => {
         if picked is not none { return }
         print_card(if replace(edit is_resumed, true) { whole_screen[..] } else { card_lines })

@@ -1,4 +1,5 @@
 // Colors, how pigments mix, and how to ask a terminal for them.
+import ./escapes
 import ./flock { Pigment }
 
 // Each channel runs from 0 to 1.
@@ -115,7 +116,7 @@ pub fn encode(cells: [Cell], depth: Depth) -> Text {
     line.push_char(cell.glyph)
   }
 
-  line + "\u{1b}[0m"
+  line + escapes.reset_colors
 }
 
 expect rgb(0xff8700).code(:full) == "2;255;135;0"

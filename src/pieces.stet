@@ -1,13 +1,13 @@
 // Cuts a frame into short writes, each of which puts the cursor back where it found it. A terminal
 // echoes a key wherever the cursor is, and one that lags is nearly always partway through a frame.
+import ./escapes { go_to, reset_colors }
 
 // Linux makes room for a terminal's output in blocks of this size. So it takes a write that's no
 // longer either whole or not at all, and an echo can only come between two of them.
 const max_size = 256
 
-const reset = "\u{1b}[0m"
-const start = "\u{1b}7"  // Saves the cursor.
-const end = "{reset}\u{1b}8"
+const start = escapes.save_cursor
+const end = "{reset_colors}{escapes.restore_cursor}"
 
 // The lines go at the top of the screen. Their only escapes are colors, and they leave none set.
 pub fn cut(lines: [Text]) -> List<Text> {
@@ -21,7 +21,7 @@ pub fn cut(lines: [Text]) -> List<Text> {
       text_start = if at == 0 { 0 } else { 1 + (part.find('m') else panic("a color ends in m")) }
       escape = if at == 0 { "" } else { "\u{1b}{part[..text_start]}" }
       unsent.add(escape)
-      if escape == reset {
+      if escape == reset_colors {
         (ink, paper) = ("", "")
       } else if escape.starts_with("\u{1b}[48;") {
         paper = escape
@@ -47,5 +47,3 @@ pub fn cut(lines: [Text]) -> List<Text> {
   pieces.push(piece + end)
   pieces
 }
-
-fn go_to(row: Int, column: Int) -> Text { "\u{1b}[{row + 1};{column + 1}H" }

@@ -1,5 +1,6 @@
 // Draws the show in ASCII, for a pipe or a terminal that's too plain for watercolors.
 import ./banner
+import ./escapes
 import ./flock { Build, Pigment }
 import ./layout { coach_mark, columns, pixel_row, rows }
 import ./mobile { Perch, perch_count }
@@ -20,7 +21,7 @@ table ansi_color(pigment: Pigment) -> Int {
 
 // Colors the text with the nearest of a terminal's basic colors.
 pub fn tinted(text: Str, pigment: Pigment) -> Text {
-  "\u{1b}[{ansi_color(pigment)}m{text}\u{1b}[0m"
+  "\u{1b}[{ansi_color(pigment)}m{text}{escapes.reset_colors}"
 }
 
 pub fn draw(show: Show, has_color: Bool) -> List<Text> {
