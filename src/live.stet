@@ -1,6 +1,5 @@
 // Plays the show on a terminal, by printing each frame's lines over the last. The terminal stays in
 // its usual line mode, and the cursor waits below the frame, where the viewer can type advice.
-import colors { ColorSupport }
 import io
 import tasks
 import ./escapes
@@ -11,6 +10,7 @@ import ./listener { Listener }
 import ./pieces
 import ./prompt
 import ./race { frames_per_second }
+import ./screen { Screen }
 import ./show { Show }
 
 const frame_time = 1s / frames_per_second
@@ -40,15 +40,15 @@ fn Window.prompt(self, shown: Show) -> Text {
 }
 
 // Returns false if a signal interrupted the show.
-pub fn play(edit show: Show, edit listener: Listener, support: ColorSupport) -> Bool {
+pub fn play(edit show: Show, edit listener: Listener, screen: Screen) -> Bool {
   // A frame that's cut short would leave the cursor hidden and the colors on.
   job.run(
     () => "{restore_modes}{window().clear_prompt()}",
-    () => animate(edit show, edit listener, support),
+    () => animate(edit show, edit listener, screen),
   )
 }
 
-fn animate(edit show: Show, edit listener: Listener, support: ColorSupport) {
+fn animate(edit show: Show, edit listener: Listener, screen: Screen) {
   var last_window: Window? = none, due = Clock.monotonic()
   loop {
     current = window()
@@ -57,7 +57,7 @@ fn animate(edit show: Show, edit listener: Listener, support: ColorSupport) {
     }
 
     last_window = current
-    lines = frame.lines(show, support)
+    lines = frame.lines(show, screen.colors)
     io.write_stdout(begin_frame)
     for piece in pieces.cut(lines.last_items(current.frame_rows())) { io.write_stdout(piece) }
     io.write_stdout(restore_modes)

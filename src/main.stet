@@ -1,21 +1,19 @@
-// The command line. A terminal gets the animation, and anything else gets stills.
+// The command line.
 import cli
 import colors { ColorSupport }
 import io
-import tasks
 import terminal
 import ./advice
 import ./card
 import ./coach { Outcome }
 import ./escapes
 import ./flock { Flock, HenId }
-import ./frame
 import ./job
 import ./listener { Listener }
-import ./live
-import ./prompt
+import ./playback
 import ./results
 import ./scorecard
+import ./screen { Screen, print_lines }
 import ./show { Show }
 
 // Six watercolor hens race to be highest on a hanging roost when the sun goes down.
@@ -53,83 +51,21 @@ fn color_support(color: Color) -> ColorSupport {
   }
 }
 
-fn print_lines(lines: [Text]) { io.write_stdout(lines.join("\n") + "\n") }
-
-fn is_in_window() -> Bool {
-  Terminal.is_terminal(:input) and Terminal.is_terminal(:output)
-}
-
-// A still and its prompt fill 24 rows, so in a window the viewer's Enter has to end the line.
-fn print_prompt(words: Str) {
-  io.write_stdout(words + if is_in_window() { " " } else { "\n" })
-}
-
-// Prints one frame for each line of commentary, like the pages of a flip book.
-fn print_stills(
-  edit show: Show,
-  edit listener: Listener,
-  support: ColorSupport,
-  is_stepping: Bool,
-) {
-  loop {
-    print_lines(frame.lines(show, support))
-    if is_stepping { wait_for_viewer(edit show, edit listener) }
-    print_lines([""])
-    if show.is_finished() or tasks.is_canceled() { return }
-    show.step_to_next_remark()
-  }
-}
-
-fn wait_for_viewer(edit show: Show, edit listener: Listener) {
-  print_prompt(" {prompt.under_still(show)}")
-  line = listener.next_line() else return
-  if advice.is_blank(line) or show.race().is_over { return }
-  show.shout(line, :stills)
-
-  // If the viewer typed ahead, the prompt's line hasn't been ended.
-  print_lines(["", " {show.commentary()}"])
-
-  // The next still will scroll the answer away.
-  if is_in_window() { _ = tasks.sleep(2s) }
-}
-
-fn can_animate() -> Bool { Terminal.is_terminal(:output) and Env.get("TERM") != "dumb" }
-
-// Plays one evening, and returns false if a signal interrupted it.
-fn play(
-  edit show: Show,
-  edit listener: Listener,
-  support: ColorSupport,
-  is_stepping: Bool,
-) -> Bool {
-  if not can_animate() {
-    print_stills(edit show, edit listener, support, is_stepping)
-    true
-  } else if is_stepping {
-    // A still that's cut short would leave its colors on.
-    job.run(() => escapes.reset_colors, () => print_stills(edit show, edit listener, support, true))
-  } else {
-    live.play(edit show, edit listener, support)
-  }
-}
-
-// A narrow window crops the card, as it does the race.
-fn print_card(lines: [Text]) {
-  if can_animate() { io.write_stdout(escapes.wrapping_off) }
-  print_lines(lines)
-  if can_animate() { io.write_stdout(escapes.wrapping_on) }
-}
-
 // Asks until a line names a hen, or there are no more lines. Each try scrolls a terminal, so that
 // gets the `whole_screen` again.
-fn ask_for_hen(edit listener: Listener, hens: Flock, whole_screen: [Text]) -> HenId? {
+fn ask_for_hen(
+  edit listener: Listener,
+  screen: Screen,
+  hens: Flock,
+  whole_screen: [Text],
+) -> HenId? {
   question = "Which hen will you coach? Type her name:"
-  print_prompt(" {question}")
+  screen.print_prompt(question)
   loop {
     line = try listener.next_line()
     if advice.hen_called(line, hens) is some(hen) { return hen }
-    if Terminal.is_terminal(:output) { print_card(whole_screen) }
-    print_prompt(" That's not one of them. {question}")
+    if screen.scrolls() { screen.print_cropped(whole_screen) }
+    screen.print_prompt("That's not one of them. {question}")
   }
 }
 
@@ -137,22 +73,30 @@ type Pick = hen(HenId) | input_ended | interrupted
 
 // Shows a card under the last evening's `results`, which have just been printed, and waits for a
 // pick.
-fn pick_hen(edit listener: Listener, hens: Flock, results: [Text], card_lines: [Text]) -> Pick {
+fn pick_hen(
+  edit listener: Listener,
+  screen: Screen,
+  hens: Flock,
+  results: [Text],
+  card_lines: [Text],
+) -> Pick {
   var whole_screen: List<Text> = [""]
   whole_screen.extend(results)
   whole_screen.extend(card_lines)
   var picked: HenId? = none
-  if not can_animate() {
-    print_card(card_lines)
-    picked = ask_for_hen(edit listener, hens, whole_screen)
+  if not screen.takes_escapes() {
+    screen.print_cropped(card_lines)
+    picked = ask_for_hen(edit listener, screen, hens, whole_screen)
   } else {
     var is_resumed = false
     was_seen_through = job.run(
       () => "{escapes.reset_colors}{escapes.wrapping_on}{escapes.clear_line}",
       () => {
         if picked is not none { return }
-        print_card(if replace(edit is_resumed, true) { whole_screen[..] } else { card_lines })
-        picked = ask_for_hen(edit listener, hens, whole_screen)
+        screen.print_cropped(
+          if replace(edit is_resumed, true) { whole_screen[..] } else { card_lines }
+        )
+        picked = ask_for_hen(edit listener, screen, hens, whole_screen)
       },
     )
 
@@ -162,13 +106,13 @@ fn pick_hen(edit listener: Listener, hens: Flock, results: [Text], card_lines: [
   if picked is some(hen) { :hen(hen) } else { :input_ended }
 }
 
-fn coach_evenings(first_seed: u64, count: Evenings, support: ColorSupport, is_stepping: Bool) {
+fn coach_evenings(first_seed: u64, count: Evenings, screen: Screen, is_stepping: Bool) {
   var listener = Listener.new(), outcomes = List<Outcome>(), last_results = List<Text>()
   while outcomes.size < count and not listener.is_spent() {
     seed = first_seed +% u64(outcomes.size)
     opening = Show.new(seed)
-    card_lines = card.lines(opening, support, outcomes.size + 1, count)
-    hen = match pick_hen(edit listener, opening.race().flock, last_results, card_lines) {
+    card_lines = card.lines(opening, screen.colors, outcomes.size + 1, count)
+    hen = match pick_hen(edit listener, screen, opening.race().flock, last_results, card_lines) {
       :hen(id) => id
       :input_ended => {
         print_lines([""])
@@ -179,7 +123,7 @@ fn coach_evenings(first_seed: u64, count: Evenings, support: ColorSupport, is_st
 
     print_lines([""])
     var show = Show.new(seed, hen)
-    if not play(edit show, edit listener, support, is_stepping) { return }
+    if not playback.play(edit show, edit listener, screen, is_stepping) { return }
     outcome = show.outcome() else panic("a hen was coached")
     last_results = results.lines(show) + scorecard.report(outcome) + [""]
     outcomes.push(outcome)
@@ -192,12 +136,14 @@ fn coach_evenings(first_seed: u64, count: Evenings, support: ColorSupport, is_st
 fn run(options: Options) {
   // A short seed is easy to type again.
   seed = options.seed else u64(Random.below(1_000_000))
-  support = color_support(options.color)
-  if options.coach is some(count) { return coach_evenings(seed, count, support, options.step) }
+  screen = Screen.detect(color_support(options.color))
+  if options.coach is some(count) { return coach_evenings(seed, count, screen, options.step) }
   var show = Show.new(seed), listener = Listener.new()
 
   // A show that's interrupted has no winner, even after last light.
-  if play(edit show, edit listener, support, options.step) { print_lines(results.lines(show)) }
+  if playback.play(edit show, edit listener, screen, options.step) {
+    print_lines(results.lines(show))
+  }
 }
 
 fn main() -> u8 {
