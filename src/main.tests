@@ -4,6 +4,7 @@ import tasks
 import unix
 import extra/tui
 import server/scenarios { HostProcess, run_command, start_command }
+import ./card
 import ./frame
 
 fn with_tool(scene: fn()) { scenarios.run(main, autostart: false, scene) }
