@@ -1,6 +1,6 @@
 // Shares a terminal with the shell. Ctrl-C, Ctrl-\ and Ctrl-Z drop whatever the terminal hasn't
 // taken yet, even in the middle of a picture. So they're caught, and the terminal is tidied before
-// the shell gets it back.
+// the shell gets it back. Only this module changes the terminal's input mode.
 import exec
 import io
 import sockets
@@ -54,9 +54,28 @@ fn suspend() {
   })
 }
 
+// Drops the keys that are waiting at the terminal, with or without Enter, so that whoever reads it
+// next doesn't get them. Input from a pipe or a file is left alone.
+pub fn drop_unread_keys(is_input_typed: Bool) {
+  if is_in_background() { return }
+
+  // In its usual mode, a terminal holds back a line until Enter.
+  :done(usual_mode) = Terminal.set_input_mode(:raw) else return
+
+  // Ctrl-C is just another key in this mode, so keys that never stop mustn't keep it on.
+  tasks.limit_waits(1s, () => read_until_quiet(if is_input_typed { none } else { "/dev/tty" }))
+  _ = Terminal.set_input_mode(usual_mode)
+}
+
+// The last read fails, by timing out. Any other failure leaves nothing to be read either.
+fn read_until_quiet(path: Path?) {
+  var keys = io.reader_or_stdin(path) catch _ { return }
+  while tasks.limit_waits(50ms, () => keys.next() catch _ { none }) is not none {}
+}
+
 // Whether the terminal is somebody else's for now, so that changing its mode would stop the
 // program.
-pub fn is_in_background() -> Bool {
+fn is_in_background() -> Bool {
   Exec.open_stream("/dev/tty", :reads) is :ok(terminal)
     and Exec.foreground(terminal) is :ok(group)
     and group != Process.identity().process_group

@@ -1,7 +1,5 @@
 // Reads whole lines from standard input, without holding up the show for them.
-import io
 import tasks
-import ./job
 
 pub type Listener {
   lines: Deque<Text> = Deque(),
@@ -48,27 +46,8 @@ pub fn Listener.next_line(edit self) -> Text? {
   }
 }
 
-// Drops all that has been typed at the terminal, with or without Enter, so that whoever reads it
-// next doesn't get it. Input from a pipe or a file is kept.
-pub fn Listener.drop_typing(edit self) {
-  is_input_typed = Terminal.is_terminal(:input)
-  if is_input_typed {
-    @lines.clear()
-    @partial.clear()
-  }
-
-  if job.is_in_background() { return }
-
-  // In its usual mode, a terminal holds back a line until Enter.
-  :done(usual_mode) = Terminal.set_input_mode(:raw) else return
-
-  // Ctrl-C is just another key in this mode, so keys that never stop mustn't keep it on.
-  tasks.limit_waits(1s, () => read_until_quiet(if is_input_typed { none } else { "/dev/tty" }))
-  _ = Terminal.set_input_mode(usual_mode)
-}
-
-// The last read fails, by timing out. Any other failure leaves nothing to be read either.
-fn read_until_quiet(path: Path?) {
-  var keys = io.reader_or_stdin(path) catch _ { return }
-  while tasks.limit_waits(50ms, () => keys.next() catch _ { none }) is not none {}
+// Forgets all that has been read and not yet returned.
+pub fn Listener.clear(edit self) {
+  @lines.clear()
+  @partial.clear()
 }

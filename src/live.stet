@@ -1,5 +1,5 @@
-// Plays the show on a terminal, by printing each frame's lines over the last. The terminal stays in
-// its usual line mode, and the cursor waits below the frame, where the viewer can type advice.
+// Plays the show on a terminal, by printing each frame's lines over the last. While it plays, the
+// terminal is in its usual line mode, and the cursor waits below the frame for the viewer's advice.
 import io
 import tasks
 import ./escapes
@@ -75,5 +75,9 @@ fn animate(edit show: Show, edit listener: Listener, screen: Screen) {
   }
 
   // This leaves time to see the sleepers before the results scroll the picture up.
-  if tasks.sleep(2s) is :woke { listener.drop_typing() }
+  if tasks.sleep(2s) is not :woke { return }
+
+  // What was typed too late for the hens mustn't reach the shell or the next card.
+  if screen.is_input_typed { listener.clear() }
+  job.drop_unread_keys(screen.is_input_typed)
 }
