@@ -30,7 +30,7 @@ pub spec fn readings(pieces: [[u8]], hens: Flock, coached: HenId?) -> [Advice?] 
   first = pieces.first() else return []
   later = readings(pieces[1..], hens, coached)
   text = first.utf8() else return later  // A semicolon never splits a character.
-  if text.is_blank() { later } else { [parse(text.trim(), hens, coached)] + later }
+  if text.is_blank() { later } else { [parse_shout(text.trim(), hens, coached)] + later }
 }
 
 // The shouts between a line's semicolons, in order. It's none if there are too many, or if any
@@ -45,7 +45,11 @@ pub fn parse_line(line: Str, hens: Flock, coached: HenId? = none) -> List<Advice
 
   // A line without a semicolon is one shout.
   claim if not line.has(';') and not line.is_blank() {
-    if parse(line.trim(), hens, coached) is some(one) { result == [one] } else { result is none }
+    if parse_shout(line.trim(), hens, coached) is some(one) {
+      result == [one]
+    } else {
+      result is none
+    }
   }
 
   var shouts = List<Advice>()
@@ -56,7 +60,7 @@ pub fn parse_line(line: Str, hens: Flock, coached: HenId? = none) -> List<Advice
 
     if piece.is_blank() { continue }
     if shouts.size == max_shouts_per_line { return none }
-    shouts.push(try parse(piece.trim(), hens, coached))
+    shouts.push(try parse_shout(piece.trim(), hens, coached))
   }
 
   shouts
@@ -64,13 +68,13 @@ pub fn parse_line(line: Str, hens: Flock, coached: HenId? = none) -> List<Advice
 
 // A shout starts with a hen's name, or the start of it, and its last word says where to go. One
 // that says only where to go is for the `coached` hen.
-pub fn parse(line: Str, hens: Flock, coached: HenId? = none) -> Advice? {
-  lowered = line.lower_ascii()
-  shout = lowered.trim_chars(punctuation)
-  if parse_target(shout) is some(target) { return Advice { hen: try coached, target } }
-  name_size = shout.bytes.skip(0, letters)
-  hen = try hen_called(shout[..name_size], hens)
-  rest = shout[name_size..].trim_chars(punctuation).trim_end()
+pub fn parse_shout(shout: Str, hens: Flock, coached: HenId? = none) -> Advice? {
+  lowered = shout.lower_ascii()
+  trimmed = lowered.trim_chars(punctuation)
+  if parse_target(trimmed) is some(target) { return Advice { hen: try coached, target } }
+  name_size = trimmed.bytes.skip(0, letters)
+  hen = try hen_called(trimmed[..name_size], hens)
+  rest = trimmed[name_size..].trim_chars(punctuation).trim_end()
   word = try rest.words().last()
 
   // A second place is most likely another hen's, after a missed semicolon.

@@ -8,33 +8,33 @@ fn hens() -> Flock {
 
 test "a hen answers to her name or the start of it" {
   line = each("Una 3", "u3", "UN 3", "  una,3!! ", "Una, go to perch 3.")
-  expect parse(line, hens()) == Advice { hen: 2, target: :perch(2) }
+  expect parse_shout(line, hens()) == Advice { hen: 2, target: :perch(2) }
 }
 
 test "a hen can be called down" {
-  expect parse("Dot, get down!", hens()) == Advice { hen: 4, target: :down }
+  expect parse_shout("Dot, get down!", hens()) == Advice { hen: 4, target: :down }
 }
 
 test "anything else is just noise" {
   line = each("", "3", "Una", "Una 0", "Una 10", "Una -1", "Unas 3", "Mabel 3", "Úna 3", "Una ３")
-  expect parse(line, hens()) is none
-  expect parse("Una 99999999999999999999999", hens()) is none
+  expect parse_shout(line, hens()) is none
+  expect parse_shout("Una 99999999999999999999999", hens()) is none
 }
 
-test "no shout is a crash" (name: Text, place: Text) { _ = parse("u{name} {place}", hens()) }
+test "no shout is a crash" (name: Text, place: Text) { _ = parse_shout("u{name} {place}", hens()) }
 
 test "a bare perch or down is for the coached hen, and a name still calls any other" {
   for line in ["9", " 9! "] {
-    expect parse(line, hens(), 5) == Advice { hen: 5, target: :perch(8) }
+    expect parse_shout(line, hens(), 5) == Advice { hen: 5, target: :perch(8) }
   }
 
   for line in ["down", "DOWN!"] {
-    expect parse(line, hens(), 5) == Advice { hen: 5, target: :down }
+    expect parse_shout(line, hens(), 5) == Advice { hen: 5, target: :down }
   }
 
-  expect parse("d 9", hens(), 5) == Advice { hen: 4, target: :perch(8) }
-  for line in ["", "0", "10", "d", "3 4", "Mabel 3"] { expect parse(line, hens(), 5) is none }
-  expect parse("down", hens()) is none
+  expect parse_shout("d 9", hens(), 5) == Advice { hen: 4, target: :perch(8) }
+  for line in ["", "0", "10", "d", "3 4", "Mabel 3"] { expect parse_shout(line, hens(), 5) is none }
+  expect parse_shout("down", hens()) is none
 }
 
 const una_9 = Advice { hen: 2, target: :perch(8) }

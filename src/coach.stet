@@ -33,10 +33,10 @@ pub fn Coach.has_breath(self, frame: Int) -> Bool {
 // One that a hen won't listen to costs none.
 pub fn Coach.advise(edit self, edit evening: Evening, shouts: [Advice]) -> List<Advice> {
   proved require @has_breath(evening.race.frame)
-  claim result == (old evening).heeded(shouts).first_items(1)
+  claim result == (old evening).listened_to(shouts).first_items(1)
 
   for at, shout in shouts {
-    invariant identical(evening, old evening) and evening.heeded(shouts[..at]).is_empty()
+    invariant identical(evening, old evening) and evening.listened_to(shouts[..at]).is_empty()
 
     if evening.advise(shout) {
       @heard_at.push(evening.race.frame)

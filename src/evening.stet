@@ -42,16 +42,16 @@ pub fn Evening.advise(edit self, advice: Advice) -> Bool uses nothing {
   @minds.hear(@race, advice)
 }
 
-// A sulking hen ignores just her own shouts.
-pub spec fn Evening.heeded(self, shouts: [Advice]) -> [Advice] {
+// Which of these shouts their hens would listen to. A sulking hen ignores just her own.
+pub spec fn Evening.listened_to(self, shouts: [Advice]) -> [Advice] {
   shouts.filter(shout => @minds.listens(@race, shout.hen))
 }
 
 // Passes on each shout in turn, and returns those that were heard.
 pub fn Evening.advise_all(edit self, shouts: [Advice]) -> List<Advice> uses nothing {
   claim identical(@race, old @race) and @seed == old @seed
-  claim result == (old self).heeded(shouts)
-  claim identical(self, advised_in_turn(old self, result))
+  claim result == (old self).listened_to(shouts)
+  claim identical(self, after_shouts(old self, result))
 
   var heard = List<Advice>()
   for at, shout in shouts {
@@ -59,10 +59,10 @@ pub fn Evening.advise_all(edit self, shouts: [Advice]) -> List<Advice> uses noth
       @minds.listens(@race, hen) == (old @minds).listens(@race, hen)
     }
 
-    invariant heard == (old self).heeded(shouts[..at])
+    invariant heard == (old self).listened_to(shouts[..at])
 
     // Only the shouts that were heard have left a trace.
-    invariant identical(self, advised_in_turn(old self, heard))
+    invariant identical(self, after_shouts(old self, heard))
 
     if @advise(shout) { heard.push(shout) }
   }
@@ -95,18 +95,18 @@ pub fn Evening.step(edit self) -> Event? uses nothing {
 }
 
 // The same two moves as values, for claims to compare with.
-pub fn advised(take evening: Evening, advice: Advice) -> Evening {
+pub fn after_shout(take evening: Evening, advice: Advice) -> Evening {
   _ = evening.advise(advice)
   evening
 }
 
-pub fn stepped(take evening: Evening) -> Evening {
+pub fn after_step(take evening: Evening) -> Evening {
   _ = evening.step()
   evening
 }
 
 // The evening after each of these shouts, from left to right.
-pub spec fn advised_in_turn(evening: Evening, shouts: [Advice]) -> Evening {
+pub spec fn after_shouts(evening: Evening, shouts: [Advice]) -> Evening {
   last = shouts.last() else return evening
-  advised(advised_in_turn(evening, shouts[..shouts.size - 1]), last)
+  after_shout(after_shouts(evening, shouts[..shouts.size - 1]), last)
 }

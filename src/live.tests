@@ -19,6 +19,6 @@ test "with any flock, the prompt has a shout that's understood, and room for 50 
   quoted = row.split('"').list()
   expect quoted.size >= 3
   for at in 1..quoted.size by 2 {
-    expect advice.parse(quoted[at], shown.race().flock, coached) is not none
+    expect advice.parse_shout(quoted[at], shown.race().flock, coached) is not none
   }
 }

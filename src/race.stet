@@ -118,7 +118,7 @@ spec fn is_eager(stance: Stance, wish: Place?, is_daylight: Bool) -> Bool {
 spec fn place_in_line(id: HenId, frame: Int) -> Int { (id - frame).floor_mod(hen_count) }
 
 // Whether she has taken off as she wished, or else the frame's one event came before her turn.
-spec fn Race.has_heeded(self, id: HenId, wish: Place?, event: Event?) -> Bool {
+spec fn Race.has_respected_turn(self, id: HenId, wish: Place?, event: Event?) -> Bool {
   if @stances[id] is :flying(flight) and flight.motion is :flapping and wish == flight.to {
     return true
   }
@@ -272,7 +272,7 @@ pub fn Race.step(edit self, wishes: Wishes, edit luck: Rng) -> Event? {
   // A hen who wants to fly somewhere that she may go takes off at her next turn, until sundown.
   claim every id in 0..hen_count {
     if is_eager((old @stances)[id], wishes[id], @frame < sundown) {
-      @has_heeded(id, wishes[id], result)
+      @has_respected_turn(id, wishes[id], result)
     }
   }
 
@@ -389,7 +389,7 @@ fn Race.take_turns(edit self, wishes: Wishes, edit luck: Rng) -> Event? {
 
   claim every id in 0..hen_count {
     if is_eager((old @stances)[id], wishes[id], @frame < sundown) {
-      @has_heeded(id, wishes[id], result)
+      @has_respected_turn(id, wishes[id], result)
     }
   }
 
@@ -410,7 +410,7 @@ fn Race.act(edit self, id: HenId, wishes: Wishes, edit luck: Rng) -> Event? {
         is some(:took_off(hen, _, _) | :landed(hen, _, _) | :shoved(hen, _) | :bounced(hen, _))
       and hen == id
   claim if is_eager((old @stances)[id], wishes[id], @frame < sundown) {
-    @has_heeded(id, wishes[id], result)
+    @has_respected_turn(id, wishes[id], result)
   }
 
   match copy @stances[id] {

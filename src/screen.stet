@@ -1,4 +1,4 @@
-// Where the output goes, and how to print there. Nothing else asks whether there's a terminal.
+// Where the output goes, and how to print there.
 import colors { ColorSupport }
 import io
 import ./escapes

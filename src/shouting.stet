@@ -7,8 +7,8 @@ spec fn Show.heard_in(self, line: Str) -> [Advice] {
   if advice.is_blank(line) or frame >= race.sundown { return [] }
   if @coach is some(own) and own.heard_at.any(heard => frame - heard < 45) { return [] }
   shouts = advice.parse_line(line, @evening.race.flock, @coach?.hen) else return []
-  heeded = @evening.heeded(shouts)
-  if @coach is none { heeded } else { heeded.first_items(1) }
+  listened_to = @evening.listened_to(shouts)
+  if @coach is none { listened_to } else { listened_to.first_items(1) }
 }
 
 // Passes on a line that a viewer has typed. The commentary says how it went down.
@@ -17,7 +17,7 @@ pub fn Show.shout(edit self, line: Str, viewing: Viewing = :live) uses nothing {
 
   // A shout that's heard does the same with or without a coach. Any other does nothing to the
   // evening.
-  claim identical(@evening, evening.advised_in_turn(old @evening, (old self).heard_in(line)))
+  claim identical(@evening, evening.after_shouts(old @evening, (old self).heard_in(line)))
 
   // A typo never leaves half a plan, or costs a breath.
   claim if advice.readings(line.bytes.parts(';'), @evening.race.flock, (old @coach)?.hen)

@@ -58,7 +58,7 @@ pub fn Show.step(edit self) uses nothing {
   claim @night == old @night + if old @evening.race.is_over { 1 } else { 0 }
 
   // Picking a hen does her no favor: the evening moves on as if there were no coach.
-  claim old @evening.race.is_over or identical(@evening, evening.stepped(old @evening))
+  claim old @evening.race.is_over or identical(@evening, evening.after_step(old @evening))
 
   // Each frame of the race is scored once, and no shout is forgotten.
   claim if old @coach is some(before) {
