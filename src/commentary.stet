@@ -208,17 +208,18 @@ fn Commentator.describe_fling(self, race: Race, flier: Str) -> Remark {
 
 fn describe_takeoff(evening: Evening, id: HenId, from: Place, to: Place) -> Remark? {
   hen = evening.race.flock[id]
-  reason = try evening.minds.of[id].plan?.reason
+  mind = evening.minds.of[id]
+  reason = mind.plan?.reason
   :perch(perch) = to else {
-    if reason is not :huff { return none }
+    if reason != :huff { return none }
     return remark(:news, ["{hen.name} finds that she's lowest, and flounces off to sulk."])
   }
 
-  if reason is :advice {
+  if mind.errand == :on_her_way {
     return remark(:news, ["{hen.name} takes your advice, and flaps off to {perch + 1}."])
   }
 
-  if reason is :scheme(rival) {
+  if reason is some(:scheme(rival)) {
     rival_name = evening.race.flock[rival].name
     return remark(:drama, [
       "{hen.name} was waiting for {rival_name} to land. She slips across to {perch + 1}.",

@@ -33,9 +33,9 @@ pub fn Evening.advise(edit self, advice: Advice) -> Bool uses nothing {
   // She now has this shout to follow, and every other hen still has her own.
   claim every hen in 0..hen_count {
     if result and hen == advice.hen {
-      @minds.of[hen].advised == advice.target
+      @minds.of[hen].called_to() == advice.target
     } else {
-      @minds.of[hen].advised == (old @minds).of[hen].advised
+      @minds.of[hen].called_to() == (old @minds).of[hen].called_to()
     }
   }
 
@@ -78,8 +78,8 @@ pub fn Evening.step(edit self) -> Event? uses nothing {
   // A hen keeps a shout until she sets out on it, unless she's there already or lands in a sulk.
   // So a fling never costs her one.
   claim every hen in 0..hen_count {
-    if (old @minds).of[hen].advised is some(goal) {
-      @minds.of[hen].advised == goal
+    if (old @minds).of[hen].called_to() is some(goal) {
+      @minds.of[hen].called_to() == goal
         or (result is some(:took_off(id, _, to)) and id == hen and tactics.is_at(goal, to))
         or ((old @race).stances[hen] is :standing(place) and tactics.is_at(goal, place))
         or (result is some(:landed(lander, :straw(_), _))

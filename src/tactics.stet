@@ -14,22 +14,46 @@ const heavy = 20
 // How long a hen stays where a viewer has sent her.
 const obedience = 6 * frames_per_second
 
-pub type Reason = ambition | scheme(rival: HenId) | huff | advice
+pub type Reason = ambition | scheme(rival: HenId) | huff
 
-// A plan names no patch of straw, since another hen could take it before she sets off.
+// An idea of her own. It names no patch of straw, since another hen could take that before she sets
+// off.
 pub data Plan { goal: Target, reason: Reason }
+
+// How far a hen has got with a shout. She goes through these in order, or skips the flight if she's
+// there already. A new shout starts her over, and a sulk ends the errand. So does a fling, once
+// she's staying.
+pub type Errand =
+  | called(Target)  // She has heard it, and sets out as soon as she's on her feet and has her turn.
+  | on_her_way
+  | staying  // She's there, and has no ideas of her own until she's restless.
 
 pub type Mind {
   pub readonly plan: Plan? = none,  // It's kept until she next lands, to say why she's flying.
   pub readonly is_sulking: Bool = false,
-  pub readonly advised: Target? = none,  // A shout that she has heard, and not yet set out on.
-  is_obeying: Bool = false,  // She's where a viewer told her to be, and has no ideas of her own.
+  pub readonly errand: Errand? = none,
   restless_at: Int,  // The frame at which she'll look for a better place.
+}
+
+// The shout that she has heard, and not yet set out on.
+pub spec fn Mind.called_to(self) -> Target? {
+  if @errand is some(:called(goal)) { goal } else { none }
+}
+
+// Where she wants to go, if anywhere.
+fn Mind.goal(self) -> Target? {
+  if @errand is some(:called(goal)) { goal } else { @plan?.goal }
 }
 
 // Whether she'll sulk on landing. A hen who meant to flounce off may have been flung first.
 fn Mind.will_sulk(self, place: Place, motion: Motion) -> Bool {
   place is :straw(_) and (motion is :tumbling or @plan?.reason == :huff)
+}
+
+// She has got to where she was called.
+fn Mind.stay(edit self, frame: Int) {
+  @errand = :staying
+  @restless_at = frame + obedience
 }
 
 pub type Minds { pub readonly of: [Mind; hen_count] }
@@ -47,27 +71,24 @@ fn frames(edit rng: Rng, least: Duration, most: Duration) -> Int {
 pub fn Minds.wishes(edit self, race: Race, edit rng: Rng) -> Wishes {
   // A hen who's on her feet wants to go where she was called, even from the rafters.
   claim every hen in 0..hen_count {
-    if race.stances[hen] is :standing(place) and (old @of)[hen].advised is some(goal) {
+    if race.stances[hen] is :standing(place) and (old @of)[hen].called_to() is some(goal) {
       is_at(goal, place) or result[hen] is some(wish) and is_at(goal, wish)
     }
   }
 
   // Wanting to go doesn't use the shout up, since she may be flung before her turn comes.
   claim every hen in 0..hen_count {
-    if (old @of)[hen].advised is some(goal) {
-      @of[hen].advised == goal or race.stances[hen] is :standing(place) and is_at(goal, place)
+    if (old @of)[hen].called_to() is some(goal) {
+      @of[hen].called_to() == goal or race.stances[hen] is :standing(place) and is_at(goal, place)
     }
   }
 
   for id in 0..hen_count {
     edit mind = @of[id]
     :standing(place) = race.stances[id] else continue
-    if mind.advised is some(goal) {
-      is_there = place_for(race, id, goal) == place
-      if is_there { mind.advised = none }
-      mind.plan = if is_there { none } else { Plan { goal, reason: :advice } }
-      mind.is_obeying = true
-      mind.restless_at = race.frame + obedience
+    if mind.errand is some(:called(goal)) {
+      mind.plan = none
+      if place_for(race, id, goal) == place { mind.stay(race.frame) }
     } else if mind.plan is none and race.frame >= mind.restless_at {
       mind = Mind {
         plan: choose(race, id, place, edit rng),
@@ -78,7 +99,7 @@ pub fn Minds.wishes(edit self, race: Race, edit rng: Rng) -> Wishes {
 
   var wishes: Wishes = [none; hen_count]
   for id, mind in @of {
-    wishes[id] = mind.plan.map(plan => place_for(race, id, plan.goal))
+    wishes[id] = mind.goal().map(goal => place_for(race, id, goal))
   }
 
   wishes
@@ -111,7 +132,7 @@ pub spec fn Minds.listens(self, race: Race, hen: HenId) -> Bool {
 // Returns false if she won't listen.
 pub fn Minds.hear(edit self, race: Race, advice: Advice) -> Bool {
   claim result == (old self).listens(race, advice.hen)
-  claim if result { @of[advice.hen].advised == advice.target }
+  claim if result { @of[advice.hen].called_to() == advice.target }
 
   edit mind = @of[advice.hen]
   if mind.is_sulking { return false }
@@ -119,7 +140,7 @@ pub fn Minds.hear(edit self, race: Race, advice: Advice) -> Bool {
     return false
   }
 
-  mind.advised = advice.target
+  mind.errand = :called(advice.target)
   true
 }
 
@@ -134,12 +155,15 @@ pub fn Minds.notice(edit self, race: Race, event: Event, edit rng: Rng) {
 
   // A shout is over once she sets out, or lands in a sulk.
   claim every hen in 0..hen_count {
-    @of[hen].advised == (old @of)[hen].advised
+    @of[hen].called_to() == (old @of)[hen].called_to()
       or (event is :took_off(flier, _, _) and flier == hen)
       or (event is :landed(lander, :straw(_), _) and lander == hen and @of[hen].is_sulking)
   }
 
-  if event is :took_off(flier, _, _) { @of[flier].advised = none }
+  if event is :took_off(flier, _, _) and @of[flier].errand is some(:called(_)) {
+    @of[flier].errand = :on_her_way
+  }
+
   :landed(id, place, motion) = event else return
   is_sulking = @of[id].will_sulk(place, motion)
   temperament = race.flock[id].temperament
@@ -151,12 +175,12 @@ pub fn Minds.notice(edit self, race: Race, event: Event, edit rng: Rng) {
     frames(edit rng, 2s, 3s)
   }
 
-  is_obeying = motion is :flapping and @of[id].plan?.reason == :advice
-  @of[id] = Mind {
-    is_sulking,
-    is_obeying,
-    advised: if is_sulking { none } else { @of[id].advised },
-    restless_at: race.frame + if is_obeying { obedience } else { pause },
+  errand = if is_sulking { none } else { @of[id].errand }
+  @of[id] = Mind { is_sulking, restless_at: race.frame + pause }
+  match errand {
+    some(:called(_)) => @of[id].errand = errand
+    some(:on_her_way) => @of[id].stay(race.frame)
+    some(:staying) | none => {}
   }
 
   if place is :perch(perch) and race.flock[id].weight >= heavy { @cue_schemers(race, id, perch) }
@@ -166,12 +190,12 @@ pub fn Minds.notice(edit self, race: Race, event: Event, edit rng: Rng) {
 // with her own weight on them, and goes if the best of them beats where she is.
 fn Minds.cue_schemers(edit self, race: Race, rival: HenId, rival_perch: Perch) {
   claim every id in 0..hen_count { @of[id].is_sulking == (old @of)[id].is_sulking }
-  claim every id in 0..hen_count { @of[id].advised == (old @of)[id].advised }
+  claim every id in 0..hen_count { @of[id].called_to() == (old @of)[id].called_to() }
 
   for id in flock.ids {
     if id == rival or race.flock[id].temperament is not :schemer or @of[id].is_sulking { continue }
     :standing(place) = race.stances[id] else continue
-    if place is :rafters(_) or @of[id].is_obeying { continue }
+    if place is :rafters(_) or @of[id].errand is not none { continue }
     top_pole = race.roost.mobile.poles[0]
     opposite = free_perches(race)
       .filter(perch => { top_pole.levers[perch] * top_pole.levers[rival_perch] < 0 })
