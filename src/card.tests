@@ -1,5 +1,6 @@
-import ./sprites
+import ./layout
 import ./mobile
+import ./sprites
 
 test "seed 7's card is laid out in full" {
   expect lines(Show.new(7), :plain, 1, 3).map(line => "{line.trim_end()}") == [

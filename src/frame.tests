@@ -1,5 +1,6 @@
 import colors
 import extra/tui
+import ./flock { HenId }
 import ./mobile { Loads, perch_count }
 import ./race { Stances }
 import ./show { arranged, at_last_light, depth_of, hens_near, whole, with_points, with_wash }

@@ -125,7 +125,7 @@ fn Sheet.draw_mark(edit self, show: Show, id: flock.HenId) {
 }
 
 // A coached hen has a gap for her mark.
-fn body_of(build: Build, initial: Char, figure: Figure, is_coached: Bool = false) -> Text {
+fn body_of(build: Build, initial: Char, figure: Figure, is_coached: Bool) -> Text {
   middle = if is_coached { " {initial}" } else { "{initial}" }
   plump = match build {
     :bantam => middle

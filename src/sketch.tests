@@ -100,6 +100,6 @@ test "no hen falls asleep behind another" {
   while not shown.is_finished() { shown.step() }
   last = draw(shown, has_color: false).join("")
   for id, hen in shown.race().flock {
-    expect last.contains(body_of(hen.build, hen.initial(), shown.figure(id)))
+    expect last.contains(body_of(hen.build, hen.initial(), shown.figure(id), is_coached: false))
   }
 }
