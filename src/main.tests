@@ -6,8 +6,13 @@ import extra/tui
 import server/scenarios { HostProcess, run_command, start_command }
 import ./card
 import ./frame
+import ./testing/output { answers_in, results_in, scorecard_of, screen, stepped_with }
 
-fn with_tool(scene: fn()) { scenarios.run(main, autostart: false, scene) }
+// Runs a scene on a simulated machine that has the program installed. It's here, and not in
+// testing/, because only this file can name `main`.
+pub fn with_tool(settings: [Str] = [], scene: fn()) {
+  scenarios.run(main, autostart: false, settings: settings, scene)
+}
 
 test "a pipe gets plain stills from the welcome to the results" with scenarios {
   with_tool(() => {
@@ -18,7 +23,7 @@ test "a pipe gets plain stills from the welcome to the results" with scenarios {
     expect lines.all(line => line.size <= 80)
     expect lines[frame.line_count - 1].starts_with(" Good evening!")
     expect lines[lines.size - 9].starts_with(" Darkness.")
-    expect lines[lines.size - 7].starts_with("Top Hen: ")
+    expect results_in(ran.stdout).starts_with("Top Hen: ")
   })
 }
 
@@ -57,13 +62,6 @@ test "a reader that goes away ends the program quietly" with scenarios {
   })
 }
 
-// What a terminal of this size shows by now.
-fn screen(process: HostProcess, columns: Int = 80, rows: Int = 24) -> List<Text> {
-  var pane = tui.Pane.new(columns, rows, 0)
-  _ = pane.push(process.terminal_output().bytes)
-  pane.frame(0).text().lines().map(line => "{line}")
-}
-
 test "a terminal gets an animation in real time, with the same result as the stills"
     with scenarios {
   with_tool(() => {
@@ -73,8 +71,7 @@ test "a terminal gets an animation in real time, with the same result as the sti
     expect process.wait_for_exit(50s) is none
     expect process.wait_for_exit(20s) == 0
 
-    results = run_command("--seed 7").stdout.lines().last_items(7).join("\n")
-    expect screen(process).join("\n").contains(results)
+    expect screen(process).join("\n").contains(results_in(run_command("--seed 7").stdout))
   })
 }
 
@@ -289,18 +286,6 @@ test "bytes that aren't text are just noise" with scenarios {
   })
 }
 
-// Steps through seed 7, with this line typed after so many blank ones.
-fn stepped_with(line: Str, blank_lines: Size = 0) -> Text {
-  run_command("--seed 7 --step", input: "\n".repeat(blank_lines) + "{line}\n").stdout
-}
-
-// What's printed between a prompt and the next still. An answer has an empty line on each side.
-fn answers_in(output: Str) -> List<Text> {
-  output.split_text("\n\n").filter(block => not block.has('\n')).map(block => "{block.trim()}")
-}
-
-fn results_in(output: Str) -> Text { output.lines().last_items(7).join("\n") }
-
 test "two or three shouts on a line are all heard, and get one answer" with scenarios {
   with_tool(() => {
     (line, yells, results) = each(
@@ -453,19 +438,13 @@ test "live, a fling happens on time, but is told after the answer has been up fo
   })
 }
 
-// The lines from the scorecard's first row on, with single spaces.
-fn scorecard_of(output: Str) -> List<Text> {
-  (_, some(rest)) = output.cut_text("Scorecard\n") else panic("no scorecard was printed")
-  rest.lines()[1..].map(line => line.words().list().join(" "))
-}
-
 test "each coached evening has the next seed, and ends as it does without a coach" with scenarios {
   with_tool(() => {
     ran = run_command("--seed 7 --coach 3", input: "Dot\no\nEDNA\n")
     expect ran.exit_code == 0 and ran.stderr == "" and ran.stdout.is_ascii()
     expect ran.stdout.starts_with(card.lines(Show.new(7), :plain, 1, 3).join("\n"))
     for (seed, name) in [(7, "Dot"), (8, "Olive"), (9, "Edna")] {
-      results = run_command("--seed {seed}").stdout.lines().last_items(7).join("\n")
+      results = results_in(run_command("--seed {seed}").stdout)
       expect ran.stdout.contains("{results}\n{name} earned ")
     }
 
@@ -767,7 +746,7 @@ test "a seed of ten digits cuts the banner's title, but only for a coach" with s
 
 test "a dumb terminal gets stills with no escapes, and the card again after a wrong name"
     with scenarios {
-  scenarios.run(main, autostart: false, settings: ["TERM=dumb"], () => {
+  with_tool(["TERM=dumb"], () => {
     process = start_command("--seed 7 --coach 1", has_terminal: true)
     process.type_text("Mabel\nDot\n")
     expect process.wait_for_exit(1s) == 0
