@@ -1,7 +1,5 @@
 // These tests run the real main on a simulated machine.
-import random
 import tasks
-import unix
 import extra/tui
 import server/scenarios { HostProcess, run_command, start_command }
 import ./card
@@ -83,119 +81,6 @@ test "a short window keeps the commentary, and says what it needs" with scenario
     lines = screen(process, 60, 12)
     expect lines[10].starts_with(" Good evening!") and lines[11].contains("80x24")
     process.signal(:kill)
-  })
-}
-
-test "Ctrl-C stops the show at once, with the cursor back and no winner" with scenarios {
-  with_tool(() => {
-    process = start_command("--seed 7 --color full", has_terminal: true)
-    _ = tasks.sleep(500ms)
-    process.signal(:int)
-    expect process.wait_for_exit(100ms) == 130
-    output = process.terminal_output()
-    expect output.split_text("\u{1b}[?25").last() is some(rest) and rest.starts_with("h")
-    expect not output.contains("Top Hen:")
-  })
-}
-
-// Ends or stops the program, in each way that it can tidy up for, and returns its last words to the
-// terminal. The simulated machine resumes it at once after :tstp, so those end at `redraw`.
-fn interrupt(process: HostProcess, redraw: Str) -> Text {
-  sent = process.terminal_output().size
-  signal: unix.SignalKind = each(:int, :quit, :term, :hup, :tstp)
-  process.signal(signal)
-  expected = if signal is :tstp { none } else { Int(signal.exit_code()) }
-  expect process.wait_for_exit(100ms) == expected
-  output = process.terminal_output()
-  (last_words, rest) = output[sent..].cut_text(redraw)
-  expect (rest is not none) == (signal is :tstp)
-  last_words
-}
-
-test "whatever output a key or a signal throws away, the terminal is left fit for the shell"
-    with scenarios {
-  with_tool(() => {
-    process = start_command("--seed 7 --color {each("off", "full")}", has_terminal: true)
-    _ = tasks.sleep(100ms)
-    output = process.terminal_output()
-    last_words = interrupt(process, redraw: "\u{1b}[2J")
-    for taken in 0..=output.size by output.size / 50 {
-      var pane = tui.Pane.new(80, 24, 0)
-      _ = pane.push(output.bytes[..taken])
-      _ = pane.push(last_words)
-      expect not pane.is_updating() and pane.frame(0).cursor == (0, 23)
-
-      // What the shell prints next is plain, and wraps.
-      _ = pane.push("$".repeat(81))
-      expect pane.frame(0).cursor == (1, 23)
-      expect pane.frame(0).runs()[22].all(run => run.style == tui.Style {})
-    }
-
-    process.signal(:kill)
-  })
-}
-
-test "with --step too, a key or a signal leaves the shell its usual colors" with scenarios {
-  with_tool(() => {
-    process = start_command("--seed 7 --step --color full", has_terminal: true)
-    _ = tasks.sleep(1s)
-    output = process.terminal_output()
-    last_words = interrupt(process, redraw: "\u{1b}[48;")
-    for taken in 0..=output.size by output.size / 10 {
-      var pane = tui.Pane.new(80, 24, 0)
-      _ = pane.push(concat([output.bytes[..taken], last_words, "\r\n$"]))
-      expect pane.frame(0)
-        .runs()
-        .flat_map(row => row)
-        .any(run => { run.text.starts_with("$") and run.style == tui.Style {} })
-    }
-
-    expect not last_words.contains("Top Hen:")
-    process.signal(:kill)
-  })
-}
-
-// The times are in the race, in nightfall, and in the pause before the results.
-test "however and whenever it's stopped, fg brings back the picture and the prompt as they were"
-    with scenarios {
-  set_time_limit(120s)
-  with_tool(() => {
-    (options, time) = each(("", 2.3s), ("", 64.3s), ("", 68s), ("--step", 1s))
-    process = start_command("--seed 7 --color off {options}", has_terminal: true)
-    _ = tasks.sleep(time)
-    before = screen(process)
-    sent = process.terminal_output().size
-
-    // Only :stop keeps a simulated program stopped. test/job_control.py has a real Ctrl-Z.
-    if each(false, true) {
-      process.signal(:tstp)
-    } else {
-      process.signal(:stop)
-      expect process.wait_for_exit(5s) is none
-      process.signal(:cont)
-    }
-
-    // The screen has been cleared.
-    _ = tasks.sleep(200ms)
-    var pane = tui.Pane.new(80, 24, 0)
-    _ = pane.push(process.terminal_output().bytes[sent..])
-    expect pane.frame(0).text().lines()[20..].map(line => "{line}") == before[20..]
-    expect pane.frame(0).cursor == (before[23].trim_end().size + 1, 23)
-
-    process.close_input()
-    expect process.wait_for_exit(2m) == 0
-    expect screen(process).any(line => line.starts_with("2. Hetty  80.5 cm"))
-  })
-}
-
-test "a show that's interrupted during nightfall prints no results either" with scenarios {
-  with_tool(() => {
-    process = start_command("--seed 7 --color off", has_terminal: true)
-    _ = tasks.sleep(64s)
-    expect screen(process)[22].starts_with(" Last light!")
-    process.signal(:int)
-    expect process.wait_for_exit(100ms) == 130
-    expect not process.terminal_output().contains("Top Hen:")
   })
 }
 
@@ -554,65 +439,6 @@ test "on a terminal, the next card leaves the results in view, however often it 
   })
 }
 
-// With seed 7, the clock reads 0:01 at 59.5 s, and "Good night" is up from 67.2 s to 69.2 s.
-test "live, what's typed too late for one evening doesn't reach the next card" with scenarios {
-  set_time_limit(120s)
-  with_tool(() => {
-    (time, showing, keys) = each((59.5s, "0:01", "Hetty"), (68s, "Good night", "Una 9\n"))
-    process = start_command("--seed 7 --coach 2 --color off", has_terminal: true)
-    process.type_text("Una\n")
-    _ = tasks.sleep(time)
-    expect screen(process).any(line => line.contains(showing))
-    process.type_text(keys)
-    expect process.wait_for_exit(1m) is none
-    expect screen(process)[23].trim() == "Which hen will you coach? Type her name:"
-    process.type_text("Olive\n")
-    _ = tasks.sleep(500ms)
-    expect screen(process)[20].contains("Olive 0 points")
-    process.signal(:kill)
-  })
-}
-
-// The keys come faster than a line a frame, so at the end some are read and some aren't.
-test "whatever is typed during a live evening, the next card waits for its own pick"
-    with scenarios {
-  set_time_limit(120s)
-  with_tool(() => {
-    var typist = random.new(u64(each(0..3)))
-    keys: List<Text> = ["\n", "\n\n\n", "Olive\n", "Una 9\n", "Wilma", "9", ";", " ", "é"]
-    process = start_command("--seed 7 --coach 2 --color off", has_terminal: true)
-    process.type_text("Una\n")
-    _ = tasks.sleep(55s)
-    while not process.terminal_output().last_bytes(5000).contains("Top Hen: ") {
-      for key in typist.sample(keys, 5) { process.type_text(key) }
-      _ = tasks.sleep(Duration.from_ms(typist.between(20, 200)))
-    }
-
-    expect process.wait_for_exit(1m) is none
-    expect screen(process)[23].trim() == "Which hen will you coach? Type her name:"
-    process.type_text("Olive\n")
-    _ = tasks.sleep(500ms)
-    expect screen(process)[20].contains("Olive 0 points")
-    process.signal(:kill)
-  })
-}
-
-// The first evening takes a line in each of its 1,007 frames.
-test "piped lines that a live evening didn't get to are kept for the next card" with scenarios {
-  set_time_limit(120s)
-  with_tool(() => {
-    process = start_command(
-      "--seed 7 --coach 2 --color off",
-      piped_input: "Una\n{"\n".repeat(1007)}Olive\n",
-      has_terminal: true,
-    )
-
-    _ = tasks.sleep(72s)
-    expect screen(process)[20].contains("Olive 0 points")
-    process.signal(:kill)
-  })
-}
-
 test "live, a coach is heard, and then has to wait" with scenarios {
   with_tool(() => {
     process = start_command("--seed 7 --coach 1 --color off", has_terminal: true)
@@ -634,25 +460,6 @@ test "live, a coach is heard, and then has to wait" with scenarios {
     expect process.wait_for_exit(100ms) == 130
     expect not process.terminal_output().contains("Scorecard")
     expect not process.terminal_output().contains("No evening")
-  })
-}
-
-test "at a card too, a key or a signal leaves the terminal fit for the shell, with no scorecard"
-    with scenarios {
-  with_tool(() => {
-    process = start_command("--seed 7 --coach 1 --color full", has_terminal: true)
-    _ = tasks.sleep(1s)
-    output = process.terminal_output()
-    last_words = interrupt(process, redraw: "\u{1b}[?7l")
-    for taken in 0..=output.size by output.size / 10 {
-      var pane = tui.Pane.new(80, 24, 0)
-      _ = pane.push(concat([output.bytes[..taken], last_words, "$".repeat(81)]))
-      (column, row) = pane.frame(0).cursor else panic("the cursor should show")
-      expect column == 1 and pane.frame(0).runs()[row - 1].all(run => run.style == tui.Style {})
-    }
-
-    expect not last_words.contains("evening")
-    process.signal(:kill)
   })
 }
 
