@@ -20,6 +20,28 @@ fn interrupt(process: HostProcess, redraw: Str) -> Text {
   last_words
 }
 
+// A key throws away the output that the terminal hasn't taken yet. These are the screens that could
+// be left, with it cut at evenly spaced points.
+fn cut_off_screens(output: Str, last_words: Str, cuts: Int) -> List<tui.Pane> {
+  var panes = List<tui.Pane>()
+  for taken in 0..=output.size by output.size / cuts {
+    var pane = tui.Pane.new(80, 24, 0)
+    _ = pane.push(concat([output.bytes[..taken], last_words]))
+    panes.push(pane)
+  }
+
+  panes
+}
+
+// What the shell prints next shows at once, with a cursor, and is plain, and wraps.
+fn expect_fit_for_the_shell(take pane: tui.Pane) {
+  expect not pane.is_updating()
+  _ = pane.push("$".repeat(81))
+  (column, row) = pane.frame(0).cursor else panic("the cursor should show")
+  expect column == 1 and pane.frame(0).text().lines()[row - 1] == "$".repeat(80)
+  expect pane.frame(0).runs()[row - 1].all(run => run.style == tui.Style {})
+}
+
 test "Ctrl-C stops the show at once, with the cursor back and no winner" with scenarios {
   with_tool(() => {
     process = start_command("--seed 7 --color full", has_terminal: true)
@@ -50,16 +72,9 @@ test "whatever output a key or a signal throws away, the terminal is left fit fo
     _ = tasks.sleep(100ms)
     output = process.terminal_output()
     last_words = interrupt(process, redraw: "\u{1b}[2J")
-    for taken in 0..=output.size by output.size / 50 {
-      var pane = tui.Pane.new(80, 24, 0)
-      _ = pane.push(output.bytes[..taken])
-      _ = pane.push(last_words)
-      expect not pane.is_updating() and pane.frame(0).cursor == (0, 23)
-
-      // What the shell prints next is plain, and wraps.
-      _ = pane.push("$".repeat(81))
-      expect pane.frame(0).cursor == (1, 23)
-      expect pane.frame(0).runs()[22].all(run => run.style == tui.Style {})
+    for pane in cut_off_screens(output, last_words, cuts: 50) {
+      expect pane.frame(0).cursor == (0, 23)
+      expect_fit_for_the_shell(pane)
     }
 
     process.signal(:kill)
@@ -72,13 +87,10 @@ test "with --step too, a key or a signal leaves the shell its usual colors" with
     _ = tasks.sleep(1s)
     output = process.terminal_output()
     last_words = interrupt(process, redraw: "\u{1b}[48;")
-    for taken in 0..=output.size by output.size / 10 {
-      var pane = tui.Pane.new(80, 24, 0)
-      _ = pane.push(concat([output.bytes[..taken], last_words, "\r\n$"]))
-      expect pane.frame(0)
-        .runs()
-        .flat_map(row => row)
-        .any(run => { run.text.starts_with("$") and run.style == tui.Style {} })
+
+    // A still's last words leave the cursor wherever it was, so the shell starts a new line.
+    for pane in cut_off_screens(output, last_words + "\r\n", cuts: 10) {
+      expect_fit_for_the_shell(pane)
     }
 
     expect not last_words.contains("Top Hen:")
@@ -93,12 +105,7 @@ test "at a card too, a key or a signal leaves the terminal fit for the shell, wi
     _ = tasks.sleep(1s)
     output = process.terminal_output()
     last_words = interrupt(process, redraw: "\u{1b}[?7l")
-    for taken in 0..=output.size by output.size / 10 {
-      var pane = tui.Pane.new(80, 24, 0)
-      _ = pane.push(concat([output.bytes[..taken], last_words, "$".repeat(81)]))
-      (column, row) = pane.frame(0).cursor else panic("the cursor should show")
-      expect column == 1 and pane.frame(0).runs()[row - 1].all(run => run.style == tui.Style {})
-    }
+    for pane in cut_off_screens(output, last_words, cuts: 10) { expect_fit_for_the_shell(pane) }
 
     expect not last_words.contains("evening")
     process.signal(:kill)
