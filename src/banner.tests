@@ -1,4 +1,4 @@
-import ./coach { hen_named }
+import ./testing/staging { hen_named }
 
 test "the clock counts down to sundown and stops" {
   var show = Show.new(1)

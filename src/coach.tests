@@ -3,27 +3,9 @@ import ./banner
 import ./flock { hen_count }
 import ./results
 import ./show { Show }
+import ./testing/staging { hen_named, played }
 
-pub fn hen_named(seed: u64, name: Str) -> HenId {
-  hens = Evening.new(seed).race.flock
-  flock.ids.first_where(id => hens[id].name == name) else panic("she isn't in this flock")
-}
-
-pub fn holding(coach: Coach, points: Int) -> Coach { Coach { ..copy coach, points } }
-
-// Plays an evening in which each line is shouted at its frame.
-pub fn played(seed: u64, hen: HenId?, shouts: [(Int, Str)] = []) -> Show {
-  var shown = Show.new(seed, hen)
-  while not shown.is_finished() {
-    for (frame, line) in shouts {
-      if frame == shown.race().frame { shown.shout(line) }
-    }
-
-    shown.step()
-  }
-
-  shown
-}
+pub fn with_points(coach: Coach, points: Int) -> Coach { Coach { ..copy coach, points } }
 
 fn outcome_of(shown: Show) -> Outcome { shown.outcome() else panic("a hen was coached") }
 

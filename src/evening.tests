@@ -1,6 +1,7 @@
 import ./flock { Build, HenId, Temperament, hen_count }
 import ./mobile { Perch, perch_count }
 import ./race { frames_per_second, sundown }
+import ./testing/model { model_height }
 
 pub fn with_race(evening: Evening, take race: Race) -> Evening { Evening { ..copy evening, race } }
 
@@ -85,26 +86,6 @@ test "the winners are the hens whom the laws of levers leave highest" (seed: u64
   heights = flock.ids.map(id => model_height(evening.race, id))
   top = heights.max_by(height => height) else panic("there are six hens")
   expect evening.race.leaders() == flock.ids.filter(id => heights[id] > top - 0.000001)
-}
-
-// The height in pixels at which a hen comes to rest.
-pub fn model_height(race: Race, id: Int) -> F64 {
-  place = race.stances[id].place()
-  :perch(perch) = place else return if place is :rafters(_) { 35.0 } else { 0.0 }
-  var height = F64(race.roost.mobile.levels[perch])
-  for pole in race.roost.mobile.poles {
-    var torque = 0.0
-    for other, stance in race.stances {
-      if stance is :standing(:perch(at)) {
-        torque += F64(race.flock[other].weight * pole.levers[at])
-      }
-    }
-
-    slope = F64(pole.steepest) * torque / (torque.abs() + F64(pole.stiffness))
-    height -= F64(pole.levers[perch]) * slope
-  }
-
-  height / 1e9
 }
 
 test "any hen can win, whatever her build, her temperament or her place in the row" {

@@ -1,9 +1,11 @@
-import colors
 import extra/tui
+import ./coach { Coach, with_points }
 import ./flock { HenId }
 import ./mobile { Loads, perch_count }
 import ./race { Stances }
-import ./show { arranged, at_last_light, depth_of, hens_near, whole, with_points, with_wash }
+import ./show { with_coach, with_wash }
+import ./testing/picture { channels_of, contrast, depth_of, hens_near, whole }
+import ./testing/staging { arranged, at_last_light }
 import ./wash { soaked }
 
 test "in every palette, a frame exactly fills its 80 columns and 23 rows" {
@@ -116,28 +118,6 @@ test "the leader keeps her star when a hen flies past it" {
 
 fn is_just_above(shown: Show, id: HenId, x: Int, y: Int) -> Bool {
   x - shown.figure(id).x is 0 | 3 and 0 < shown.figure(id).y - y <= 12
-}
-
-// Red, green and blue, from 0 to 255.
-pub fn channels_of(color: tui.Color) -> List<Int> {
-  match color {
-    :rgb(red, green, blue) => [Int(red), Int(green), Int(blue)]
-    :numbered(index) if 16 <= index < 232 => {
-      at = Int(index) - 16
-      [at / 36, at / 6 % 6, at % 6].map(level => [0, 95, 135, 175, 215, 255][level])
-    }
-    else => panic("the painting uses only full colors and the color cube")
-  }
-}
-
-// The amount of light in a color, as WCAG measures it.
-fn luminance(color: tui.Color) -> F64 {
-  light = channels_of(color).map(channel => colors.srgb_to_linear(F64(channel) / 255.0))
-  0.2126 * light[0] + 0.7152 * light[1] + 0.0722 * light[2]
-}
-
-pub fn contrast(a: tui.Color, b: tui.Color) -> F64 {
-  (max(luminance(a), luminance(b)) + 0.05) / (min(luminance(a), luminance(b)) + 0.05)
 }
 
 // The column and row of each place where the picture has this character, above the banner.
@@ -325,7 +305,7 @@ test "in every palette, the banner has the longest seed, the clock, her points a
   var shown = Show.new(seed)
   id = flock.ids.max_by(each => shown.race().flock[each].name.size) else panic("there are six hens")
   name = "{shown.race().flock[id].name}"
-  shown = with_points(Show.new(seed, id), 59)
+  shown = with_coach(shown, with_points(Coach.new(id), 59))
   expect name.size == 5
   expect text_of(screen(shown, support)[20])
     .contains("{start}   1:00   {name} 59 points   can shout")

@@ -1,7 +1,8 @@
 import extra/tui
-import ./frame { channels_of, contrast }
 import ./paint { Depth }
-import ./show { at_last_light, depth_of, hens_near, whole, with_wash }
+import ./show { with_wash }
+import ./testing/picture { channels_of, contrast, depth_of, hens_near, whole }
+import ./testing/staging { at_last_light }
 import ./wash { Wash, soaked }
 
 fn distance(a: Rgb, b: Rgb) -> F64 {

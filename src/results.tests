@@ -1,7 +1,7 @@
-import ./evening { model_height }
 import ./flock { hen_count }
 import ./roost
-import ./show { at_last_light }
+import ./testing/model { model_height }
+import ./testing/staging { at_last_light }
 
 test "the results of seed 7 are laid out in full" {
   var show = Show.new(7)

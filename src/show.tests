@@ -1,34 +1,10 @@
 import random
-import ./coach { holding }
-import ./evening { with_race }
-import ./race { Stances, with_stances }
 import ./results
 
-// The same moment of the show, on other paper.
+// The same moment of the show, with one thing changed.
 pub fn with_wash(show: Show, take paper: Wash) -> Show { Show { ..copy show, wash: paper } }
-
-pub fn with_points(show: Show, points: Int) -> Show {
-  Show { ..copy show, coach: show.coach.map(each => holding(each, points)) }
-}
-
-// The same show, with the hens put in these places.
-pub fn arranged(show: Show, stances: Stances) -> Show {
-  Show { ..copy show, evening: with_race(show.evening, with_stances(show.race(), stances)) }
-}
-
-// How far down the picture something at this height belongs, in pixels. The tests of the pictures
-// work this out for themselves, so that a slip in `rod_y` or `pixel_row` can't move both.
-pub fn depth_of(height: Int) -> F64 { 40.5 - F64(height) / 1e9 }
-
-pub fn whole(number: F64) -> Int { number.floor().to_int() else panic("it's in the picture") }
-
-// The hens who may be in front of this pixel.
-pub fn hens_near(show: Show, x: Int, y: Int) -> List<HenId> {
-  flock.ids.filter(id => {
-    at = show.race().position(id)
-    (x - at.x).abs() <= 5 and -10 <= y - whole(depth_of(at.height)) <= 3
-  })
-}
+pub fn with_coach(show: Show, take coach: Coach) -> Show { Show { ..copy show, coach } }
+pub fn with_evening(show: Show, take evening: Evening) -> Show { Show { ..copy show, evening } }
 
 test "night finds every hen asleep where she stood at last light" {
   var show = Show.new(u64(each(0..4)))
@@ -238,11 +214,4 @@ test "a star marks just the standing hens whom nobody stands above, unless they'
   }
 
   expect stars > 700
-}
-
-// This leaves out the washes, which take most of the time and have no bearing on the results.
-pub fn at_last_light(seed: u64) -> Show {
-  var show = Show.new(seed)
-  while not show.evening.race.is_over { _ = show.evening.step() }
-  show
 }

@@ -1,4 +1,6 @@
-import ./show { at_last_light, depth_of, hens_near, whole, with_wash }
+import ./show { with_wash }
+import ./testing/picture { depth_of, hens_near, whole }
+import ./testing/staging { at_last_light }
 import ./wash { Wash, soaked }
 
 test "the wettest wash dots the air, and covers nothing that's drawn" {
