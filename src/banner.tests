@@ -1,11 +1,11 @@
-import ./testing/staging { hen_named }
+import ./testing/staging { hen_named, play_to_the_end }
 
 test "the clock counts down to sundown and stops" {
   var show = Show.new(1)
   expect clock(show) == "1:00"
   for _ in 0..frames_per_second { show.step() }
   expect clock(show) == "0:59"
-  while not show.is_finished() { show.step() }
+  play_to_the_end(edit show)
   expect clock(show) == "0:00"
 }
 

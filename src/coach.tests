@@ -3,7 +3,7 @@ import ./banner
 import ./flock { hen_count }
 import ./results
 import ./show { Show }
-import ./testing/staging { hen_named, played }
+import ./testing/staging { hen_named, play_to_frame, play_to_the_end, played }
 
 pub fn with_points(coach: Coach, points: Int) -> Coach { Coach { ..copy coach, points } }
 
@@ -71,7 +71,7 @@ test "six hens who tie in the straw each get the win, though they have no star" 
 
 // Runs on to this frame, shouts, and returns the answer.
 fn shout_at(edit shown: Show, frame: Int, line: Str) -> Text {
-  while shown.race().frame < frame { shown.step() }
+  play_to_frame(edit shown, frame)
   shown.shout(line)
   "{shown.commentary()}"
 }
@@ -115,7 +115,7 @@ test "a coach has breath for only the first shout on a line" {
   line = each("Una 9; Hetty 1", "9; down; z5", "; 9;")
   expect shout_at(edit shown, 0, line) == shout_at(edit single, 0, "9")
   expect shout_at(edit shown, 44, "Hetty 1; Zelda 5").contains("out of breath")
-  while not shown.is_finished() { shown.step() }
+  play_to_the_end(edit shown)
   expect shown.coach?.heard_at == [0]
     and results.lines(shown) == results.lines(played(7, none, [(0, "u9")]))
 }

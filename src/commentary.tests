@@ -1,5 +1,6 @@
 import ./mobile { Perch }
 import ./race { sundown }
+import ./testing/staging { quiet_evening }
 
 test "the commentary fits its line, reports each fling, and ends by naming the winners" (
   seed: u64,
@@ -59,8 +60,8 @@ const punctuation = ascii_set(".,!")
 test "the verdict says where the winner is, and she's the one who is wished good night" {
   var verdicts = Set<Text>()
   for seed in u64(0)..30 {
-    var evening = Evening.new(seed), commentator = Commentator.new(seed)
-    while not evening.race.is_over { _ = evening.step() }
+    evening = quiet_evening(seed)
+    var commentator = Commentator.new(seed)
     [winner] = evening.race.leaders() else continue
     name = evening.race.flock[winner].name
     (kind, ending) = match evening.race.stances[winner].place() {

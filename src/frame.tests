@@ -5,7 +5,7 @@ import ./mobile { Loads, perch_count }
 import ./race { Stances }
 import ./show { with_coach, with_wash }
 import ./testing/picture { channels_of, contrast, depth_of, hens_near, whole }
-import ./testing/staging { arranged, at_last_light }
+import ./testing/staging { arranged, at_last_light, play_to_last_light, play_to_the_end }
 import ./wash { soaked }
 
 test "in every palette, a frame exactly fills its 80 columns and 23 rows" {
@@ -134,7 +134,7 @@ fn places_of(glyphs: [List<Glyph>], character: Char) -> List<(Int, Int)> {
 
 test "seed 26's last painting has every number in good contrast, every initial, and Quill's star" {
   var shown = Show.new(26)
-  while not shown.is_finished() { shown.step() }
+  play_to_the_end(edit shown)
   glyphs = screen(shown, each(:true_color, :ansi256))
   for digit in "123456789".chars {
     [(column, row)] = places_of(glyphs, digit) else panic("{digit} should show once")
@@ -252,7 +252,7 @@ test "the legend marks the coached hen, beside any star" {
   (support, star) =
     each((ColorSupport.plain, "*"), (:ansi16, "*"), (:ansi256, "★"), (:true_color, "★"))
   var shown = Show.new(7, 5)
-  while not shown.race().is_over { shown.step() }
+  play_to_last_light(edit shown)
   expect text_of(screen(shown, support)[21]).trim_end()
     == " Quill 2.0kg  Hetty 2.5kg  Una 4.1kg    Zelda 1.7kg  Dot 0.9kg   {star}@Vera 0.7kg"
 }

@@ -2,7 +2,7 @@ import extra/tui
 import ./paint { Depth }
 import ./show { with_wash }
 import ./testing/picture { channels_of, contrast, depth_of, hens_near, whole }
-import ./testing/staging { at_last_light }
+import ./testing/staging { at_last_light, play_to_the_end }
 import ./wash { Wash, soaked }
 
 fn distance(a: Rgb, b: Rgb) -> F64 {
@@ -174,7 +174,7 @@ test "the sun starts high, and has set by last light" {
 test "in the dark, every hen is painted asleep" {
   var shown = at_last_light(7)
   expect draw(shown).count(cell => cell.glyph == 'z') == 0
-  while not shown.is_finished() { shown.step() }
+  play_to_the_end(edit shown)
   expect draw(shown).count(cell => cell.glyph == 'z') == flock.hen_count
 }
 
@@ -222,7 +222,7 @@ fn rod_pixels(shown: Show) -> List<(Int, Int)> {
 
 test "in 256 colors, seed 26's poles stand out from the night" {
   var shown = at_last_light(26)
-  while not shown.is_finished() { shown.step() }
+  play_to_the_end(edit shown)
   expect least_contrast(shown, rod_pixels(shown), :indexed) >= 3.0
 }
 

@@ -1,11 +1,11 @@
 import ./flock { hen_count }
 import ./roost
 import ./testing/model { model_height }
-import ./testing/staging { at_last_light }
+import ./testing/staging { at_last_light, play_to_last_light }
 
 test "the results of seed 7 are laid out in full" {
   var show = Show.new(7)
-  while not show.race().is_over { show.step() }
+  play_to_last_light(edit show)
   expect lines(show) == [
     "Top Hen: Vera (seed 7)",
     "1. Vera  175.0 cm  rafters  0.7kg  likes to sit by somebody large",

@@ -2,6 +2,7 @@ import random
 import ./banner
 import ./layout { columns }
 import ./results
+import ./testing/staging { play_to_frame, play_to_last_light }
 
 test "the commentary answers each shout, until last light" {
   var show = Show.new(7)
@@ -12,13 +13,13 @@ test "the commentary answers each shout, until last light" {
   show.shout("u9")
   expect show.commentary() == `"Una! Perch 9!" yells the crowd, and Una cocks her head.`
 
-  while show.race().frame < race.sundown - 1 { show.step() }
+  play_to_frame(edit show, race.sundown - 1)
   var late = copy show
   late.step()
   late.shout("u9")
   expect late.commentary().starts_with(if late.race().is_over { "Last light" } else { "Too late" })
 
-  while not show.race().is_over { show.step() }
+  play_to_last_light(edit show)
   show.shout("u9")
   expect show.commentary().starts_with("Last light")
 }

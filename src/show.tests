@@ -1,5 +1,6 @@
 import random
 import ./results
+import ./testing/staging { play_to_frame, play_to_last_light, play_to_the_end }
 
 // The same moment of the show, with one thing changed.
 pub fn with_wash(show: Show, take paper: Wash) -> Show { Show { ..copy show, wash: paper } }
@@ -8,11 +9,11 @@ pub fn with_evening(show: Show, take evening: Evening) -> Show { Show { ..copy s
 
 test "night finds every hen asleep where she stood at last light" {
   var show = Show.new(u64(each(0..4)))
-  while not show.race().is_over { show.step() }
+  play_to_last_light(edit show)
   at_last_light = flock.ids.map(id => show.race().position(id))
   expect flock.ids.all(id => show.figure(id).pose is not :asleep)
 
-  while not show.is_finished() { show.step() }
+  play_to_the_end(edit show)
   expect flock.ids.map(id => show.race().position(id)) == at_last_light
   expect flock.ids.all(id => show.figure(id).pose is :asleep)
   expect show.commentary().starts_with("Darkness.")
@@ -178,7 +179,7 @@ test "a time check waits while the crowd shouts, and is still true when it's sai
   )
 
   var show = Show.new(7)
-  while show.race().frame < first_shout { show.step() }
+  play_to_frame(edit show, first_shout)
   while show.race().frame <= last_shout {
     show.shout("cluck")
     show.step()

@@ -1,6 +1,6 @@
 import ./show { with_wash }
 import ./testing/picture { depth_of, hens_near, whole }
-import ./testing/staging { at_last_light }
+import ./testing/staging { at_last_light, play_to_the_end }
 import ./wash { Wash, soaked }
 
 test "the wettest wash dots the air, and covers nothing that's drawn" {
@@ -90,7 +90,7 @@ fn top_rod_depth(shown: Show, column: Int) -> Int {
 test "in the last still, every hen is drawn asleep" {
   var shown = at_last_light(7)
   expect draw(shown, has_color: false).join("").count("z") == 0
-  while not shown.is_finished() { shown.step() }
+  play_to_the_end(edit shown)
   last = draw(shown, has_color: false).join("")
   expect last.count("z Z") == flock.hen_count - 1 and last.count("z*Z") == 1
 }
@@ -99,7 +99,7 @@ test "in the last still, every hen is drawn asleep" {
 // straw.
 test "no hen falls asleep behind another" {
   var shown = at_last_light(u64(each(651, 2372)))
-  while not shown.is_finished() { shown.step() }
+  play_to_the_end(edit shown)
   last = draw(shown, has_color: false).join("")
   for id, hen in shown.race().flock {
     expect last.contains(body_of(hen.build, hen.initial(), shown.figure(id), is_coached: false))

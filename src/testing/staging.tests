@@ -10,6 +10,18 @@ pub fn hen_named(seed: u64, name: Str) -> HenId {
   flock.ids.first_where(id => hens[id].name == name) else panic("she isn't in this flock")
 }
 
+pub fn play_to_frame(edit show: Show, frame: Int) {
+  while show.race().frame < frame { show.step() }
+}
+
+pub fn play_to_last_light(edit show: Show) {
+  while not show.race().is_over { show.step() }
+}
+
+pub fn play_to_the_end(edit show: Show) {
+  while not show.is_finished() { show.step() }
+}
+
 // Plays an evening in which each line is shouted at its frame.
 pub fn played(seed: u64, hen: HenId?, shouts: [(Int, Str)] = []) -> Show {
   var shown = Show.new(seed, hen)
