@@ -1,4 +1,5 @@
 import random
+import ./testing/staging { hen_named }
 
 // Quill, Hetty, Una, Zelda, Dot and Vera.
 fn hens() -> Flock {
@@ -6,13 +7,18 @@ fn hens() -> Flock {
   flock.hatch(edit rng)
 }
 
+const hetty = hen_named(7, "Hetty")
+const una = hen_named(7, "Una")
+const dot = hen_named(7, "Dot")
+const vera = hen_named(7, "Vera")
+
 test "a hen answers to her name or the start of it" {
   line = each("Una 3", "u3", "UN 3", "  una,3!! ", "Una, go to perch 3.")
-  expect parse_shout(line, hens()) == Advice { hen: 2, target: :perch(2) }
+  expect parse_shout(line, hens()) == Advice { hen: una, target: :perch(2) }
 }
 
 test "a hen can be called down" {
-  expect parse_shout("Dot, get down!", hens()) == Advice { hen: 4, target: :down }
+  expect parse_shout("Dot, get down!", hens()) == Advice { hen: dot, target: :down }
 }
 
 test "anything else is just noise" {
@@ -25,26 +31,29 @@ test "no shout is a crash" (name: Text, place: Text) { _ = parse_shout("u{name} 
 
 test "a bare perch or down is for the coached hen, and a name still calls any other" {
   for line in ["9", " 9! "] {
-    expect parse_shout(line, hens(), 5) == Advice { hen: 5, target: :perch(8) }
+    expect parse_shout(line, hens(), vera) == Advice { hen: vera, target: :perch(8) }
   }
 
   for line in ["down", "DOWN!"] {
-    expect parse_shout(line, hens(), 5) == Advice { hen: 5, target: :down }
+    expect parse_shout(line, hens(), vera) == Advice { hen: vera, target: :down }
   }
 
-  expect parse_shout("d 9", hens(), 5) == Advice { hen: 4, target: :perch(8) }
-  for line in ["", "0", "10", "d", "3 4", "Mabel 3"] { expect parse_shout(line, hens(), 5) is none }
+  expect parse_shout("d 9", hens(), vera) == Advice { hen: dot, target: :perch(8) }
+  for line in ["", "0", "10", "d", "3 4", "Mabel 3"] {
+    expect parse_shout(line, hens(), vera) is none
+  }
+
   expect parse_shout("down", hens()) is none
 }
 
-const una_9 = Advice { hen: 2, target: :perch(8) }
-const hetty_down = Advice { hen: 1, target: :down }
+const una_9 = Advice { hen: una, target: :perch(8) }
+const hetty_down = Advice { hen: hetty, target: :down }
 
 test "semicolons part up to three shouts, and blank parts don't count" {
   expect parse_line(";Una 9;; ;", hens()) == [una_9]
   expect parse_line("Hetty, get down!; Una 9", hens()) == [hetty_down, una_9]
   expect parse_line("u9;;h down;\u{a0};\ru9;", hens()) == [una_9, hetty_down, una_9]
-  expect parse_line("9; h down; 9", hens(), 2) == [una_9, hetty_down, una_9]
+  expect parse_line("9; h down; 9", hens(), una) == [una_9, hetty_down, una_9]
 }
 
 test "a comma doesn't part two shouts" { expect parse_line("Una 1, Hetty 9", hens()) is none }

@@ -132,7 +132,7 @@ test "a typo spoils a coach's whole line, and a sulking hen leaves the breath fo
 }
 
 test "a refusal holds the commentary for just as long as any other answer" {
-  var refused = Show.new(7, 0), puzzled = Show.new(7)
+  var refused = Show.new(7, hen_named(7, "Quill")), puzzled = Show.new(7)
   expect shout_at(edit refused, 20, "Una 9") == shout_at(edit puzzled, 20, "Una 9")
   refusal = shout_at(edit refused, 40, "Dot 1")
   blank = shout_at(edit puzzled, 40, "cluck")

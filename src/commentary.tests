@@ -1,6 +1,6 @@
 import ./mobile { Perch }
 import ./race { sundown }
-import ./testing/staging { quiet_evening }
+import ./testing/staging { hen_named, quiet_evening }
 
 test "the commentary fits its line, reports each fling, and ends by naming the winners" (
   seed: u64,
@@ -82,9 +82,10 @@ test "the verdict says where the winner is, and she's the one who is wished good
 
 test "the commentary doesn't mix up who won a scuffle" {
   evening = Evening.new(7)
+  (una, dot) = (hen_named(7, "Una"), hen_named(7, "Dot"))
   (event, first_wording) = each(
-    (Event.shoved(2, 4), "Una shoves Dot clean off!"),
-    (Event.bounced(4, 2), "Dot bounces off Una"),
+    (Event.shoved(una, dot), "Una shoves Dot clean off!"),
+    (Event.bounced(dot, una), "Dot bounces off Una"),
   )
 
   described = Commentator.new(7).describe(evening, event) else panic("a scuffle is news")
@@ -134,7 +135,7 @@ fn Beat.is_in_the_past_tense(self) -> Bool {
 }
 
 test "with seed 7, Hetty isn't said to be leading while Una has the star" {
-  (hetty, una) = (1, 2)
+  (hetty, una) = (hen_named(7, "Hetty"), hen_named(7, "Una"))
   for beat in broadcast(7) {
     if beat.starred == [una] and beat.announced_leaders() == [hetty] {
       expect beat.is_in_the_past_tense()
@@ -143,7 +144,7 @@ test "with seed 7, Hetty isn't said to be leading while Una has the star" {
 }
 
 test "with seed 7, Dot's lead is announced once from 0:41 to 0:37" {
-  dot = 4
+  dot = hen_named(7, "Dot")
   beats = broadcast(7)[19 * frames_per_second..24 * frames_per_second]
     .filter(beat => beat.announced_leaders() == [dot])
 

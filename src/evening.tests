@@ -2,6 +2,7 @@ import ./flock { Build, HenId, Temperament, hen_count }
 import ./mobile { Perch, perch_count }
 import ./race { frames_per_second, sundown }
 import ./testing/model { model_height }
+import ./testing/staging { hen_named }
 
 pub fn with_race(evening: Evening, take race: Race) -> Evening { Evening { ..copy evening, race } }
 
@@ -275,7 +276,7 @@ test "a hen who's flung clings to the rafters for two or three seconds" {
 test "a diva who's flung just as she takes offense doesn't sulk in the rafters" {
   var evening = Evening.new(104)
   while evening.race.frame < 841 { _ = evening.step() }
-  fern = 5
+  fern = hen_named(104, "Fern")
   expect evening.race.flock[fern].temperament is :diva
   expect evening.race.stances[fern] is :standing(:rafters(_))
   evening.wait(3)
@@ -284,8 +285,9 @@ test "a diva who's flung just as she takes offense doesn't sulk in the rafters" 
 
 test "a sulking hen won't listen" {
   var evening = Evening.new(7)
-  while not evening.minds.of[4].is_sulking and not evening.race.is_over { _ = evening.step() }
-  expect not evening.advise(Advice { hen: 4, target: :perch(0) })
+  dot = hen_named(7, "Dot")
+  while not evening.minds.of[dot].is_sulking and not evening.race.is_over { _ = evening.step() }
+  expect not evening.advise(Advice { hen: dot, target: :perch(0) })
 }
 
 test "nothing is arranged: one late shout often changes the winner" {

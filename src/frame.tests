@@ -5,7 +5,7 @@ import ./mobile { Loads, perch_count }
 import ./race { Stances }
 import ./show { with_coach, with_wash }
 import ./testing/picture { channels_of, contrast, depth_of, hens_near, whole }
-import ./testing/staging { arranged, at_last_light, play_to_last_light, play_to_the_end }
+import ./testing/staging { arranged, at_last_light, hen_named, play_to_last_light, play_to_the_end }
 import ./wash { soaked }
 
 test "in every palette, a frame exactly fills its 80 columns and 23 rows" {
@@ -142,7 +142,7 @@ test "seed 26's last painting has every number in good contrast, every initial, 
   }
 
   for initial in "FMHGEQ".chars { expect places_of(glyphs, initial).size == 1 }
-  quill = 5
+  quill = hen_named(26, "Quill")
   expect places_of(glyphs, '★') is [(column, row)] and is_just_above(shown, quill, column, 2 * row)
 }
 
@@ -251,7 +251,7 @@ test "in 256 colors, no more than a twentieth of a still is gray" {
 test "the legend marks the coached hen, beside any star" {
   (support, star) =
     each((ColorSupport.plain, "*"), (:ansi16, "*"), (:ansi256, "★"), (:true_color, "★"))
-  var shown = Show.new(7, 5)
+  var shown = Show.new(7, hen_named(7, "Vera"))
   play_to_last_light(edit shown)
   expect text_of(screen(shown, support)[21]).trim_end()
     == " Quill 2.0kg  Hetty 2.5kg  Una 4.1kg    Zelda 1.7kg  Dot 0.9kg   {star}@Vera 0.7kg"
@@ -277,14 +277,15 @@ fn expect_marked(shown: Show, plain: Show, id: HenId, support: ColorSupport) {
 // Dot leads and sulks, Una is the big one, and Vera is flung.
 test "all evening, in every palette, the coached hen is marked" {
   set_time_limit(120s)
-  (id, support, frames_apart) = each(
-    (4, ColorSupport.true_color, 3),
-    (5, :ansi256, 7),
-    (2, :ansi16, 3),
-    (4, :plain, 1),
-    (5, :plain, 1),
+  (name, support, frames_apart) = each(
+    ("Dot", ColorSupport.true_color, 3),
+    ("Vera", :ansi256, 7),
+    ("Una", :ansi16, 3),
+    ("Dot", :plain, 1),
+    ("Vera", :plain, 1),
   )
 
+  id = hen_named(7, name)
   var shown = Show.new(7, id), plain = Show.new(7)
   while not shown.is_finished() {
     expect_marked(shown, plain, id, support)

@@ -3,7 +3,9 @@ import ./mobile { Weight }
 
 const big = 0
 const middling = 1
+const rival = 2
 const bantam = 4
+const other_bantam = 5
 
 const weights: [Weight; hen_count] = [45, 22, 20, 18, 8, 9]
 const no_wishes: Wishes = [none; hen_count]
@@ -117,8 +119,8 @@ test "a bully's weight counts double in a scuffle" {
   for seed in 0..400 {
     var race = race_on(1)
     race.flock[middling] = Hen { ..race.flock[middling], weight: 20, temperament }
-    _ = race.send(2, :perch(4))
-    if race.send(middling, :perch(4), seed).has(:shoved(middling, 2)) { wins += 1 }
+    _ = race.send(rival, :perch(4))
+    if race.send(middling, :perch(4), seed).has(:shoved(middling, rival)) { wins += 1 }
   }
 
   // They weigh the same, so she should win half of the 400, or two thirds as a bully.
@@ -157,10 +159,10 @@ test "a hen in the rafters beats one on a perch, and equal heights share the lea
   expect race.leaders().size == hen_count
   _ = race.send(middling, :perch(3))
   expect race.leaders() == [middling]
-  race.stances[2] = :standing(:rafters(20))
-  expect race.leaders() == [2]
-  race.stances[5] = :standing(:rafters(60))
-  expect race.leaders() == [2, 5]
+  race.stances[rival] = :standing(:rafters(20))
+  expect race.leaders() == [rival]
+  race.stances[other_bantam] = :standing(:rafters(60))
+  expect race.leaders() == [rival, other_bantam]
 }
 
 test "nobody can just fly to the rafters" {

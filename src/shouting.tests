@@ -2,7 +2,7 @@ import random
 import ./banner
 import ./layout { columns }
 import ./results
-import ./testing/staging { play_to_frame, play_to_last_light }
+import ./testing/staging { hen_named, play_to_frame, play_to_last_light }
 
 test "the commentary answers each shout, until last light" {
   var show = Show.new(7)
@@ -26,7 +26,7 @@ test "the commentary answers each shout, until last light" {
 
 test "a hen who's falling to the straw doesn't seem to take advice that she'll ignore" {
   var show = Show.new(7)
-  dot = 4
+  dot = hen_named(7, "Dot")
   while not (show.race().stances[dot] is :flying(flight) and flight.motion is :tumbling) {
     show.step()
   }
@@ -37,7 +37,7 @@ test "a hen who's falling to the straw doesn't seem to take advice that she'll i
 
 test "a hen who's called and then flung doesn't cling to the rafters" {
   var show = Show.new(7)
-  vera = 5
+  vera = hen_named(7, "Vera")
   for _ in 0..11 { show.step_to_next_remark() }
   show.shout("Vera 5")
   while show.race().stances[vera] is :standing(_) { show.step() }

@@ -1,6 +1,6 @@
 import random
 import ./results
-import ./testing/staging { play_to_frame, play_to_last_light, play_to_the_end }
+import ./testing/staging { hen_named, play_to_frame, play_to_last_light, play_to_the_end }
 
 // The same moment of the show, with one thing changed.
 pub fn with_wash(show: Show, take paper: Wash) -> Show { Show { ..copy show, wash: paper } }
@@ -26,12 +26,13 @@ test "night finds every hen asleep where she stood at last light" {
 
 test "a hen stains the air that she flaps through" {
   var show = Show.new(1)
-  while show.race().stances[0] is :standing(_) { show.step() }
+  hen = flock.ids[0]
+  while show.race().stances[hen] is :standing(_) { show.step() }
   for _ in 0..5 { show.step() }
-  passed = show.figure(0)
+  passed = show.figure(hen)
   for _ in 0..10 { show.step() }
-  expect show.figure(0).x != passed.x
-  expect show.wash.at(passed.x, passed.y - 3)[Int(show.race().flock[0].pigment)] > 20_000
+  expect show.figure(hen).x != passed.x
+  expect show.wash.at(passed.x, passed.y - 3)[Int(show.race().flock[hen].pigment)] > 20_000
 }
 
 test "the washes never fill the air, and by nightfall the trails have faded" {
@@ -162,7 +163,7 @@ test "an answer stays up for a second, and then a fling is told if she's still u
 
 test "in stills, where the answer has been read already, a fling doesn't wait for it" {
   var show = Show.new(7)
-  vera = 5
+  vera = hen_named(7, "Vera")
   for _ in 0..11 { show.step_to_next_remark() }
   show.shout("Hetty 10", :stills)
   show.step_to_next_remark()
@@ -193,7 +194,7 @@ test "a time check waits while the crowd shouts, and is still true when it's sai
   // Vera was flung during those shouts, and is still in the rafters.
   if last_shout == 600 {
     for _ in 0..15 {
-      expect show.is_telling_a_fling(5)
+      expect show.is_telling_a_fling(hen_named(7, "Vera"))
       show.step()
     }
   }
