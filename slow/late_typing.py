@@ -11,7 +11,7 @@ import signal
 import sys
 
 sys.path.insert(0, str(pathlib.Path(__file__).resolve().parent.parent / "test"))
-from shell import CTRL_D, Terminal
+from shell import CTRL_D, Shell
 
 SHOW = '"$PROGRAM" --seed 7 --color off'
 GOOD_NIGHT = "Good night"
@@ -25,7 +25,7 @@ def type_at(terminal, moments):
 
 def shell_gets_nothing(command, *moments):
     """A shell may put the modes right by itself, so they're compared before it gets the chance."""
-    terminal = Terminal()
+    terminal = Shell()
     terminal.type(f'stty erase ^H; m=$(stty -g); {command}; [ $m = $(stty -g) ] && echo as "it was"\n')
     type_at(terminal, moments)
     terminal.wait_for(lambda: "as it was" in terminal.text() and "Top Hen: " in terminal.text(), 80)
@@ -36,7 +36,7 @@ def shell_gets_nothing(command, *moments):
 
 
 def card_gets_nothing(*moments):
-    terminal = Terminal()
+    terminal = Shell()
     terminal.type(f"{SHOW} --coach 2\n")
     type_at(terminal, [("Type her name:", "Una\n"), *moments])
     terminal.wait_for(lambda: "Evening 2 of 2" in terminal.text())
@@ -49,7 +49,7 @@ def card_gets_nothing(*moments):
 
 def background_job_finishes(command):
     """The terminal isn't its own, so it mustn't be stopped for touching it."""
-    terminal = Terminal()
+    terminal = Shell()
     terminal.type(f'{command} & wait $!; echo status "is $?"\n')
     terminal.wait_for(lambda: "status is" in terminal.text(), seconds=80)
     assert "status is 0" in terminal.text(), terminal.text()

@@ -2,11 +2,11 @@
 """Runs the show from a real shell on a terminal that lags, to type, and to press Ctrl-Z and Ctrl-\\."""
 import signal
 
-from shell import BACKSPACE, CTRL_BACKSLASH, CTRL_C, CTRL_Z, Terminal
+from shell import BACKSPACE, CTRL_BACKSLASH, CTRL_C, CTRL_Z, Shell
 
 
 def pause_and_quit():
-    terminal = Terminal()
+    terminal = Shell()
     terminal.type('"$PROGRAM" --seed 7 --color full\n')
     terminal.wait_for(lambda: terminal.seconds_left() == 59)
     terminal.interrupt(CTRL_Z)
@@ -25,7 +25,7 @@ def pause_and_quit():
 
 def pause_under_a_wrapper():
     """The wrapper stops at once, so the shell may have the terminal back before the show stops."""
-    terminal = Terminal()
+    terminal = Shell()
     terminal.type("""sh -c '"$PROGRAM" --seed 7 --color full; true'\n""")
     terminal.wait_for(lambda: terminal.seconds_left() == 59)
     terminal.type(CTRL_Z)
@@ -39,7 +39,7 @@ def pause_under_a_wrapper():
 
 
 def pause_and_kill():
-    terminal = Terminal()
+    terminal = Shell()
     terminal.type('"$PROGRAM" --seed 7 --color full\n')
     terminal.interrupt(CTRL_Z)
     terminal.type("clear; kill %1; while kill -0 %1; do sleep 0.1; done; echo $((6 * 7))\n")
@@ -49,7 +49,7 @@ def pause_and_kill():
 
 
 def pause_and_background():
-    terminal = Terminal()
+    terminal = Shell()
     terminal.type('"$PROGRAM" --seed 7 --color full\n')
     terminal.interrupt(CTRL_Z)
     terminal.type("clear; bg\n")
@@ -63,7 +63,7 @@ def pause_and_background():
 
 
 def pause_a_still():
-    terminal = Terminal()
+    terminal = Shell()
     terminal.type('"$PROGRAM" --seed 7 --color full --step\n')
     terminal.interrupt(CTRL_Z)
     terminal.type("clear; fg\n")
@@ -76,7 +76,7 @@ def pause_a_still():
 
 def pause_a_card():
     """The second card comes back with the first evening's results. --step gets there quickly."""
-    terminal = Terminal()
+    terminal = Shell()
     terminal.type('"$PROGRAM" --seed 7 --coach 2 --color indexed --step\n')
     terminal.wait_for(lambda: "Type her name:" in terminal.text())
     terminal.type("Dot\n" + "\n" * 35)
@@ -95,7 +95,7 @@ def pause_a_card():
 
 
 def pause_after_a_card():
-    terminal = Terminal()
+    terminal = Shell()
     terminal.type('"$PROGRAM" --seed 7 --coach 2 --color full\n')
     terminal.wait_for(lambda: "Type her name:" in terminal.text())
     terminal.type("Dot\n")
@@ -109,7 +109,7 @@ def pause_after_a_card():
 
 def type_slowly(color):
     """Each key comes at another point in a frame, and none may be echoed into the picture."""
-    terminal = Terminal()
+    terminal = Shell()
     terminal.type(f'"$PROGRAM" --seed 7 --color {color}\n')
     terminal.wait_for(lambda: terminal.line(23).startswith(" Shout") and terminal.seconds_left())
     shout = "Una, please get on to 9"
@@ -132,7 +132,7 @@ def type_in_view(terminal, keys):
 
 
 def correct_three_shouts(is_coaching):
-    terminal = Terminal()
+    terminal = Shell()
     terminal.type(f'"$PROGRAM" --seed 7 --color off {"--coach 1" if is_coaching else ""}\n')
     if is_coaching:
         terminal.wait_for(lambda: "Type her name:" in terminal.text())

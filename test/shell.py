@@ -1,5 +1,6 @@
-"""A real shell on a terminal that lags, for the scripts to drive."""
+"""A terminal that lags, and a real shell on one, for the scripts to drive."""
 import codecs
+import errno
 import os
 import pty
 import re
@@ -19,7 +20,7 @@ TOKEN = re.compile(r"\x1b\[([?\d;]*)([@-~])|\x1b([78])|\x1b[\[?\d;]*(?=[^\[?\d;]
 class Terminal:
     """As much of an 80x24 terminal as the show and the shell use."""
 
-    def __init__(self):
+    def __init__(self, command, **settings):
         self.pid, self.fd = pty.fork()
         if self.pid == 0:
             for name in ["SIGINT", "SIGQUIT", "SIGTSTP", "SIGTTIN", "SIGTTOU"]:
@@ -27,7 +28,7 @@ class Terminal:
             resource.setrlimit(resource.RLIMIT_CORE, (0, 0))
             termios.tcsetwinsize(0, (24, 80))
             keep = {name: os.environ[name] for name in ["PATH", "PROGRAM"]}
-            os.execvpe("bash", ["bash", "--norc", "-i"], dict(keep, TERM="xterm", PS1="shell> "))
+            os.execvpe(command[0], command, dict(keep, **settings))
 
         os.set_blocking(self.fd, False)
         self.decoder, self.pending = codecs.getincrementaldecoder("utf-8")("replace"), ""
@@ -36,16 +37,13 @@ class Terminal:
         self.saved = (0, 0)
         self.modes = {"?25": True, "?7": True, "?2026": False}
         self.has_color = False
-        self.wait_for(self.is_at_shell)
+        self.output, self.has_ended = bytearray(), False
 
     def line(self, row):
         return "".join(self.cells[row]).rstrip()
 
     def text(self):
         return "\n".join(self.line(row) for row in range(24))
-
-    def is_at_shell(self):
-        return "".join(self.cells[self.row][: self.column]).endswith("shell> ")
 
     def is_fit(self):
         return self.modes == {"?25": True, "?7": True, "?2026": False} and not self.has_color
@@ -67,13 +65,21 @@ class Terminal:
         end = time.monotonic() + seconds
         self.wait_for(lambda: time.monotonic() >= end)
 
-    def take(self):
-        time.sleep(1000 / BYTES_PER_SECOND)
+    def take(self, size=1000):
+        assert not self.has_ended, "the program has ended, with\n" + self.text()
+        time.sleep(size / BYTES_PER_SECOND)
         try:
-            self.pending += self.decoder.decode(os.read(self.fd, 1000))
+            chunk = os.read(self.fd, size)
         except BlockingIOError:
             return
+        except OSError as error:
+            if error.errno != errno.EIO:
+                raise
+            chunk = b""
 
+        self.has_ended = not chunk
+        self.output += chunk
+        self.pending += self.decoder.decode(chunk)
         at = 0
         while token := TOKEN.match(self.pending, at):
             at = token.end()
@@ -113,6 +119,20 @@ class Terminal:
             self.column = min(self.column, 79) + 1
             self.cells[self.row][self.column - 1] = character
 
+    def close(self):
+        """Hangs up, and returns the wait status."""
+        os.close(self.fd)
+        return os.waitpid(self.pid, 0)[1]
+
+
+class Shell(Terminal):
+    def __init__(self):
+        super().__init__(["bash", "--norc", "-i"], TERM="xterm", PS1="shell> ")
+        self.wait_for(self.is_at_shell)
+
+    def is_at_shell(self):
+        return "".join(self.cells[self.row][: self.column]).endswith("shell> ")
+
     def interrupt(self, key):
         """Presses a key while a picture is half drawn, and checks what the shell is left with."""
         self.wait_for(lambda: self.has_color and 5 <= self.row)
@@ -120,7 +140,3 @@ class Terminal:
         self.wait_for(self.is_at_shell)
         self.wait(0.3)
         assert self.is_fit(), (key, self.modes, self.has_color)
-
-    def close(self):
-        os.close(self.fd)
-        os.waitpid(self.pid, 0)

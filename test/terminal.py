@@ -1,56 +1,33 @@
 #!/usr/bin/env python3
-"""Plays the start of a show on a real pseudo-terminal, shouts at a hen, and presses Ctrl-C."""
+"""Plays the start of a show with no shell in between, shouts at a hen, and presses Ctrl-C."""
 import os
-import pty
 import signal
 import time
 
+from shell import CTRL_C, Terminal
+
+BEGIN_FRAME = b"\x1b[?25l"
+
 signal.alarm(50)
-pid, terminal = pty.fork()
-if pid == 0:
-    signal.signal(signal.SIGINT, signal.SIG_DFL)
-    os.environ.update(TERM="xterm-256color", COLORTERM="truecolor")
-    os.environ.pop("NO_COLOR", None)
-    os.environ.pop("TMUX", None)
-    os.execv(os.environ["PROGRAM"], ["top-hen", "--seed", "7"])
-
-output = b""
-
-
-def read_more(size=1 << 16):
-    """Returns False once the program has closed the terminal."""
-    global output
-    try:
-        chunk = os.read(terminal, size)
-    except OSError:
-        return False
-    output += chunk
-    return bool(chunk)
-
-
-def wait_for(text):
-    while text not in output:
-        assert read_more(), f"the program ended without printing {text}"
-
-
-wait_for(b"Good evening!")
-assert b"\x1b[48;2;" in output, "the picture should be in full color"
-os.write(terminal, b"Una 9\n")
-wait_for(b'"Una! Perch 9!"')
+terminal = Terminal([os.environ["PROGRAM"], "--seed", "7"], TERM="xterm-256color", COLORTERM="truecolor")
+terminal.wait_for(lambda: "Good evening!" in terminal.line(22))
+assert b"\x1b[48;2;" in terminal.output, "the picture should be in full color"
+terminal.type("Una 9\n")
+terminal.wait_for(lambda: '"Una! Perch 9!"' in terminal.line(22))
 
 # Ctrl-C throws away what the terminal hasn't taken yet. So lag by the last 6 KB of a frame, as over
 # a slow link.
-BEGIN = b"\x1b[?25l"
-frames = output.split(BEGIN)
+frames = terminal.output.split(BEGIN_FRAME)
 wanted = len(frames[-2]) - 6000
-while output.count(BEGIN) < len(frames) or len(output) - output.rfind(BEGIN) < wanted:
-    assert read_more(256), "the program ended before Ctrl-C"
+while terminal.output.count(BEGIN_FRAME) < len(frames):
+    terminal.take(256)
+while len(terminal.output) - terminal.output.rfind(BEGIN_FRAME) < wanted:
+    terminal.take(256)
 time.sleep(0.01)
-os.write(terminal, b"\x03")
+terminal.type(CTRL_C)
 time.sleep(0.1)
-while read_more():
-    pass
+terminal.wait_for(lambda: terminal.has_ended)
 
-_, status = os.waitpid(pid, 0)
+status = terminal.close()
 assert os.WIFSIGNALED(status) and os.WTERMSIG(status) == signal.SIGINT, status
-assert output.rfind(b"\x1b[?25h") > output.rfind(b"\x1b[?25l"), "the cursor was left hidden"
+assert terminal.is_fit(), (terminal.modes, terminal.has_color)
