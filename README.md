@@ -1,152 +1,162 @@
 # Top Hen at Sundown
 
-Six watercolor hens have a minute to get highest on a roost that hangs like a mobile, where every
-perch sinks as soon as somebody lands on it. They scramble, shove and sulk, bantams get flung into
-the rafters, and whoever is highest at last light wins. Each seed brings a new flock and roost.
+This is a race to watch in a terminal. Six watercolor hens have a minute to get highest on a roost
+that hangs like a mobile, where every perch sinks as soon as somebody lands on it. You can just
+watch, shout advice, or coach one hen for a score.
 
-    stet build                        # writes tmp/main
-    tmp/main                          # a new evening
-    tmp/main --seed 7                 # the same evening every time
-    tmp/main --seed 7 --color full    # watercolors, if your terminal wasn't recognized
-    tmp/main --coach 3                # coach a hen for three evenings, and get a score
-    tmp/main --seed 7 --step          # a still at a time, waiting for you after each
-    tmp/main --seed 7 > evening.txt   # a still for each line of commentary, with no waiting
+## Watch
+Build the program with `stet build`, and run `tmp/main` in a window of at least 80x24. Ctrl-C leaves
+early, and Ctrl-Z pauses until `fg`. Each run brings a new flock and roost, but `--seed 7` plays the
+same evening every time.
 
-It needs a window of 80x24, and looks best in 24-bit color. With fewer than 256 colors, or with
-`NO_COLOR` set, it draws in ASCII. Ctrl-C leaves early, and Ctrl-Z pauses until `fg`. When a live
-evening plays to its end, whatever you've typed that wasn't taken as a shout is dropped, so it
-reaches neither the shell nor the next card. Input from a pipe or a file is kept.
+A terminal gets the animation, and a pipe or a file gets a still for each line of commentary. Here
+is one of them:
 
-Each hen wears her initial, the perches are numbered, and a star marks the leader. You can just
-watch, or type advice and press Enter: `Una 9`, `u9` or `Una down`. A heavy hen on one side lifts
-everybody on the other, and she does more from the end of a pole than from its middle. To launch a
-bantam, sit her on the same arm as the big one, and call the big one down. That nearly always
-works, but a heavy bantam may hold on.
+```console
+$ tmp/main --seed 7 | grep -m1 -B22 FLUNG
+######################Y*Y#######################################################
+                      \V>                |
+                      . .                |                 ____
+                       .            _______--------~~~~~~~~   |
+                       -----~~~~~~~~                          |
+                       |                                      |
+                       |          ____                        |
+              _______------~~~~~~~   |                        |
+            ~~                       |            . .         |
+            |    . .     . .         |           . . .     . .|. . . .
+        . . | . . . . . . . ./ \. .  |    ,     . . .     \ / | . . . ._[9]
+     . . . .|      ___[3]. \(([4]>--___   <D/    . . .   <(Q)/|. [8]-~~. .
+      ,     |__[2]~ . . . . . .        ~~~[5] . . ,      [7]---~~     . . .
+   \(H)>_--~~. . . . . .                         <(Z)/--~~               .
+    [1]       . . .   . .                       . [6]
+                                                 . .
+                                                  .
+                                                   .
+                                                  .
 
-A line can hold up to three shouts, with semicolons between them: `Una 9; Hetty 1` or `u9;h1;z5`.
-They're all made in the same frame, from left to right. If any part isn't understood, or there are
-more than three, the whole line does nothing. A sulking hen ignores only her own shout.
-At 80 columns, the live prompt has room to see and correct a line of 50 characters, coaching or not.
-A longer line is still heard, but may wrap out of sight.
+"" TOP HEN AT SUNDOWN   seed 7   0:34 """"""""""""""""""""""""""""""""""""""""""
+ Quill 2.0kg  Hetty 2.5kg  Una 4.1kg    Zelda 1.7kg  Dot 0.9kg   *Vera 0.7kg
+ Una hops off, and Vera is FLUNG INTO THE RAFTERS!
+```
 
-A shout isn't understood if a digit, or the word `down`, comes before its last word, whatever the
-capitals or punctuation. So `Una go to perch 9` is heard, but `Una 9, Hetty 1` does nothing.
+Each hen wears her initial, the perches are numbered, and a star marks the leader. Nobody takes off
+after sundown, when the clock reaches 0:00. Last light comes once the hens and the poles have
+settled, and whoever is highest then is Top Hen.
 
-## Coaching
-`--coach N` makes a game of N evenings, from 1 to 9, live or in stills. Each has the next seed.
+The race looks best in 24-bit color, which `--color full` asks for if your terminal isn't
+recognized. With fewer than 256 colors, or with `NO_COLOR` set, it's drawn in ASCII, as above.
 
-- **Pick a hen** from the card before each evening, by typing her name or its start. She wears an
-  `@`, and the banner has her points and your breath.
-- **Shout** `9` or `down` at her, or call any hen by name. Once you're heard, you need three seconds
-  of race time before you can be heard again. A shout that isn't heard costs nothing. So of
-  several shouts on one line, only the first that a hen listens to is heard.
-- **Points.** She earns one at each of the clock's 60 ticks, 0:59 to 0:00, if she has a star then,
-  and 15 more for being Top Hen. A shared star or win counts in full.
-- **Par** is what she'd have earned with no shouts at all, and you learn it after last light. Your
-  score is her points less her par, so the big one is worth coaching too.
+## Shout
+While the race runs, type a hen's name and a perch, and press Enter. `Una 9`, `u9` and
+`Una go to perch 9` all call Una to perch 9, and `Una down` calls her to the straw. The commentary
+tells you how it went down, since a hen who's sulking won't listen.
 
-A scorecard comes after the last evening, or sooner if the input ends. Ctrl-C leaves without one.
-Stills without `--step` read only the picks. A live evening takes piped lines as shouts, so piped
-picks for later evenings are for stills.
+A heavy hen on one side lifts everybody on the other, and she does more from the end of a pole than
+from its middle. To launch a bantam, sit her on the same arm as the big one, and call the big one
+down. That nearly always works, but a heavy bantam may hold on.
+
+A line can hold up to three shouts, which are heard from left to right. Put semicolons between them,
+as in `Una 9; Hetty 1`. If any part isn't understood, or there's a fourth, the whole line does
+nothing.
+
+If you'd like time to think, `--step` shows one still at a time, and waits after each for Enter or a
+shout. Left alone, Vera wins with seed 7, but one shout at the start changes that:
+
+```console
+$ echo 'Zelda 5' | tmp/main --seed 7 --step | tail -n 7
+Top Hen: Zelda (seed 7)
+1. Zelda  93.3 cm  perch 1  1.7kg  chases whatever is highest
+2. Quill  71.1 cm  perch 3  2.0kg  chases whatever is highest
+3. Una    52.2 cm  perch 7  4.1kg  waits for a heavy rival to land opposite
+4. Vera   38.8 cm  perch 6  0.7kg  likes to sit by somebody large
+5. Hetty   0.0 cm  straw    2.5kg  can't sit still
+5. Dot     0.0 cm  straw    0.9kg  goes straight for the leader
+```
+
+## Coach
+`--coach 3` makes a game of three evenings, each with the next seed. A game can have from one to
+nine, live or in stills. Before each evening, a card shows the flock, and you pick a hen by typing
+her name or its start. She wears an `@`, and you can shout just `9` or `down` at her, or call any
+hen by name. Once you're heard, you need three seconds of race time to get your breath back, so only
+the first shout on a line that a hen listens to counts. A shout that isn't heard costs nothing.
+
+Your hen earns a point at each tick of the clock, from 0:59 to 0:00, if she has a star then, and 15
+more for being Top Hen. A shared star or win counts in full. Her par is what she'd have earned with
+no shouts at all, and your score is her points less her par, so even the big one is worth coaching.
+A scorecard comes after the last evening, or sooner if the input ends. This game picks Zelda, and
+calls her to perch 5:
+
+```console
+$ printf 'Zelda\n5\n' | tmp/main --seed 7 --coach 1 --step | tail -n 7
+Zelda earned 32 points against a par of 6, so your score is +26.
+Left alone, she'd have been third.
+
+Scorecard
+Seed  Hen    Rank  Shouts  Points  Par  Score
+   7  Zelda     1       1      32    6    +26
+Total score: +26
+```
 
 ## What's proved
-The proofs cover any flock, any luck and any advice, but they don't rule out a crash. They leave out
-three things, which are only tested: all that's drawn or printed, how a shout's words are read, and
-whether a hen stays where she's called. REVIEWS.md lists the known bugs.
+These hold for any flock, any luck and any advice, provided that the program doesn't crash.
 
-- **The poles.** In every frame, each pole moves toward its balance, and never past it. At that
-  balance, the side with more weight times distance is down, and equal sides are level. Only hens
-  who are standing on perches count. More weight on a perch always brings it to rest lower,
-  whatever is on the other perches.
-- **The winner.** At last light nobody is in the air, every pole is at its balance, and every perch
-  is at its resting height. The winners are exactly the hens who are highest by the law of levers,
-  worked out from their weights and places alone, and there's at least one. They have the stars
-  then, unless they're in the straw. After last light no hen or pole moves.
-- **The hens and the roost aren't tampered with.** No frame and no shout changes a hen's weight, a
-  lever, or the height at which a perch hangs when the roost is empty. A shout moves nothing by
-  itself. A hen gets nowhere without flying there, and reaches the rafters only by being flung from
-  a perch. Nobody takes off after sundown. Who gets flung or shoved, and when, is only tested, so
-  it isn't proved that the race is fair.
-- **Every hen flies by the same rules.** The time that a flight needs is set by its kind, its
-  distance and her weight alone, and a takeoff starts from where she stands. How long she then
-  hovers before she lands is only tested.
-- **The hens take turns.** Each goes first once in six frames. Until sundown, a standing hen who
-  wants another perch or the straw takes off, unless that frame goes to a fling or to a hen whose
-  turn comes before hers. Where she wants to go when nobody has called her is only tested.
-- **A fling never costs a hen a shout.** She keeps one that she has heard until she takes off for
-  that place, is already there, hears another, or lands in the straw in a sulk. Until then she wants
-  to go there whenever she's on her feet, even in the rafters. What makes her sulk is only tested.
-- **No two hens stand on the same perch.**
-- **Every race ends.** Each frame brings last light nearer, so no hen can hover or scuffle forever.
-  How soon it comes is only tested.
-- **The washes fade.** They dry once in every frame, which takes at least 2% off the darkest spot
-  of each pigment. What the hens add is only tested.
-- **A line that isn't wholly understood does nothing to the race,** nor does one with more than
-  three shouts. A line without a semicolon is one shout. That a missed semicolon keeps it from being
-  understood is only tested.
-- **A line's shouts are heard from left to right,** until sundown, just as if they were made one by
-  one in that frame. A sulking hen ignores only her own. Of a coach's, only the first that a hen
-  listens to is heard.
-- **The crowd yells only what's heard.** A yell is made from just the shouts that were heard, in
-  order. Its wording, and whether it's shown, are only tested.
-- **Par is what your hen earns with no shouts,** so a coach who is never heard ends with points
-  equal to par. She earns a point for a star at each tick, and 15 for the win. Who has a star
-  before last light is only tested, and so is the score that's worked out from her points and par.
-- **A coach's shouts are heard at least three seconds apart,** by that evening's race time. Every
-  shout that changes the race counts as heard. A line that isn't understood costs no breath. That
-  other unheard shouts cost none is only tested.
-- **Picking a hen does her no favor.** Each frame moves the race on just as it would with no coach.
-  A coach's shout that's heard does what anyone's would, and any other does nothing to the race.
+- In every frame of the race, each pole moves toward its balance, and never past it. At that
+  balance, the side with more weight times distance is down. Only hens who stand on perches count.
+- At last light nobody is in the air, and the winners are exactly the hens whom the law of levers
+  leaves highest. There's at least one, and no hen or pole moves afterwards.
+- Each frame brings last light nearer, so every race ends.
+- No frame and no shout changes a hen's weight or how the roost is built, and no two hens stand on
+  the same perch.
+- A hen gets nowhere without flying there, reaches the rafters only by being flung from a perch, and
+  never takes off after sundown. The time that a flight needs is set by its kind, its distance and
+  her weight alone.
+- Until sundown, a standing hen who wants another perch or the straw takes off, unless that frame
+  goes to a fling or to a hen whose turn comes before hers.
+- The washes dry in every frame, which takes at least 2% off each pigment's darkest spot.
+- A line with a part that isn't understood, or with over three shouts, does nothing to the race. The
+  shouts that are heard take effect from left to right, and a yell is made from just those.
+- A hen keeps a shout until she takes off for that place, is already there, hears another, or lands
+  in the straw in a sulk. So a fling never costs her one.
+- A coach is never heard twice within three seconds of one race, and picking a hen does her no
+  favor. Par is the points that she earns with no shouts.
 
-## What's checked as it runs
-- A perch sinks in the very frame that a hen lands on it. This is checked at each landing: she
-  hovers until it's so. It's proved that no hen gets onto a perch without that check, and that it
-  passes once the roost is still.
-- Every perch hangs off center from the top pole. The proofs that weight sinks a perch and that a
-  race ends need this, so it's checked when a race starts.
-
-The compiler also makes sure that the race and its pictures can't use the clock, or any randomness
-but the seed's.
+Two more rules are checked as the program runs. A hen hovers until her landing would sink the perch
+in that very frame, and a race starts only if every perch hangs off center from the top pole.
 
 ## What's only tested
-- The levers match the rods and cords, and no flock can tip a perch to the floor or the rafters.
-- A hen loses her perch only to a lurch that's big enough for her weight, or to a hen who flew at
-  it. Hens keep a hen's width apart in the straw and the rafters.
-- In both the watercolor and the ASCII, the rods, perches and hens are drawn where the physics has
-  them, the legend gives the true weights, and the star is on the leader.
-- All nine numbers show by their perches, clear of the stars and the standing hens' initials, and
-  in a painting at a contrast of 3 to 1. The poles can be seen all through nightfall.
-- The results give each hen's true rank, height, place and weight, with enough decimals to tell the
-  ranks apart, and the verdict names the winners.
-- The commentary never says that a hen is leading while she hasn't the star, or announces one leader
-  twice running. Only a fling, an answer or the verdict replaces a line within a second. (That's
-  proved of the commentator's own count of frames, but only tested of what's shown.)
-- Live, only a later answer or the verdict replaces an answer within a second. (That too is proved
-  only of the commentator's count.) A fling that had to wait is told if she's still up there.
-- A hen's name and pigment have no bearing on the race.
-- On a terminal that lags, what's typed shows at the prompt, and Ctrl-C, Ctrl-\ and Ctrl-Z leave the
-  shell as they found it. The typing relies on how Linux buffers a terminal's output.
-- A line of 50 characters fits at the live prompt, and can be corrected there.
-- Late typing reaches neither the next card nor the shell, which gets the terminal's modes back.
-  The shell's part takes over a minute, so it's in slow/late_typing.py, which is run by hand.
-- The washes show, mingle and leave most of the air clear. The wettest wash covers no hen or perch,
-  and can't be mistaken for one.
-- In 256 colors, no more than a twentieth of a still is gray, with seeds 7 and 11.
-- The coached hen is marked, and her mark hides no number, star or initial. The card, the banner,
-  the report and the scorecard say what they should, and nothing shows par before last light.
-- The sun sets, darkness falls, and every hen is drawn asleep where she stood.
-- Last light comes within seconds of sundown, however the crowd heckles.
-- Every build and temperament can win, and a late shout can change the result.
-- A seed replays its evening, and other seeds bring other flocks and roosts.
-- The odds in a scuffle, the tactics, the commentary, the shouts, and all that's sent to the
-  terminal.
+- All that's drawn or printed is only tested. That covers the pictures, that no wash hides a hen or
+  a perch, the commentary's words and how long they show, the results and the score.
+- So are the hens' fortunes: where they want to go, who gets flung or shoved, who sulks, how long a
+  hen hovers or stays, and who has a star before last light. So it isn't proved that the race is
+  fair, or how soon after sundown it ends.
+- So is what a shout's words mean, and that a coach loses no breath when she's ignored or too late.
+- So is what a seed deals: that it replays its evening, and that its rods match its levers and keep
+  every perch clear of the floor and the rafters.
+- So is the terminal: what's typed shows at the prompt, late typing is dropped, and Ctrl-C and
+  Ctrl-Z leave the shell as they found it. The typing relies on how Linux buffers a terminal.
+
+## A known limit
+The commentary can, rarely, say that a hen weighs down the roost just after she's knocked off it.
+With `--seed 643`, it says so of Dot at 0:01.
 
 ## The code
-In src/, `mobile` is the physics, `roost` and `flock` deal from the seed, `race` has the rules,
-`tactics` has the hens' ideas, and `evening` runs them together. `show` adds the `wash` and the
-`commentary`, `painting` or `sketch` draws it, and `live` animates it, in short `pieces`.
-`listener` reads the typing, and `job` hands the terminal back to the shell. `coach` keeps the
-game's breath, points and par, and `card` and `scorecard` go before and after its evenings.
+NOTES.md has the rules in full. `stet prove` checks the claims, and `stet test --scripts` runs the
+tests. slow/late_typing.py takes over a minute, so it's run by hand, as its header says.
 
-`levers` and `ending` never run. They define the law of levers and the measure of what's left of a
-race, for the claims to use. The longer proofs are in src/proofs/.
+| In src/ | What it does |
+|-|-|
+| `mobile`, `roost`, `flock` | They have the physics, and deal a roost and a flock from the seed. |
+| `race`, `tactics`, `evening` | They have the rules and the hens' ideas, and run them together. |
+| `show`, `wash`, `coach` | A show adds the washes, the commentary and any coach to an evening. |
+| `commentary`, `ticker`, `backlog` | They decide what to say, when it may be said, and what waits. |
+| `prompt`, `advice`, `shouting`, `answer` | They invite a shout, read it, deliver it and answer it. |
+| `frame`, `painting`, `sketch` | They draw a show, with `layout`, `banner`, `paint` and `sprites`. |
+| `card`, `results`, `scorecard` | They lay out what's printed before and after an evening. |
+| `main`, `game`, `picking` | They read the options, and run the coaching game. |
+| `playback`, `live`, `pieces`, `stills` | They play an evening, as an animation or in stills. |
+| `screen`, `escapes`, `listener`, `job` | They print, read lines, and hand the terminal back. |
+| `levers`, `ending`, proofs/ | They never run, and serve only the claims. |
+| end_to_end/, testing/ | They have the tests of the whole program, and the shared helpers. |
+
+A module's own tests are beside it, and the scripts in test/ run the built program. A spec function
+or a test's model repeats what it checks on purpose, so never merge it with that code.
