@@ -22,8 +22,8 @@ pub fn lines(show: Show) -> List<Text> {
     }
 
     order.push(
-      "{rank}. {hen.name.pad_end(5)} {centimeters[id]} cm  {place.pad_end(7)}  {hen.weight_text()}  "
-        + hen.temperament.description
+      "{rank}. {hen.name.pad_end(5)} {centimeters[id]} cm  {place.pad_end(7)}  "
+        + "{hen.weight_text()}  {hen.temperament.description}"
     )
   }
 

@@ -20,9 +20,9 @@ pub type Reason = ambition | scheme(rival: HenId) | huff
 // off.
 pub data Plan { goal: Target, reason: Reason }
 
-// How far a hen has got with a shout. She goes through these in order, or skips the flight if she's
-// there already. A new shout starts her over, and a sulk ends the errand. So does a fling, once
-// she's staying.
+// How far a hen has got with a shout. `hear` calls her, and `notice` moves her on as she takes off
+// and lands. If she's there already, `wishes` has her stay at once. A new shout starts her over,
+// and a sulk ends the errand. So does a fling, but only once she's staying.
 pub type Errand =
   | called(Target)  // She has heard it, and sets out as soon as she's on her feet and has her turn.
   | on_her_way

@@ -9,7 +9,8 @@ from shell import CTRL_C, Terminal
 BEGIN_FRAME = b"\x1b[?25l"
 
 signal.alarm(50)
-terminal = Terminal([os.environ["PROGRAM"], "--seed", "7"], TERM="xterm-256color", COLORTERM="truecolor")
+command = [os.environ["PROGRAM"], "--seed", "7"]
+terminal = Terminal(command, TERM="xterm-256color", COLORTERM="truecolor")
 terminal.wait_for(lambda: "Good evening!" in terminal.line(22))
 assert b"\x1b[48;2;" in terminal.output, "the picture should be in full color"
 terminal.type("Una 9\n")
