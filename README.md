@@ -148,9 +148,9 @@ tests. slow/late_typing.py takes over a minute, so it's run by hand, as its head
 | `mobile`, `roost`, `flock` | They have the physics, and deal a roost and a flock from the seed. |
 | `race`, `tactics`, `evening` | They have the rules and the hens' ideas, and run them together. |
 | `show`, `wash`, `coach` | A show adds the washes, the commentary and any coach to an evening. |
-| `commentary`, `ticker`, `backlog` | They decide what to say, when it may be said, and what waits. |
-| `prompt`, `advice`, `shouting`, `answer` | They invite a shout, read it, deliver it and answer it. |
-| `frame`, `painting`, `sketch` | They draw a show, with `layout`, `banner`, `paint` and `sprites`. |
+| `commentary`, `ticker`, `backlog` | They decide what to say, and when it may be said. |
+| `prompt`, `advice`, `shouting`, `answer` | They invite, read, deliver and answer a shout. |
+| `frame`, `painting`, `sketch` | They draw it, with `layout`, `banner`, `paint` and `sprites`. |
 | `card`, `results`, `scorecard` | They lay out what's printed before and after an evening. |
 | `main`, `game`, `picking` | They read the options, and run the coaching game. |
 | `playback`, `live`, `pieces`, `stills` | They play an evening, as an animation or in stills. |
